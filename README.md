@@ -1,0 +1,2 @@
+# Twin Yard Crane Director
+A library for a C++ simulator. It directs two cranes that share one track over stacks of containers.

@@ -1,0 +1,1 @@
+// Directs two cranes that share one track over a block of container stacks.

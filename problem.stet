@@ -1,0 +1,8 @@
+// Why a call was refused. A refused call changes nothing.
+pub table Problem     | message: Str {
+  bad_layout          | "one of the layout's numbers is out of range"
+  no_such_stack       | "the block has no stack at that bay and row"
+  stack_full          | "the stack is at its height limit"
+  block_full          | "the block has no room left, beyond what digging needs"
+  duplicate_container | "a container with that id is already in the yard"
+}

@@ -5,4 +5,5 @@ pub table Problem     | message: Str {
   stack_full          | "the stack is at its height limit"
   block_full          | "the block has no room left, beyond what digging needs"
   duplicate_container | "a container with that id is already in the yard"
+  no_order            | "the crane has no order"
 }

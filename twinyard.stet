@@ -1,16 +1,49 @@
 // Directs two cranes that share one track over a block of container stacks.
 
-import ./layout { Layout, Slot }
+import ./layout { Layout, Place, Side, Slot }
+import ./orders { Order, Task }
+import ./planner { Plan }
 import ./problem { Problem }
+import ./track { Range, Track }
 import ./yard { Container, Stock, Yard }
 
-pub type Director { yard: Yard }
+pub type Director { yard: Yard, track: Track, sea_task: Task? = none, land_task: Task? = none }
 
 // Starts on a block that already holds `stock`, in which each stack is listed from the ground up.
+// Each crane starts at its own transfer point.
 export fn Director.new(layout: Layout, stock: [Stock]) -> Director fails Problem {
   if not layout.is_valid() { fail :bad_layout }
-  Director { yard: Yard.new(layout, stock) }
+  Director { yard: Yard.new(layout, stock), track: Track.new(layout) }
 }
+
+// Reports that a container has reached one end of the block, and is waiting to be stacked.
+export fn Director.arrived(edit self, side: Side, container: Container) fails Problem {
+  @yard.arrive(side, container)
+}
+
+// Reports that a crane has carried out its order, and is at rest where that ended.
+export fn Director.finished(edit self, crane: Side) fails Problem {
+  match @task(crane) else fail :no_order {
+    :lift(lift) => {
+      @yard.finish(lift)
+      @rest(crane, @yard.layout.position(lift.to))
+    }
+  }
+}
+
+// Gives an order to a crane that has none. After each report, call this until it returns none.
+export fn Director.next_order(edit self) -> Order? {
+  order = try @choose_order()
+  @track.grant(order.crane, order.range)
+  @set_task(order.crane, order.task)
+  order
+}
+
+// Returns the track that a crane may use. For a crane at rest, that's just where it stands.
+export fn Director.granted(self, crane: Side) -> Range { @track.granted(crane) }
+
+// Returns where on the track a place is.
+export fn Director.position(self, place: Place) -> Int { @yard.layout.position(place) }
 
 // Returns a stack's containers, from the ground up.
 export fn Director.stack(self, slot: Slot) -> List<Container> fails Problem {
@@ -20,3 +53,39 @@ export fn Director.stack(self, slot: Slot) -> List<Container> fails Problem {
 
 // Returns a problem in words.
 export fn describe(problem: Problem) -> Str { problem.message }
+
+fn Director.task(self, crane: Side) -> Task? {
+  match crane {
+    :sea => @sea_task
+    :land => @land_task
+  }
+}
+
+fn Director.set_task(edit self, crane: Side, task: Task?) {
+  match crane {
+    :sea => @sea_task = task
+    :land => @land_task = task
+  }
+}
+
+fn Director.rest(edit self, crane: Side, position: Int) {
+  @set_task(crane, none)
+  @track.grant(crane, Range.at(position))
+}
+
+fn Director.choose_order(self) -> Order? {
+  Plan { crane, lift, .. } = try @first_plan()
+  range = @granted(crane).including(@position(lift.from)).including(@position(lift.to))
+  if @track.is_free(crane, range) { Order { crane, task: :lift(lift), range } } else { none }
+}
+
+// Returns the plan that goes first, among those of the cranes that are at rest.
+fn Director.first_plan(self) -> Plan? {
+  sea = @plan(:sea) else return @plan(:land)
+  land = @plan(:land) else return sea
+  if land.rank < sea.rank { land } else { sea }
+}
+
+fn Director.plan(self, crane: Side) -> Plan? {
+  if @task(crane) is none { planner.plan(@yard, crane) } else { none }
+}

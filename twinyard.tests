@@ -34,3 +34,75 @@ test "a bad layout or impossible stock is refused" {
   expect stocked(usual, [(0, [1]), (5, [1])]) fails :duplicate_container
   expect stocked(tiny, [(0, [1, 2]), (1, [3, 4])]) fails :block_full
 }
+
+fn place_name(place: Place) -> Text {
+  match place {
+    :stack(slot) => "{slot.bay}"
+    :transfer(side) => side.name
+  }
+}
+
+// Describes the next order, as in "sea: store 7 from sea to 0".
+fn Director.next(edit self) -> Text {
+  order = @next_order() else return "nothing"
+  match order.task {
+    :lift(lift) => {
+      route = "from {place_name(lift.from)} to {place_name(lift.to)}"
+      "{order.crane.name}: {lift.purpose.name} {lift.container_id} {route}"
+    }
+  }
+}
+
+// Finishes each order as soon as it's given, until there are no more.
+fn Director.run(edit self) -> List<Text> {
+  var done = List<Text>()
+  loop {
+    order = @next()
+    if order == "nothing" { return done }
+    done.push(order)
+    @finished(if order.starts_with("sea") { :sea } else { :land })
+  }
+}
+
+test "both cranes stack arrivals at once, each near its own end" {
+  var director = stocked(usual, [])
+  director.arrived(:land, box(1))
+  director.arrived(:sea, box(2))
+  expect director.next() == "land: store 1 from land to 9"
+  expect director.next() == "sea: store 2 from sea to 0"
+  expect director.next() == "nothing"
+  expect director.granted(:sea) == Range { low: -2, high: 0 }
+  expect director.granted(:land) == Range { low: 9, high: 11 }
+
+  director.finished(:sea)
+  expect director.ids(0) == [2] and director.ids(9).is_empty()
+  expect director.granted(:sea) == Range.at(0)
+}
+
+test "arrivals are stacked in order, up to the height limit" {
+  var director = stocked(usual, [])
+  for id in [4, 3, 2, 1] { director.arrived(:sea, box(id)) }
+  _ = director.run()
+  expect director.ids(0) == [4, 3, 2] and director.ids(1) == [1]
+}
+
+test "an arrival doesn't cover a container that's due sooner" {
+  var director = stocked(usual, [(0, [1]), (1, [9])])
+  director.arrived(:sea, box(5))
+  expect director.run() == ["sea: store 5 from sea to 1"]
+}
+
+test "a crane whose half is full uses the other half, and keeps the handover bays clear" {
+  var director = stocked(Layout { ..usual, tiers: 1 }, [(0, [1]), (1, [2]), (2, [3]), (3, [4])])
+  director.arrived(:sea, box(5))
+  expect director.run() == ["sea: store 5 from sea to 6"]
+}
+
+test "a report that can't be true is refused" {
+  var director = stocked(tiny, [(0, [1])])
+  director.arrived(:sea, box(2))
+  expect director.arrived(:land, box(each(1, 2))) fails :duplicate_container
+  director.arrived(:land, box(3))
+  expect director.arrived(:sea, box(4)) fails :block_full
+  expect director.finished(each(Side.all)) fails :no_order
+}

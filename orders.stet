@@ -1,0 +1,16 @@
+// What the director tells the cranes to do.
+
+import ./layout { Place, Side }
+import ./track { Range }
+
+// Why a container is being moved.
+pub type Purpose =
+  | store  // It has arrived, and goes into the block.
+
+// Go to `from`, pick up the container there, carry it to `to` and set it down.
+pub data Lift { purpose: Purpose, container_id: Int, from: Place, to: Place }
+
+pub type Task = | lift(Lift)
+
+// The crane has to stay inside `range` until it has finished the task.
+pub data Order { crane: Side, task: Task, range: Range }

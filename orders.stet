@@ -10,7 +10,9 @@ pub type Purpose =
 // Go to `from`, pick up the container there, carry it to `to` and set it down.
 pub data Lift { purpose: Purpose, container_id: Int, from: Place, to: Place }
 
-pub type Task = | lift(Lift)
+pub type Task =
+  | lift(Lift)
+  | give_way(Int)  // Travel to this position, to let the other crane in.
 
 // The crane has to stay inside `range` until it has finished the task.
 pub data Order { crane: Side, task: Task, range: Range }

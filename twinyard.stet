@@ -28,6 +28,7 @@ export fn Director.finished(edit self, crane: Side) fails Problem {
       @yard.finish(lift)
       @rest(crane, @yard.layout.position(lift.to))
     }
+    :give_way(position) => @rest(crane, position)
   }
 }
 
@@ -76,7 +77,14 @@ fn Director.rest(edit self, crane: Side, position: Int) {
 fn Director.choose_order(self) -> Order? {
   Plan { crane, lift, .. } = try @first_plan()
   range = @granted(crane).including(@position(lift.from)).including(@position(lift.to))
-  if @track.is_free(crane, range) { Order { crane, task: :lift(lift), range } } else { none }
+  if @track.is_free(crane, range) { return Order { crane, task: :lift(lift), range } }
+
+  // The other crane is in the way. If it's busy, the plans are compared again once it has finished.
+  other = crane.other()
+  if @task(other) is not none { return none }
+
+  refuge = @track.refuge(other, range)
+  Order { crane: other, task: :give_way(refuge), range: @granted(other).including(refuge) }
 }
 
 // Returns the plan that goes first, among those of the cranes that are at rest.

@@ -50,6 +50,7 @@ fn Director.next(edit self) -> Text {
       route = "from {place_name(lift.from)} to {place_name(lift.to)}"
       "{order.crane.name}: {lift.purpose.name} {lift.container_id} {route}"
     }
+    :give_way(position) => "{order.crane.name}: give way to {position}"
   }
 }
 
@@ -105,4 +106,33 @@ test "a report that can't be true is refused" {
   director.arrived(:land, box(3))
   expect director.arrived(:sea, box(4)) fails :block_full
   expect director.finished(each(Side.all)) fails :no_order
+}
+
+// Every bay but 5 and 6 is full, so both cranes have to work there.
+fn crowded() -> Director {
+  stocked(Layout { ..usual, tiers: 1 }, [0, 1, 2, 3, 4, 7, 8, 9].map(bay => (bay, [100 + bay])))
+}
+
+test "a crane waits for a busy one, which then gives way" {
+  var director = crowded()
+  director.arrived(:land, box(1))
+  director.arrived(:sea, box(2))
+  expect director.next() == "land: store 1 from land to 6"
+  expect director.next() == "nothing"
+
+  director.finished(:land)
+  expect director.next() == "land: give way to 7"
+  expect director.granted(:land) == Range { low: 6, high: 7 }
+  expect director.next() == "nothing"
+
+  director.finished(:land)
+  expect director.next() == "sea: store 2 from sea to 5"
+}
+
+test "when both cranes want the same track, the older work goes first" {
+  var director = crowded()
+  director.arrived(:sea, box(1))
+  director.arrived(:land, box(2))
+  expect director.run()
+    == ["sea: store 1 from sea to 6", "sea: give way to 3", "land: store 2 from land to 5"]
 }

@@ -11,11 +11,36 @@ const cost_of_clogging = 60  // A container that's left in a handover bay slows 
 // A container that needs somewhere to go.
 pub data Load { crane: Side, container: Container, from: Place }
 
-// Returns the best stack that has room.
-pub fn best_place(yard: Yard, load: Load) -> Slot? {
+// A stack is harmless if it has room, and holds no requested container.
+fn is_harmless(yard: Yard, stack: Stack) -> Bool { yard.has_room(stack) and not stack.is_wanted() }
+
+pub fn has_harmless_place(yard: Yard) -> Bool {
+  yard.stacks.any((_, stack) => is_harmless(yard, stack))
+}
+
+// Returns a stack for a container that has arrived or is in the way. It's a harmless one if the
+// block has any, however far away that is.
+pub fn resting_place(yard: Yard, load: Load) -> Slot? {
+  best_harmless_place(yard, load) else least_harmful_place(yard, load)
+}
+
+// Returns the stack with room whose requests will be served last.
+fn least_harmful_place(yard: Yard, load: Load) -> Slot? {
+  var best: Slot? = none, best_ticket = 0
+  for slot, stack in yard.stacks {
+    if not yard.has_room(stack) or load.from == :stack(slot) { continue }
+
+    pickup = stack.oldest_pickup() else continue
+    if best is none or pickup.ticket > best_ticket { (best, best_ticket) = (slot, pickup.ticket) }
+  }
+
+  best
+}
+
+fn best_harmless_place(yard: Yard, load: Load) -> Slot? {
   var best: Slot? = none, best_rank = (0, 0)
   for slot, stack in yard.stacks {
-    if stack.height() >= yard.layout.tiers { continue }
+    if not is_harmless(yard, stack) { continue }
 
     rank = rank_place(yard, load, slot, stack)
     if best is none or rank < best_rank { (best, best_rank) = (slot, rank) }

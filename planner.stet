@@ -1,23 +1,68 @@
 // Decides which lift each crane should make next. Sharing the track is left to the director.
 
-import ./layout { Side }
-import ./orders { Lift }
+import ./layout { Place, Side, Slot }
+import ./orders { Lift, Purpose }
 import ./placement { Load }
-import ./yard { Yard }
+import ./yard { Stack, Yard }
 
 // When both cranes have a plan, the one with the lower rank goes first.
 pub data Plan { crane: Side, lift: Lift, rank: Int }
 
+// The next step of some work, before a destination has been chosen.
+data Job { load: Load, purpose: Purpose, rank: Int }
+
 pub fn plan(yard: Yard, crane: Side) -> Plan? {
-  arrival = try yard.queue(crane).first()
-  load = Load { crane, container: arrival.container, from: :transfer(crane) }
-  slot = try placement.best_place(yard, load)
-  lift = Lift {
-    purpose: :store,
-    container_id: load.container.id,
-    from: load.from,
-    to: :stack(slot),
+  Job { load, purpose, rank } = try next_job(yard, crane)
+  to = try destination(yard, load, purpose)
+  Plan { crane, lift: Lift { purpose, container_id: load.container.id, from: load.from, to }, rank }
+}
+
+// Returns the oldest job that a crane can start.
+fn next_job(yard: Yard, crane: Side) -> Job? {
+  jobs = waiting_jobs(yard)
+  oldest = try jobs.min_by(job => job.rank)
+  if oldest.load.crane == crane { return oldest }
+
+  // Only the oldest job may bury a requested container, and the others wait for a harmless place.
+  // Otherwise two cranes could go on burying each other's containers forever.
+  has_place = placement.has_harmless_place(yard)
+  jobs
+    .filter(job => job.load.crane == crane and (has_place or job.purpose is :deliver))
+    .min_by(job => job.rank)
+}
+
+// Returns a job for each end that has an arrival, and for each stack that has a request.
+fn waiting_jobs(yard: Yard) -> List<Job> {
+  yard.stacks.filter_map((slot, stack) => pickup_job(slot, stack))
+    + Side.all.filter_map(side => arrival_job(yard, side))
+}
+
+fn arrival_job(yard: Yard, side: Side) -> Job? {
+  arrival = try yard.queue(side).first()
+  load = Load { crane: side, container: arrival.entry.container, from: :transfer(side) }
+  Job { load, purpose: :store, rank: arrival.ticket }
+}
+
+// Whatever is on top has to move first, so it takes the rank of the stack's oldest request. If it's
+// requested too, it goes on its own way out, and isn't just put aside.
+fn pickup_job(slot: Slot, stack: Stack) -> Job? {
+  oldest = try stack.oldest_pickup()
+  top = try stack.entries.last()
+  (crane, purpose) = match top.pickup {
+    some(pickup) => (pickup.side, Purpose.deliver)
+    none => (oldest.side, Purpose.dig)
   }
 
-  Plan { crane, lift, rank: arrival.ticket }
+  Job {
+    load: Load { crane, container: top.container, from: :stack(slot) },
+    purpose,
+    rank: oldest.ticket,
+  }
+}
+
+fn destination(yard: Yard, load: Load, purpose: Purpose) -> Place? {
+  match purpose {
+    :store | :dig => :stack(try placement.resting_place(yard, load))
+    :deliver => :transfer(load.crane)
+  }
 }

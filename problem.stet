@@ -5,5 +5,7 @@ pub table Problem     | message: Str {
   stack_full          | "the stack is at its height limit"
   block_full          | "the block has no room left, beyond what digging needs"
   duplicate_container | "a container with that id is already in the yard"
+  unknown_container   | "no container with that id is in the yard"
+  already_requested   | "that container has already been requested"
   no_order            | "the crane has no order"
 }

@@ -21,6 +21,11 @@ export fn Director.arrived(edit self, side: Side, container: Container) fails Pr
   @yard.arrive(side, container)
 }
 
+// Reports that a ship or a truck wants a container at one end of the block.
+export fn Director.requested(edit self, side: Side, container_id: Int) fails Problem {
+  @yard.request(side, container_id)
+}
+
 // Reports that a crane has carried out its order, and is at rest where that ended.
 export fn Director.finished(edit self, crane: Side) fails Problem {
   match @task(crane) else fail :no_order {
@@ -49,7 +54,7 @@ export fn Director.position(self, place: Place) -> Int { @yard.layout.position(p
 // Returns a stack's containers, from the ground up.
 export fn Director.stack(self, slot: Slot) -> List<Container> fails Problem {
   stack = @yard.stacks.get(slot) else fail :no_such_stack
-  stack.containers
+  stack.entries.map(entry => entry.container)
 }
 
 // Returns a problem in words.

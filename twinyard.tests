@@ -136,3 +136,59 @@ test "when both cranes want the same track, the older work goes first" {
   expect director.run()
     == ["sea: store 1 from sea to 6", "sea: give way to 3", "land: store 2 from land to 5"]
 }
+
+test "a covered container is dug out, and then delivered" {
+  var director = stocked(usual, [(8, [1, 2, 3])])
+  director.requested(:land, 1)
+  expect director.run()
+    == ["land: dig 3 from 8 to 7", "land: dig 2 from 8 to 7", "land: deliver 1 from 8 to land"]
+
+  expect director.requested(:land, 1) fails :unknown_container
+}
+
+test "a requested container that covers another is delivered, and not put aside" {
+  var director = stocked(usual, [(8, [1, 2]), (9, [3])])
+  for id in [1, 3, 2] { director.requested(:land, id) }
+  expect director.run() == [
+    "land: deliver 2 from 8 to land",
+    "land: deliver 1 from 8 to land",
+    "land: deliver 3 from 9 to land",
+  ]
+}
+
+test "a container can be requested before it's stacked, but only once" {
+  var director = stocked(usual, [])
+  director.arrived(:land, box(1))
+  director.requested(:land, 1)
+  expect director.requested(each(Side.all), 1) fails :already_requested
+  expect director.run() == ["land: store 1 from land to 9", "land: deliver 1 from 9 to land"]
+}
+
+test "digging crosses the whole block to avoid burying a requested container" {
+  var director = stocked(Layout { ..usual, bays: 4 }, [(3, [1, 2]), (2, [3]), (1, [4])])
+  for id in [1, 3, 4] { director.requested(:land, id) }
+  expect director.next() == "land: dig 2 from 3 to 0"
+}
+
+test "with no harmless place, digging buries the request that will be served last" {
+  var director = stocked(Layout { ..usual, bays: 3 }, [(2, [1, 2]), (1, [3]), (0, [4])])
+  for id in [1, 3, 4] { director.requested(:land, id) }
+  expect director.next() == "land: dig 2 from 2 to 0"
+}
+
+test "younger work waits for a harmless place" {
+  var director = stocked(Layout { ..usual, bays: 2 }, [(0, [1]), (1, [2, 3])])
+  director.requested(:sea, 1)
+  director.requested(:land, 2)
+  expect planner.plan(director.yard, :land) is none
+  expect director.run()
+    == ["sea: deliver 1 from 0 to sea", "land: dig 3 from 1 to 0", "land: deliver 2 from 1 to land"]
+}
+
+test "the bottom of a full stack can be dug out of a full block" {
+  var director = stocked(Layout { ..usual, bays: 2 }, [(0, [1, 2, 3]), (1, [4])])
+  expect director.arrived(:sea, box(5)) fails :block_full
+  director.requested(:sea, 1)
+  _ = director.run()
+  expect director.ids(0).is_empty() and director.ids(1) == [4, 3, 2]
+}

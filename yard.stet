@@ -12,16 +12,29 @@ pub data Container {
 // A container that's already in the block when the director starts.
 pub data Stock { container: Container, slot: Slot }
 
+// A request for a container. Tickets number requests and arrivals in the order they were reported.
+pub data Pickup { side: Side, ticket: Int }
+
+// A container in the yard, and the request for it if there is one.
+pub data Entry { container: Container, pickup: Pickup? = none }
+
+// A container that's waiting at a transfer point.
+pub data Arrival { entry: Entry, ticket: Int }
+
 // The containers at one slot, from the ground up.
-pub data Stack { containers: List<Container> = [] }
+pub data Stack { entries: List<Entry> = [] }
 
-pub fn Stack.height(self) -> Int { @containers.size }
+pub fn Stack.height(self) -> Int { @entries.size }
 
-pub fn Stack.soonest_due(self) -> Int? { @containers.min_by(container => container.due)?.due }
+pub fn Stack.soonest_due(self) -> Int? {
+  @entries.min_by(entry => entry.container.due)?.container.due
+}
 
-// A container that's waiting at a transfer point. Tickets number the work in the order that it was
-// reported.
-pub data Arrival { container: Container, ticket: Int }
+pub fn Stack.is_wanted(self) -> Bool { @entries.any(entry => entry.pickup is not none) }
+
+pub fn Stack.oldest_pickup(self) -> Pickup? {
+  @entries.filter_map(entry => entry.pickup).min_by(pickup => pickup.ticket)
+}
 
 // A container stays where it was until its lift is finished.
 pub type Yard {
@@ -49,7 +62,7 @@ pub fn Yard.new(layout: ValidLayout, stock: [Stock]) -> Yard fails Problem {
     if stack.height() >= layout.tiers { fail :stack_full }
     if ids.has(item.container.id) { fail :duplicate_container }
     ids.add(item.container.id)
-    stack.containers.push(item.container)
+    stack.entries.push(Entry { container: item.container })
   }
 
   if stock.size > layout.capacity() { fail :block_full }
@@ -65,12 +78,14 @@ pub fn Yard.queue(self, side: Side) -> [Arrival] {
 }
 
 // Returns the only container that can be lifted from a place.
-pub fn Yard.top(self, place: Place) -> Container? {
+pub fn Yard.top(self, place: Place) -> Entry? {
   match place {
-    :stack(slot) => (try @stacks.get(slot)).containers.last()
-    :transfer(side) => @queue(side).first()?.container
+    :stack(slot) => (try @stacks.get(slot)).entries.last()
+    :transfer(side) => @queue(side).first()?.entry
   }
 }
+
+pub fn Yard.has_room(self, stack: Stack) -> Bool { stack.height() < @layout.tiers }
 
 pub fn Yard.count(self) -> Int {
   var count = @sea_queue.size + @land_queue.size
@@ -78,16 +93,28 @@ pub fn Yard.count(self) -> Int {
   count
 }
 
-fn Yard.has(self, id: Int) -> Bool {
-  @stacks.any((_, stack) => stack.containers.any(container => container.id == id))
-    or Side.all.any(side => @queue(side).any(arrival => arrival.container.id == id))
+// Returns where a container is, and its index in that stack or queue.
+fn Yard.find(self, id: Int) -> (Place, Int)? {
+  for slot, stack in @stacks {
+    if stack.entries.find_where(entry => entry.container.id == id) is some(index) {
+      return (:stack(slot), index)
+    }
+  }
+
+  for side in Side.all {
+    if @queue(side).find_where(arrival => arrival.entry.container.id == id) is some(index) {
+      return (:transfer(side), index)
+    }
+  }
+
+  none
 }
 
 pub fn Yard.arrive(edit self, side: Side, container: Container) fails Problem {
-  if @has(container.id) { fail :duplicate_container }
+  if @find(container.id) is not none { fail :duplicate_container }
   if @count() >= @layout.capacity() { fail :block_full }
 
-  arrival = Arrival { container, ticket: @tickets_issued }
+  arrival = Arrival { entry: Entry { container }, ticket: @tickets_issued }
   @tickets_issued += 1
   match side {
     :sea => @sea_queue.push(arrival)
@@ -95,13 +122,30 @@ pub fn Yard.arrive(edit self, side: Side, container: Container) fails Problem {
   }
 }
 
+pub fn Yard.request(edit self, side: Side, id: Int) fails Problem {
+  (place, index) = @find(id) else fail :unknown_container
+  pickup = Pickup { side, ticket: @tickets_issued }
+  match place {
+    :stack(slot) => @stacks[slot].entries[index].request(pickup)
+    :transfer(:sea) => @sea_queue[index].entry.request(pickup)
+    :transfer(:land) => @land_queue[index].entry.request(pickup)
+  }
+
+  @tickets_issued += 1
+}
+
+fn Entry.request(edit self, pickup: Pickup) fails Problem {
+  if @pickup is not none { fail :already_requested }
+  @pickup = pickup
+}
+
 pub fn Yard.finish(edit self, lift: Lift) {
-  container = @top(lift.from) else panic("a lift's container stays on top until it's moved")
+  entry = @top(lift.from) else panic("a lift's container stays on top until it's moved")
   match lift.from {
-    :stack(slot) => _ = @stacks[slot].containers.pop()
+    :stack(slot) => _ = @stacks[slot].entries.pop()
     :transfer(:sea) => _ = @sea_queue.remove(0)
     :transfer(:land) => _ = @land_queue.remove(0)
   }
 
-  if lift.to is :stack(slot) { @stacks[slot].containers.push(container) }
+  if lift.to is :stack(slot) { @stacks[slot].entries.push(entry) }
 }

@@ -1,0 +1,247 @@
+// Plays the simulator, with random reports, and holds each order to the rules in NOTES.md. The
+// model keeps its own picture of the yard, and calls nothing of the library's but its exports.
+
+import random
+import ../layout { Layout, Place, Side, Slot }
+import ../orders { Lift, Order }
+import ../track { Range }
+import ../twinyard { Director }
+import ../yard { Container }
+
+// Small blocks fill up quickly, and keep the cranes in each other's way.
+type Few = Int where 1 <= it <= 3
+type Bays = Int where 1 <= it <= 9
+type Pick = Int where 0 <= it < 100
+
+type Step = arrive(Side, Pick) | request(Side, Pick) | finish(Side) | dispatch
+
+type Model {
+  director: Director,
+  layout: Layout,
+  piles: Map<Place, List<Container>>,  // Each pile's last container is the one that can be lifted.
+  requests: Map<Int, Side> = Map(),
+  positions: Map<Side, Int>,
+  orders: Map<Side, Order> = Map(),
+  next_id: Int = 0,
+}
+
+fn Model.new(layout: Layout) -> Model {
+  var piles = Map<Place, List<Container>>()
+  for side in Side.all { piles[:transfer(side)] = [] }
+  for bay in 0..layout.bays {
+    for row in 0..layout.rows { piles[:stack(Slot { bay, row })] = [] }
+  }
+
+  var positions = Map<Side, Int>()
+  for side in Side.all { positions[side] = position(layout, :transfer(side)) }
+  Model { director: Director.new(layout, []), layout, piles, positions }
+}
+
+fn position(layout: Layout, place: Place) -> Int {
+  match place {
+    :stack(slot) => slot.bay
+    :transfer(:sea) => -layout.safety_gap
+    :transfer(:land) => layout.bays - 1 + layout.safety_gap
+  }
+}
+
+fn Model.containers(self) -> List<Container> { @piles.values().flat_map(pile => pile) }
+
+fn Model.holds_request(self, place: Place) -> Bool {
+  @piles[place].any(container => @requests.has(container.id))
+}
+
+fn Model.has_work(self) -> Bool {
+  not @requests.is_empty() or Side.all.any(side => not @piles[:transfer(side)].is_empty())
+}
+
+fn Model.has_harmless_place(self) -> Bool {
+  @piles.any((place, pile) => {
+    place is :stack(_) and pile.size < @layout.tiers and not @holds_request(place)
+  })
+}
+
+fn Model.range(self, crane: Side) -> Range {
+  @orders.get(crane)?.range else Range { low: @positions[crane], high: @positions[crane] }
+}
+
+fn Model.apply(edit self, step: Step) {
+  match step {
+    :arrive(side, due) => @arrive(side, Container { id: @next_id, due })
+    :request(side, pick) => @request(side, pick)
+    :finish(crane) => @finish(crane)
+    :dispatch => @dispatch()
+  }
+
+  for crane in Side.all { expect @director.granted(crane) == @range(crane) }
+  expect @range(:land).low - @range(:sea).high >= @layout.safety_gap
+  for place, pile in @piles {
+    if place is :stack(slot) {
+      expect @director.stack(slot) == pile and pile.size <= @layout.tiers
+    }
+  }
+}
+
+fn Model.arrive(edit self, side: Side, container: Container) {
+  free = @layout.bays * @layout.rows * @layout.tiers - @containers().size
+  if free < @layout.tiers {
+    expect @director.arrived(side, container) fails :block_full
+    return
+  }
+
+  @director.arrived(side, container)
+  @piles[:transfer(side)].insert(0, container)
+  @next_id += 1
+}
+
+fn Model.request(edit self, side: Side, pick: Int) {
+  containers = @containers()
+  if containers.is_empty() { return }
+
+  id = containers[pick % containers.size].id
+  if @requests.has(id) {
+    expect @director.requested(side, id) fails :already_requested
+    return
+  }
+
+  @director.requested(side, id)
+  @requests[id] = side
+}
+
+fn Model.finish(edit self, crane: Side) {
+  order = @orders.swap_remove(crane) else {
+    expect @director.finished(crane) fails :no_order
+    return
+  }
+
+  @director.finished(crane)
+  match order.task {
+    :give_way(to) => @positions[crane] = to
+    :lift(lift) => {
+      @move(crane, lift)
+      @positions[crane] = position(@layout, lift.to)
+    }
+  }
+}
+
+fn Model.move(edit self, crane: Side, lift: Lift) {
+  container = @piles[lift.from].pop() else panic("there's nothing to lift")
+  expect container.id == lift.container_id
+  match lift.to {
+    :stack(_) => @piles[lift.to].push(container)
+    :transfer(side) => expect side == crane and @requests.swap_remove(container.id) == side
+  }
+}
+
+fn Model.dispatch(edit self) {
+  while @director.next_order() is some(order) {
+    @check(order)
+    @orders[order.crane] = order
+  }
+
+  expect not @orders.is_empty() or not @has_work()
+}
+
+fn Model.check(self, order: Order) {
+  expect not @orders.has(order.crane)
+
+  var stops: List<Int> = [@positions[order.crane]]
+  match order.task {
+    :give_way(to) => stops.push(to)
+    :lift(lift) => {
+      @check_lift(lift)
+      stops.extend([position(@layout, lift.from), position(@layout, lift.to)])
+    }
+  }
+
+  expect stops.min() == order.range.low and stops.max() == order.range.high
+  expect position(@layout, :transfer(:sea)) <= order.range.low
+  expect order.range.high <= position(@layout, :transfer(:land))
+}
+
+fn Model.check_lift(self, lift: Lift) {
+  expect lift.from != lift.to and @piles[lift.from].last()?.id == lift.container_id
+  expect not @buries_needlessly(lift)
+  match lift.purpose {
+    :store => expect lift.from is :transfer(_)
+    :dig => expect @holds_request(lift.from) and not @requests.has(lift.container_id)
+    :deliver => expect lift.to is :transfer(_)
+  }
+}
+
+fn Model.buries_needlessly(self, lift: Lift) -> Bool {
+  lift.to is :stack(_) and @holds_request(lift.to) and @has_harmless_place()
+}
+
+// With no more reports, the cranes have to get all of the work done, and then stop.
+fn Model.drain(edit self, edit rng: random.Rng) {
+  // Each container may have to be stored, dug out from the bottom of a stack, handed over and
+  // delivered, and the other crane may have to give way for each of those lifts.
+  var orders_left = 2 + 2 * @containers().size * (@layout.tiers + 2)
+  @apply(:dispatch)
+  while rng.choice(@orders.keys()) is some(crane) {
+    expect orders_left > 0
+    orders_left -= 1
+    @apply(:finish(crane))
+    @apply(:dispatch)
+  }
+
+  expect not @has_work()
+}
+
+fn small_layout(bays: Bays, rows: Few, tiers: Int, safety_gap: Few, handover_bays: Few) -> Layout {
+  Layout { bays, rows, tiers, safety_gap, handover_bays: min(handover_bays, bays) }
+}
+
+test "any reports keep the rules" (
+  bays: Bays,
+  rows: Few,
+  tiers: Few,
+  gap: Few,
+  handover: Few,
+  steps: List<Step>,
+  seed: u64,
+) {
+  var model = Model.new(small_layout(bays, rows, tiers, gap, handover)), rng = random.new(seed)
+  for step in steps { model.apply(step) }
+  model.drain(edit rng)
+}
+
+// Generated lists are too short to fill a block. These runs have spells with different mixes of
+// arrivals and requests, so that it fills, empties and is swamped with requests.
+test "long runs keep the rules" {
+  var rng = random.new(each(0..150))
+  var model = Model.new(
+    small_layout(
+      1 + rng.below(9),
+      1 + rng.below(3),
+      1 + rng.below(5),
+      1 + rng.below(3),
+      1 + rng.below(3),
+    )
+  )
+
+  for _ in 0..6 {
+    arrivals = rng.below(60)
+    requests = rng.below(30)
+    for _ in 0..100 {
+      side = if rng.below(2) == 0 { Side.sea } else { Side.land }
+      roll = rng.below(100)
+      model.apply(
+        if roll < arrivals {
+          :arrive(side, rng.below(100))
+        } else if roll < arrivals + requests {
+          :request(side, rng.below(100))
+        } else {
+          :finish(side)
+        }
+      )
+
+      if rng.below(4) > 0 { model.apply(:dispatch) }
+    }
+
+    if rng.below(2) == 0 { model.drain(edit rng) }
+  }
+
+  model.drain(edit rng)
+}

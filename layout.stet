@@ -71,6 +71,12 @@ pub fn Layout.half(self, bay: Int) -> Side? {
   if bay < first { :sea } else if bay < first + @handover_bays { none } else { :land }
 }
 
+pub fn Layout.is_handover(self, slot: Slot) -> Bool {
+  require @is_valid()
+
+  @half(slot.bay) is none
+}
+
 // Returns how many containers the block takes. It keeps just enough room to dig out the bottom of a
 // full stack.
 pub fn Layout.capacity(self) -> Int {

@@ -5,9 +5,10 @@ import ./track { Range }
 
 // Why a container is being moved.
 pub type Purpose =
-  | store    // It has arrived, and goes into the block.
-  | dig      // It covers a requested container.
-  | deliver  // It's requested, and goes out to its ship or truck.
+  | store      // It has arrived, and goes into the block.
+  | dig        // It covers a requested container.
+  | hand_over  // It's requested at the other end, and goes to a handover bay for the other crane.
+  | deliver    // It's requested, and goes out to its ship or truck.
 
 // Go to `from`, pick up the container there, carry it to `to` and set it down.
 pub data Lift { purpose: Purpose, container_id: Int, from: Place, to: Place }

@@ -18,10 +18,19 @@ pub fn has_harmless_place(yard: Yard) -> Bool {
   yard.stacks.any((_, stack) => is_harmless(yard, stack))
 }
 
+pub fn has_handover_place(yard: Yard) -> Bool {
+  yard.stacks.any((slot, stack) => yard.layout.is_handover(slot) and is_harmless(yard, stack))
+}
+
+// Returns a harmless stack in the handover bays.
+pub fn handover_place(yard: Yard, load: Load) -> Slot? {
+  best_harmless_place(yard, load, (slot, _) => yard.layout.is_handover(slot))
+}
+
 // Returns a stack for a container that has arrived or is in the way. It's a harmless one if the
 // block has any, however far away that is.
 pub fn resting_place(yard: Yard, load: Load) -> Slot? {
-  best_harmless_place(yard, load) else least_harmful_place(yard, load)
+  best_harmless_place(yard, load, (_, _) => true) else least_harmful_place(yard, load)
 }
 
 // Returns the stack with room whose requests will be served last.
@@ -37,10 +46,10 @@ fn least_harmful_place(yard: Yard, load: Load) -> Slot? {
   best
 }
 
-fn best_harmless_place(yard: Yard, load: Load) -> Slot? {
+fn best_harmless_place(yard: Yard, load: Load, suits: fn(Slot, Stack) -> Bool) -> Slot? {
   var best: Slot? = none, best_rank = (0, 0)
   for slot, stack in yard.stacks {
-    if not is_harmless(yard, stack) { continue }
+    if not is_harmless(yard, stack) or not suits(slot, stack) { continue }
 
     rank = rank_place(yard, load, slot, stack)
     if best is none or rank < best_rank { (best, best_rank) = (slot, rank) }

@@ -33,7 +33,8 @@ fn next_job(yard: Yard, crane: Side) -> Job? {
 
 // Returns a job for each end that has an arrival, and for each stack that has a request.
 fn waiting_jobs(yard: Yard) -> List<Job> {
-  yard.stacks.filter_map((slot, stack) => pickup_job(slot, stack))
+  can_hand_over = placement.has_handover_place(yard)
+  yard.stacks.filter_map((slot, stack) => pickup_job(yard, slot, stack, can_hand_over))
     + Side.all.filter_map(side => arrival_job(yard, side))
 }
 
@@ -45,12 +46,18 @@ fn arrival_job(yard: Yard, side: Side) -> Job? {
 
 // Whatever is on top has to move first, so it takes the rank of the stack's oldest request. If it's
 // requested too, it goes on its own way out, and isn't just put aside.
-fn pickup_job(slot: Slot, stack: Stack) -> Job? {
+fn pickup_job(yard: Yard, slot: Slot, stack: Stack, can_hand_over: Bool) -> Job? {
   oldest = try stack.oldest_pickup()
   top = try stack.entries.last()
+  half = yard.layout.half(slot.bay)
   (crane, purpose) = match top.pickup {
+    none => (half else oldest.side, Purpose.dig)
+    some(pickup) if half == pickup.side.other() and can_hand_over => {
+      (pickup.side.other(), Purpose.hand_over)
+    }
+    // Without a handover place, a crane fetches from the other half. Waiting for one could take
+    // forever, since the handover bays of a crowded block are full of stored containers.
     some(pickup) => (pickup.side, Purpose.deliver)
-    none => (oldest.side, Purpose.dig)
   }
 
   Job {
@@ -63,6 +70,7 @@ fn pickup_job(slot: Slot, stack: Stack) -> Job? {
 fn destination(yard: Yard, load: Load, purpose: Purpose) -> Place? {
   match purpose {
     :store | :dig => :stack(try placement.resting_place(yard, load))
+    :hand_over => :stack(try placement.handover_place(yard, load))
     :deliver => :transfer(load.crane)
   }
 }

@@ -192,3 +192,40 @@ test "the bottom of a full stack can be dug out of a full block" {
   _ = director.run()
   expect director.ids(0).is_empty() and director.ids(1) == [4, 3, 2]
 }
+
+test "a container in the far half is dug out by the crane there, and handed over" {
+  var director = stocked(usual, [(1, [1, 2])])
+  director.requested(:land, 1)
+  expect director.run() == [
+    "sea: dig 2 from 1 to 0",
+    "sea: hand_over 1 from 1 to 4",
+    "sea: give way to 2",
+    "land: deliver 1 from 4 to land",
+  ]
+}
+
+test "containers are handed over in both directions, in the order they were requested" {
+  var director = stocked(usual, [(0, [1]), (9, [2])])
+  director.requested(:land, 1)
+  director.requested(:sea, 2)
+  expect director.run() == [
+    "sea: hand_over 1 from 0 to 4",
+    "sea: give way to 2",
+    "land: deliver 1 from 4 to land",
+    "land: hand_over 2 from 9 to 5",
+    "land: give way to 7",
+    "sea: deliver 2 from 5 to sea",
+  ]
+}
+
+test "a handover doesn't bury another requested container" {
+  var director = stocked(usual, [(0, [1]), (4, [2])])
+  for id in [1, 2] { director.requested(:land, id) }
+  expect director.next() == "sea: hand_over 1 from 0 to 5"
+}
+
+test "when the handover bays are full, a crane fetches from the far half" {
+  var director = stocked(Layout { ..usual, tiers: 1 }, [(0, [1]), (4, [2]), (5, [3])])
+  director.requested(:land, 1)
+  expect director.run() == ["land: deliver 1 from 0 to land"]
+}

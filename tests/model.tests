@@ -165,8 +165,18 @@ fn Model.check_lift(self, lift: Lift) {
   match lift.purpose {
     :store => expect lift.from is :transfer(_)
     :dig => expect @holds_request(lift.from) and not @requests.has(lift.container_id)
+    :hand_over => {
+      expect @requests.has(lift.container_id) and not @holds_request(lift.to)
+      expect lift.to is :stack(slot) and @is_handover(slot)
+    }
     :deliver => expect lift.to is :transfer(_)
   }
+}
+
+// If the bays that are left can't be shared evenly, the land half has one more.
+fn Model.is_handover(self, slot: Slot) -> Bool {
+  sea_bays = (@layout.bays - @layout.handover_bays) / 2
+  sea_bays <= slot.bay < sea_bays + @layout.handover_bays
 }
 
 fn Model.buries_needlessly(self, lift: Lift) -> Bool {

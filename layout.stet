@@ -77,6 +77,13 @@ pub fn Layout.is_handover(self, slot: Slot) -> Bool {
   @half(slot.bay) is none
 }
 
+// Returns the end that a bay is nearer to. A bay in the very middle goes to the sea.
+pub fn Layout.nearer_side(self, bay: Int) -> Side {
+  require @is_valid()
+
+  if bay <= (@bays - 1) / 2 { :sea } else { :land }
+}
+
 // Returns how many containers the block takes. It keeps just enough room to dig out the bottom of a
 // full stack.
 pub fn Layout.capacity(self) -> Int {

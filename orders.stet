@@ -9,6 +9,7 @@ pub type Purpose =
   | dig        // It covers a requested container.
   | hand_over  // It's requested at the other end, and goes to a handover bay for the other crane.
   | deliver    // It's requested, and goes out to its ship or truck.
+  | tidy       // It covers a container that's due sooner, and there's no real work to do.
 
 // Go to `from`, pick up the container there, carry it to `to` and set it down.
 pub data Lift { purpose: Purpose, container_id: Int, from: Place, to: Place }

@@ -33,6 +33,25 @@ pub fn resting_place(yard: Yard, load: Load) -> Slot? {
   best_harmless_place(yard, load, (_, _) => true) else least_harmful_place(yard, load)
 }
 
+// Returns a stack for a container that covers one that's due at `covered_due`. It covers nothing
+// sooner than itself there, or failing that, the latest container that it can. Returns none if that
+// would be no improvement, which is why tidying comes to an end.
+pub fn tidy_place(yard: Yard, load: Load, covered_due: Int) -> Slot? {
+  var latest_due = covered_due
+  for slot, stack in yard.stacks {
+    if yard.has_room(stack) and not yard.layout.is_handover(slot) {
+      latest_due = max(latest_due, stack.soonest_due())
+    }
+  }
+
+  good_enough = min(load.container.due, latest_due)
+  if good_enough <= covered_due { return none }
+
+  best_harmless_place(yard, load, (slot, stack) => {
+    not yard.layout.is_handover(slot) and stack.soonest_due() >= good_enough
+  })
+}
+
 // Returns the stack with room whose requests will be served last.
 fn least_harmful_place(yard: Yard, load: Load) -> Slot? {
   var best: Slot? = none, best_ticket = 0
@@ -61,7 +80,7 @@ fn best_harmless_place(yard: Yard, load: Load, suits: fn(Slot, Stack) -> Bool) -
 // Lower is better. Of two stacks that cost the same, the one whose next container leaves first is
 // used, which keeps the other for a container that's due later.
 fn rank_place(yard: Yard, load: Load, slot: Slot, stack: Stack) -> (Int, Int) {
-  next_due = stack.soonest_due() else Int.max_value()
+  next_due = stack.soonest_due()
   travel = (yard.layout.position(load.from) - slot.bay).abs()
   covering = if next_due < load.container.due { cost_of_covering } else { 0 }
   zone = match yard.layout.half(slot.bay) {

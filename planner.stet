@@ -5,15 +5,17 @@ import ./orders { Lift, Purpose }
 import ./placement { Load }
 import ./yard { Stack, Yard }
 
-// When both cranes have a plan, the one with the lower rank goes first.
+// When both cranes have a plan, the one with the lower rank goes first. Real work is ranked by
+// its ticket, and tidying by when the covered container is due. The two are never planned together.
 pub data Plan { crane: Side, lift: Lift, rank: Int }
 
 // The next step of some work, before a destination has been chosen.
 data Job { load: Load, purpose: Purpose, rank: Int }
 
 pub fn plan(yard: Yard, crane: Side) -> Plan? {
-  Job { load, purpose, rank } = try next_job(yard, crane)
-  to = try destination(yard, load, purpose)
+  job = try if yard.has_work() { next_job(yard, crane) } else { next_tidy_job(yard, crane) }
+  to = try destination(yard, job)
+  Job { load, purpose, rank } = job
   Plan { crane, lift: Lift { purpose, container_id: load.container.id, from: load.from, to }, rank }
 }
 
@@ -67,10 +69,30 @@ fn pickup_job(yard: Yard, slot: Slot, stack: Stack, can_hand_over: Bool) -> Job?
   }
 }
 
-fn destination(yard: Yard, load: Load, purpose: Purpose) -> Place? {
-  match purpose {
+// Returns the job that uncovers the soonest container on a crane's side. If that job has no better
+// place for its load, nor has any later one.
+fn next_tidy_job(yard: Yard, crane: Side) -> Job? {
+  yard.stacks
+    .filter_map((slot, stack) => tidy_job(yard, crane, slot, stack))
+    .min_by(job => job.rank)
+}
+
+fn tidy_job(yard: Yard, crane: Side, slot: Slot, stack: Stack) -> Job? {
+  if yard.layout.nearer_side(slot.bay) != crane { return none }
+
+  container = (try stack.entries.last()).container
+  covered_due = stack.soonest_due()
+  if container.due <= covered_due { return none }
+
+  Job { load: Load { crane, container, from: :stack(slot) }, purpose: :tidy, rank: covered_due }
+}
+
+fn destination(yard: Yard, job: Job) -> Place? {
+  load = job.load
+  match job.purpose {
     :store | :dig => :stack(try placement.resting_place(yard, load))
     :hand_over => :stack(try placement.handover_place(yard, load))
     :deliver => :transfer(load.crane)
+    :tidy => :stack(try placement.tidy_place(yard, load, covered_due: job.rank))
   }
 }

@@ -26,8 +26,10 @@ pub data Stack { entries: List<Entry> = [] }
 
 pub fn Stack.height(self) -> Int { @entries.size }
 
-pub fn Stack.soonest_due(self) -> Int? {
-  @entries.min_by(entry => entry.container.due)?.container.due
+// Returns when the first of its containers is due. For an empty stack that's the end of time, since
+// anything can go there without covering a container that's due sooner.
+pub fn Stack.soonest_due(self) -> Int {
+  @entries.min_by(entry => entry.container.due)?.container.due else Int.max_value()
 }
 
 pub fn Stack.is_wanted(self) -> Bool { @entries.any(entry => entry.pickup is not none) }
@@ -86,6 +88,13 @@ pub fn Yard.top(self, place: Place) -> Entry? {
 }
 
 pub fn Yard.has_room(self, stack: Stack) -> Bool { stack.height() < @layout.tiers }
+
+// Returns whether any arrival or request is still to be served.
+pub fn Yard.has_work(self) -> Bool {
+  not @sea_queue.is_empty()
+    or not @land_queue.is_empty()
+    or @stacks.any((_, stack) => stack.is_wanted())
+}
 
 pub fn Yard.count(self) -> Int {
   var count = @sea_queue.size + @land_queue.size

@@ -170,7 +170,21 @@ fn Model.check_lift(self, lift: Lift) {
       expect lift.to is :stack(slot) and @is_handover(slot)
     }
     :deliver => expect lift.to is :transfer(_)
+    :tidy => expect not @has_work() and @is_improvement(lift.from, lift.to)
   }
+}
+
+// Returns whether moving a stack's top container helps to uncover one that's due sooner than it,
+// and sooner than all that it would then cover.
+fn Model.is_improvement(self, from: Place, to: Place) -> Bool {
+  :stack(slot) = to else return false
+  top = @piles[from].last() else return false
+  from is :stack(_)
+    and not @is_handover(slot)
+    and @piles[to].size < @layout.tiers
+    and @piles[from].any(
+      under => under.due < top.due and @piles[to].all(other => under.due < other.due)
+    )
 }
 
 // If the bays that are left can't be shared evenly, the land half has one more.
@@ -183,20 +197,26 @@ fn Model.buries_needlessly(self, lift: Lift) -> Bool {
   lift.to is :stack(_) and @holds_request(lift.to) and @has_harmless_place()
 }
 
-// With no more reports, the cranes have to get all of the work done, and then stop.
+// With no more reports, the cranes have to get all of the work done, tidy the block, and then stop.
 fn Model.drain(edit self, edit rng: random.Rng) {
   // Each container may have to be stored, dug out from the bottom of a stack, handed over and
   // delivered, and the other crane may have to give way for each of those lifts.
   var orders_left = 2 + 2 * @containers().size * (@layout.tiers + 2)
   @apply(:dispatch)
-  while rng.choice(@orders.keys()) is some(crane) {
-    expect orders_left > 0
-    orders_left -= 1
-    @apply(:finish(crane))
-    @apply(:dispatch)
-  }
+  while @has_work() { @finish_any(edit rng, edit orders_left) }
 
-  expect not @has_work()
+  // Each time that a container is tidied, it goes onto one that's due later.
+  orders_left = 2 + 2 * @containers().size * @containers().size
+  while not @orders.is_empty() { @finish_any(edit rng, edit orders_left) }
+
+  expect not @piles.any((from, _) => @piles.any((to, _) => @is_improvement(from, to)))
+}
+
+fn Model.finish_any(edit self, edit rng: random.Rng, edit orders_left: Int) {
+  expect orders_left > 0
+  orders_left -= 1
+  @apply(:finish(rng.choice(@orders.keys()) else panic("both cranes are idle")))
+  @apply(:dispatch)
 }
 
 fn small_layout(bays: Bays, rows: Few, tiers: Int, safety_gap: Few, handover_bays: Few) -> Layout {

@@ -19,6 +19,14 @@ pub fn plan(yard: Yard, crane: Side) -> Plan? {
   Plan { crane, lift: Lift { purpose, container_id: load.container.id, from: load.from, to }, rank }
 }
 
+// Returns whether something that has happened since a lift was planned makes it a bad idea.
+pub fn is_outdated(yard: Yard, lift: Lift) -> Bool {
+  if lift.purpose is :tidy { return yard.has_work() }
+
+  :stack(slot) = lift.to else return false
+  yard.stacks[slot].is_wanted() and placement.has_harmless_place(yard)
+}
+
 // Returns the oldest job that a crane can start.
 fn next_job(yard: Yard, crane: Side) -> Job? {
   jobs = waiting_jobs(yard)

@@ -8,4 +8,5 @@ pub table Problem     | message: Str {
   unknown_container   | "no container with that id is in the yard"
   already_requested   | "that container has already been requested"
   no_order            | "the crane has no order"
+  outside_range       | "that position is outside the crane's range"
 }

@@ -37,12 +37,27 @@ export fn Director.finished(edit self, crane: Side) fails Problem {
   }
 }
 
+// Reports that a crane has given up its order, without moving the container, and is at rest at
+// `position`. Work that's still needed will be ordered again.
+export fn Director.broke_off(edit self, crane: Side, position: Int) fails Problem {
+  if @task(crane) is none { fail :no_order }
+  if not @granted(crane).has(position) { fail :outside_range }
+  @rest(crane, position)
+}
+
 // Gives an order to a crane that has none. After each report, call this until it returns none.
 export fn Director.next_order(edit self) -> Order? {
   order = try @choose_order()
   @track.grant(order.crane, order.range)
   @set_task(order.crane, order.task)
   order
+}
+
+// Returns whether a crane should break off its lift. That's when it's tidying and real work has
+// arrived, or when it would now bury a requested container and there's a harmless place. A crane
+// that has already picked up its container just finishes.
+export fn Director.is_recalled(self, crane: Side) -> Bool {
+  @task(crane) is some(:lift(lift)) and planner.is_outdated(@yard, lift)
 }
 
 // Returns the track that a crane may use. For a crane at rest, that's just where it stands.

@@ -263,3 +263,35 @@ test "neither crane starts tidying while there's real work" {
   director.finished(:land)
   expect director.next() == "sea: tidy 90 from 0 to 1"
 }
+
+test "tidying is recalled when real work arrives, and taken up again afterward" {
+  var director = stocked(usual, [(3, [20, 90])])
+  expect director.next() == "sea: tidy 90 from 3 to 2"
+  expect not director.is_recalled(:sea)
+
+  director.arrived(:sea, box(50))
+  expect director.is_recalled(:sea) and not director.is_recalled(:land)
+  expect director.broke_off(:sea, 4) fails :outside_range
+  director.broke_off(:sea, 1)
+  expect director.granted(:sea) == Range.at(1) and director.ids(3) == [20, 90]
+  expect director.run() == ["sea: store 50 from sea to 0", "sea: tidy 90 from 3 to 2"]
+}
+
+test "a recalled crane may finish its lift instead" {
+  var director = stocked(usual, [(3, [20, 90])])
+  _ = director.next()
+  director.requested(:sea, 90)
+  director.finished(:sea)
+  expect director.run() == ["sea: deliver 90 from 2 to sea"]
+}
+
+test "a dig is recalled if the container that it would cover is then requested" {
+  var director = stocked(usual, [(8, [1, 2]), (9, [3])])
+  director.requested(:land, 1)
+  expect director.next() == "land: dig 2 from 8 to 9"
+
+  director.requested(:land, 3)
+  expect director.is_recalled(:land)
+  director.broke_off(:land, 10)
+  expect director.next() == "land: dig 2 from 8 to 7"
+}

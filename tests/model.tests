@@ -13,7 +13,12 @@ type Few = Int where 1 <= it <= 3
 type Bays = Int where 1 <= it <= 9
 type Pick = Int where 0 <= it < 100
 
-type Step = arrive(Side, Pick) | request(Side, Pick) | finish(Side) | dispatch
+type Step =
+  | arrive(Side, Pick)
+  | request(Side, Pick)
+  | finish(Side)
+  | break_off(Side, Pick)
+  | dispatch
 
 type Model {
   director: Director,
@@ -65,15 +70,25 @@ fn Model.range(self, crane: Side) -> Range {
   @orders.get(crane)?.range else Range { low: @positions[crane], high: @positions[crane] }
 }
 
+fn Model.should_yield(self, crane: Side) -> Bool {
+  some(:lift(lift)) = @orders.get(crane)?.task else return false
+  (lift.purpose is :tidy and @has_work()) or @buries_needlessly(lift)
+}
+
 fn Model.apply(edit self, step: Step) {
   match step {
     :arrive(side, due) => @arrive(side, Container { id: @next_id, due })
     :request(side, pick) => @request(side, pick)
     :finish(crane) => @finish(crane)
+    :break_off(crane, pick) => @break_off(crane, pick)
     :dispatch => @dispatch()
   }
 
-  for crane in Side.all { expect @director.granted(crane) == @range(crane) }
+  for crane in Side.all {
+    expect @director.granted(crane) == @range(crane)
+    expect @director.is_recalled(crane) == @should_yield(crane)
+  }
+
   expect @range(:land).low - @range(:sea).high >= @layout.safety_gap
   for place, pile in @piles {
     if place is :stack(slot) {
@@ -122,6 +137,22 @@ fn Model.finish(edit self, crane: Side) {
       @positions[crane] = position(@layout, lift.to)
     }
   }
+}
+
+fn Model.break_off(edit self, crane: Side, pick: Int) {
+  range = @range(crane)
+  stop = range.low + pick % (range.high - range.low + 1)
+  if @orders.swap_remove(crane) is none {
+    expect @director.broke_off(crane, stop) fails :no_order
+    return
+  }
+
+  for outside in [range.low - 1, range.high + 1] {
+    expect @director.broke_off(crane, outside) fails :outside_range
+  }
+
+  @director.broke_off(crane, stop)
+  @positions[crane] = stop
 }
 
 fn Model.move(edit self, crane: Side, lift: Lift) {
@@ -262,6 +293,8 @@ test "long runs keep the rules" {
           :arrive(side, rng.below(100))
         } else if roll < arrivals + requests {
           :request(side, rng.below(100))
+        } else if rng.below(10) == 0 {
+          :break_off(side, rng.below(100))
         } else {
           :finish(side)
         }

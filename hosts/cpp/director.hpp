@@ -15,9 +15,17 @@ namespace twinyard {
 
 using Container = twinyard_Container;
 using Layout = twinyard_Layout;
+using Lift = twinyard_Lift;
+using Order = twinyard_Order;
+using Place = twinyard_Place;
 using Problem = twinyard_Problem;
+using Range = twinyard_Range;
+using Side = twinyard_Side;
 using Slot = twinyard_Slot;
 using Stock = twinyard_Stock;
+
+inline constexpr Side sea = twinyard_Side_sea;
+inline constexpr Side land = twinyard_Side_land;
 
 // A refused call has changed nothing, so the director can still be used.
 struct Refused : std::runtime_error {
@@ -45,6 +53,32 @@ class Director {
   Director(const Director &) = delete;
   Director &operator=(const Director &) = delete;
 
+  void arrived(Side side, Container container) {
+    check(twinyard_Director_arrived(&handle_, side, &container));
+  }
+
+  void requested(Side side, int64_t container_id) {
+    check(twinyard_Director_requested(&handle_, side, container_id));
+  }
+
+  void finished(Side crane) { check(twinyard_Director_finished(&handle_, crane)); }
+
+  void broke_off(Side crane, int64_t position) {
+    check(twinyard_Director_broke_off(&handle_, crane, position));
+  }
+
+  std::optional<Order> next_order() {
+    auto order = twinyard_Director_next_order(&handle_);
+    if (!order.is_some) return std::nullopt;
+    return order.value;
+  }
+
+  bool is_recalled(Side crane) const { return twinyard_Director_is_recalled(&handle_, crane); }
+
+  Range granted(Side crane) const { return twinyard_Director_granted(&handle_, crane); }
+
+  int64_t position(Place place) const { return twinyard_Director_position(&handle_, &place); }
+
   std::vector<Container> stack(Slot slot) const {
     auto found = twinyard_Director_stack(&handle_, &slot);
     if (found.kind == twinyard_ContainerListOrProblem_failed) throw Refused(found.failed);
@@ -54,6 +88,10 @@ class Director {
   }
 
  private:
+  static void check(twinyard_NothingOrProblem outcome) {
+    if (outcome.kind == twinyard_NothingOrProblem_failed) throw Refused(outcome.failed);
+  }
+
   twinyard_Director handle_;
 };
 

@@ -43,8 +43,54 @@ static void bad_numbers_are_refused() {
   EXPECT(Refused(twinyard_Problem_stack_full).what() == std::string("the stack is at its height limit"));
 }
 
+static void a_refused_report_leaves_the_director_usable() {
+  Director director(small);
+  director.arrived(sea, {.id = INT64_MIN, .due = INT64_MAX});
+  EXPECT(refusal([&] { director.arrived(land, {INT64_MIN, 0}); }) == twinyard_Problem_duplicate_container);
+  EXPECT(refusal([&] { director.requested(land, 5); }) == twinyard_Problem_unknown_container);
+  EXPECT(refusal([&] { director.finished(sea); }) == twinyard_Problem_no_order);
+
+  EXPECT(director.next_order());
+  EXPECT(refusal([&] { director.broke_off(sea, INT64_MAX); }) == twinyard_Problem_outside_range);
+  director.finished(sea);
+  EXPECT(director.stack({0, 0}).at(0).id == INT64_MIN);
+}
+
+static void a_container_crosses_by_a_handover() {
+  Director director(small, {{{.id = 7, .due = 70}, {1, 0}}});
+  director.requested(land, 7);
+
+  Order order = director.next_order().value();
+  EXPECT(order.crane == sea && order.range.low == -2 && order.range.high == 4);
+  EXPECT(order.task.kind == twinyard_Task_lift && order.task.lift.purpose == twinyard_Purpose_hand_over);
+  EXPECT(order.task.lift.container_id == 7 && director.position(order.task.lift.to) == 4);
+  EXPECT(!director.next_order());
+  director.finished(sea);
+
+  order = director.next_order().value();
+  EXPECT(order.crane == sea && order.task.kind == twinyard_Task_give_way && order.task.give_way == 2);
+  director.finished(sea);
+
+  order = director.next_order().value();
+  EXPECT(order.crane == land && order.task.lift.to.kind == twinyard_Place_transfer);
+  director.finished(land);
+  EXPECT(!director.next_order() && director.granted(land).low == 11);
+}
+
+static void tidying_is_recalled() {
+  Director director(small, {{{.id = 1, .due = 10}, {3, 0}}, {{.id = 2, .due = 20}, {3, 0}}});
+  EXPECT(director.next_order().value().task.lift.purpose == twinyard_Purpose_tidy);
+  director.arrived(sea, {.id = 3, .due = 30});
+  EXPECT(director.is_recalled(sea));
+  director.broke_off(sea, 0);
+  EXPECT(director.next_order().value().task.lift.purpose == twinyard_Purpose_store);
+}
+
 int main() {
   stock_reads_back();
   bad_numbers_are_refused();
+  a_refused_report_leaves_the_director_usable();
+  a_container_crosses_by_a_handover();
+  tidying_is_recalled();
   std::puts("The C++ tests passed.");
 }

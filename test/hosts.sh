@@ -1,5 +1,5 @@
 #!/bin/sh
-# Builds the library, and runs the C++ tests against it. It runs in the package's folder.
+# Builds the library, and runs the C++ tests and the demo against it. It runs in the package's folder.
 set -eu
 
 stet build --lib c twinyard.stet -o dist/c
@@ -10,3 +10,6 @@ compile() {
 
 compile tests
 dist/tests
+
+compile demo
+dist/demo

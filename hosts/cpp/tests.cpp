@@ -2,7 +2,7 @@
 #include <cstdio>
 #include <cstdlib>
 
-#include "director.hpp"
+#include "traffic.hpp"
 
 using namespace twinyard;
 
@@ -86,11 +86,24 @@ static void tidying_is_recalled() {
   EXPECT(director.next_order().value().task.lift.purpose == twinyard_Purpose_store);
 }
 
+// The simulator throws if there's an accident, so this only has to check that the work got done.
+static void traffic_is_served(const Layout &layout, int per_ship) {
+  for (unsigned seed = 0; seed < 5; seed++) {
+    auto events = make_traffic(7, per_ship, seed);
+    Totals totals = play(layout, events);
+    EXPECT(totals.lifts[twinyard_Purpose_store] == std::ssize(events) / 2);
+    EXPECT(totals.lifts[twinyard_Purpose_deliver] == std::ssize(events) / 2);
+  }
+}
+
 int main() {
   stock_reads_back();
   bad_numbers_are_refused();
   a_refused_report_leaves_the_director_usable();
   a_container_crosses_by_a_handover();
   tidying_is_recalled();
+  traffic_is_served({.bays = 30, .rows = 7, .tiers = 5, .safety_gap = 2, .handover_bays = 2}, 50);
+  traffic_is_served({.bays = 12, .rows = 3, .tiers = 6, .safety_gap = 5, .handover_bays = 1}, 10);
+  traffic_is_served({.bays = 1, .rows = 10, .tiers = 10, .safety_gap = 1, .handover_bays = 1}, 4);
   std::puts("The C++ tests passed.");
 }

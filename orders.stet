@@ -17,6 +17,7 @@ pub data Lift { purpose: Purpose, container_id: Int, from: Place, to: Place }
 pub type Task =
   | lift(Lift)
   | give_way(Int)  // Travel to this position, to let the other crane in.
+  | approach(Int)  // Travel to this position, to be ready for a lift that has to wait.
 
 // The crane has to stay inside `range` until it has finished the task.
 pub data Order { crane: Side, task: Task, range: Range }

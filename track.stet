@@ -56,6 +56,14 @@ pub fn Track.grant(edit self, crane: Side, range: Range) {
   }
 }
 
+// Returns the nearest position to `goal` that keeps a crane a safety gap from the other's range.
+pub fn Track.nearest_free(self, crane: Side, goal: Int) -> Int {
+  match crane {
+    :sea => min(goal, @refuge(:sea, @land))
+    :land => max(goal, @refuge(:land, @sea))
+  }
+}
+
 // Returns the nearest position at which a crane leaves the other one free to have `wanted`.
 pub fn Track.refuge(self, crane: Side, wanted: Range) -> Int {
   match crane {

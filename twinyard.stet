@@ -33,7 +33,7 @@ export fn Director.finished(edit self, crane: Side) fails Problem {
       @yard.finish(lift)
       @rest(crane, @yard.layout.position(lift.to))
     }
-    :give_way(position) => @rest(crane, position)
+    :give_way(position) | :approach(position) => @rest(crane, position)
   }
 }
 
@@ -95,16 +95,35 @@ fn Director.rest(edit self, crane: Side, position: Int) {
 }
 
 fn Director.choose_order(self) -> Order? {
-  Plan { crane, lift, .. } = try @first_plan()
+  Plan { crane, lift, .. } =
+    @first_plan() else return @meet_handover(:sea) else @meet_handover(:land)
   range = @granted(crane).including(@position(lift.from)).including(@position(lift.to))
   if @track.is_free(crane, range) { return Order { crane, task: :lift(lift), range } }
 
   // The other crane is in the way. If it's busy, the plans are compared again once it has finished.
-  other = crane.other()
-  if @task(other) is not none { return none }
+  match @task(crane.other()) {
+    none => @give_way(crane.other(), range)
+    some(:lift(_)) if lift.purpose is not :tidy => @approach(crane, lift.from)
+    else => none
+  }
+}
 
-  refuge = @track.refuge(other, range)
-  Order { crane: other, task: :give_way(refuge), range: @granted(other).including(refuge) }
+fn Director.give_way(self, crane: Side, wanted: Range) -> Order {
+  refuge = @track.refuge(crane, wanted)
+  Order { crane, task: :give_way(refuge), range: @granted(crane).including(refuge) }
+}
+
+// Sends an idle crane toward a container that the other one is bringing for it.
+fn Director.meet_handover(self, crane: Side) -> Order? {
+  some(:lift(lift)) = @task(crane.other()) else return none
+  if @task(crane) is none and lift.purpose is :hand_over { @approach(crane, lift.to) } else { none }
+}
+
+// Sends a crane as near to a place as the other one's range allows, unless it's already there.
+fn Director.approach(self, crane: Side, place: Place) -> Order? {
+  stop = @track.nearest_free(crane, @position(place))
+  if @granted(crane).has(stop) { return none }
+  Order { crane, task: :approach(stop), range: @granted(crane).including(stop) }
 }
 
 // Returns the plan that goes first, among those of the cranes that are at rest.

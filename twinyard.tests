@@ -51,6 +51,7 @@ fn Director.next(edit self) -> Text {
       "{order.crane.name}: {lift.purpose.name} {lift.container_id} {route}"
     }
     :give_way(position) => "{order.crane.name}: give way to {position}"
+    :approach(position) => "{order.crane.name}: approach {position}"
   }
 }
 
@@ -294,4 +295,25 @@ test "a dig is recalled if the container that it would cover is then requested" 
   expect director.is_recalled(:land)
   director.broke_off(:land, 10)
   expect director.next() == "land: dig 2 from 8 to 7"
+}
+
+test "a crane goes to meet a handover, as near as the safety gap allows" {
+  var director = stocked(usual, [(1, [1])])
+  director.requested(:land, 1)
+  expect director.next() == "sea: hand_over 1 from 1 to 4"
+  expect director.next() == "land: approach 6"
+  director.finished(:land)
+  expect director.next() == "nothing"
+}
+
+test "a crane that has to wait goes to its container meanwhile" {
+  var director = stocked(usual, [(4, [1]), (8, [2])])
+  for id in [1, 2] { director.requested(:sea, id) }
+  expect director.next() == "sea: deliver 1 from 4 to sea"
+  expect director.next() == "land: approach 8"
+  director.finished(:land)
+  expect director.next() == "nothing"
+
+  director.finished(:sea)
+  expect director.next() == "land: hand_over 2 from 8 to 5"
 }

@@ -131,7 +131,7 @@ fn Model.finish(edit self, crane: Side) {
 
   @director.finished(crane)
   match order.task {
-    :give_way(to) => @positions[crane] = to
+    :give_way(to) | :approach(to) => @positions[crane] = to
     :lift(lift) => {
       @move(crane, lift)
       @positions[crane] = position(@layout, lift.to)
@@ -178,7 +178,7 @@ fn Model.check(self, order: Order) {
 
   var stops: List<Int> = [@positions[order.crane]]
   match order.task {
-    :give_way(to) => stops.push(to)
+    :give_way(to) | :approach(to) => stops.push(to)
     :lift(lift) => {
       @check_lift(lift)
       stops.extend([position(@layout, lift.from), position(@layout, lift.to)])

@@ -90,13 +90,17 @@ class Simulator {
 
   void advance(Side side) {
     Crane &crane = cranes_[side];
-    if (crane.order->task.kind == twinyard_Task_give_way) {
-      if (!travel(crane, crane.order->task.give_way)) return;
-      totals_.give_ways++;
-      return finish(side);
-    }
+    const twinyard_Task &task = crane.order->task;
+    if (task.kind == twinyard_Task_lift) return advance_lift(side, task.lift);
 
-    const Lift &lift = crane.order->task.lift;
+    bool is_giving_way = task.kind == twinyard_Task_give_way;
+    if (!travel(crane, is_giving_way ? task.give_way : task.approach)) return;
+    if (is_giving_way) totals_.give_ways++;
+    finish(side);
+  }
+
+  void advance_lift(Side side, const Lift &lift) {
+    Crane &crane = cranes_[side];
     if (!travel(crane, director_.position(crane.is_loaded ? lift.to : lift.from))) return;
     if (++crane.hoist_ticks < ticks_per_hoist) return;
 

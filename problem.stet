@@ -8,5 +8,7 @@ pub table Problem     | message: Str {
   unknown_container   | "no container with that id is in the yard"
   already_requested   | "that container has already been requested"
   no_order            | "the crane has no order"
+  no_lift             | "the crane has no order to lift a container"
+  already_carrying    | "the crane has picked up its container, so it has to finish"
   outside_range       | "that position is outside the crane's range"
 }

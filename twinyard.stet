@@ -7,7 +7,13 @@ import ./problem { Problem }
 import ./track { Range, Track }
 import ./yard { Container, Stock, Yard }
 
-pub type Director { yard: Yard, track: Track, sea_task: Task? = none, land_task: Task? = none }
+// What a crane is doing, as far as it has reported.
+type Activity =
+  | idle
+  | ordered(Task)
+  | carrying(Int)  // It's on its way to this position. The yard already counts its lift as made.
+
+pub type Director { yard: Yard, track: Track, sea: Activity = :idle, land: Activity = :idle }
 
 // Starts on a block that already holds `stock`, in which each stack is listed from the ground up.
 // Each crane starts at its own transfer point.
@@ -26,30 +32,48 @@ export fn Director.requested(edit self, side: Side, container_id: Int) fails Pro
   @yard.request(side, container_id)
 }
 
+// Reports that a crane has picked up its container, is at `position`, and will go straight to where
+// it sets that down. The track behind it is freed for the other crane, and the lift counts as made.
+// This report is optional, and can be repeated as the crane moves.
+export fn Director.carrying(edit self, crane: Side, position: Int) fails Problem {
+  goal = match @activity(crane) {
+    :ordered(:lift(lift)) => @position(lift.to)
+    :carrying(goal) => goal
+    :idle | :ordered(_) => fail :no_lift
+  }
+
+  if not @granted(crane).has(position) { fail :outside_range }
+  if @activity(crane) is :ordered(:lift(lift)) { @yard.finish(lift) }
+  @assign(crane, :carrying(goal), Range.at(position).including(goal))
+}
+
 // Reports that a crane has carried out its order, and is at rest where that ended.
 export fn Director.finished(edit self, crane: Side) fails Problem {
-  match @task(crane) else fail :no_order {
-    :lift(lift) => {
+  position = match @activity(crane) {
+    :idle => fail :no_order
+    :ordered(:lift(lift)) => {
       @yard.finish(lift)
-      @rest(crane, @yard.layout.position(lift.to))
+      @position(lift.to)
     }
-    :give_way(position) | :approach(position) => @rest(crane, position)
+    :ordered(:give_way(goal)) | :ordered(:approach(goal)) | :carrying(goal) => goal
   }
+
+  @assign(crane, :idle, Range.at(position))
 }
 
 // Reports that a crane has given up its order, without moving the container, and is at rest at
 // `position`. Work that's still needed will be ordered again.
 export fn Director.broke_off(edit self, crane: Side, position: Int) fails Problem {
-  if @task(crane) is none { fail :no_order }
+  if @activity(crane) is :idle { fail :no_order }
+  if @activity(crane) is :carrying(_) { fail :already_carrying }
   if not @granted(crane).has(position) { fail :outside_range }
-  @rest(crane, position)
+  @assign(crane, :idle, Range.at(position))
 }
 
 // Gives an order to a crane that has none. After each report, call this until it returns none.
 export fn Director.next_order(edit self) -> Order? {
   order = try @choose_order()
-  @track.grant(order.crane, order.range)
-  @set_task(order.crane, order.task)
+  @assign(order.crane, :ordered(order.task), order.range)
   order
 }
 
@@ -57,7 +81,7 @@ export fn Director.next_order(edit self) -> Order? {
 // arrived, or when it would now bury a requested container and there's a harmless place. A crane
 // that has already picked up its container just finishes.
 export fn Director.is_recalled(self, crane: Side) -> Bool {
-  @task(crane) is some(:lift(lift)) and planner.is_outdated(@yard, lift)
+  @activity(crane) is :ordered(:lift(lift)) and planner.is_outdated(@yard, lift)
 }
 
 // Returns the track that a crane may use. For a crane at rest, that's just where it stands.
@@ -75,23 +99,19 @@ export fn Director.stack(self, slot: Slot) -> List<Container> fails Problem {
 // Returns a problem in words.
 export fn describe(problem: Problem) -> Str { problem.message }
 
-fn Director.task(self, crane: Side) -> Task? {
+fn Director.activity(self, crane: Side) -> Activity {
   match crane {
-    :sea => @sea_task
-    :land => @land_task
+    :sea => @sea
+    :land => @land
   }
 }
 
-fn Director.set_task(edit self, crane: Side, task: Task?) {
+fn Director.assign(edit self, crane: Side, activity: Activity, range: Range) {
+  @track.grant(crane, range)
   match crane {
-    :sea => @sea_task = task
-    :land => @land_task = task
+    :sea => @sea = activity
+    :land => @land = activity
   }
-}
-
-fn Director.rest(edit self, crane: Side, position: Int) {
-  @set_task(crane, none)
-  @track.grant(crane, Range.at(position))
 }
 
 fn Director.choose_order(self) -> Order? {
@@ -101,9 +121,9 @@ fn Director.choose_order(self) -> Order? {
   if @track.is_free(crane, range) { return Order { crane, task: :lift(lift), range } }
 
   // The other crane is in the way. If it's busy, the plans are compared again once it has finished.
-  match @task(crane.other()) {
-    none => @give_way(crane.other(), range)
-    some(:lift(_)) if lift.purpose is not :tidy => @approach(crane, lift.from)
+  match @activity(crane.other()) {
+    :idle => @give_way(crane.other(), range)
+    :ordered(:lift(_)) | :carrying(_) if lift.purpose is not :tidy => @approach(crane, lift.from)
     else => none
   }
 }
@@ -115,8 +135,12 @@ fn Director.give_way(self, crane: Side, wanted: Range) -> Order {
 
 // Sends an idle crane toward a container that the other one is bringing for it.
 fn Director.meet_handover(self, crane: Side) -> Order? {
-  some(:lift(lift)) = @task(crane.other()) else return none
-  if @task(crane) is none and lift.purpose is :hand_over { @approach(crane, lift.to) } else { none }
+  :ordered(:lift(lift)) = @activity(crane.other()) else return none
+  if @activity(crane) is :idle and lift.purpose is :hand_over {
+    @approach(crane, lift.to)
+  } else {
+    none
+  }
 }
 
 // Sends a crane as near to a place as the other one's range allows, unless it's already there.
@@ -134,5 +158,5 @@ fn Director.first_plan(self) -> Plan? {
 }
 
 fn Director.plan(self, crane: Side) -> Plan? {
-  if @task(crane) is none { planner.plan(@yard, crane) } else { none }
+  if @activity(crane) is :idle { planner.plan(@yard, crane) } else { none }
 }

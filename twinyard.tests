@@ -317,3 +317,19 @@ test "a crane that has to wait goes to its container meanwhile" {
   director.finished(:sea)
   expect director.next() == "land: hand_over 2 from 8 to 5"
 }
+
+test "a crane that reports its progress frees the track behind it" {
+  var director = stocked(usual, [(4, [1]), (8, [2])])
+  for id in [1, 2] { director.requested(:sea, id) }
+  expect director.next() == "sea: deliver 1 from 4 to sea"
+
+  director.carrying(:sea, 2)
+  expect director.granted(:sea) == Range { low: -2, high: 2 } and director.ids(4).is_empty()
+  expect director.next() == "land: hand_over 2 from 8 to 5"
+
+  expect director.carrying(:sea, 3) fails :outside_range
+  expect director.broke_off(:sea, 0) fails :already_carrying
+  director.finished(:sea)
+  expect director.granted(:sea) == Range.at(-2)
+  expect director.carrying(:sea, -2) fails :no_lift
+}

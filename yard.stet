@@ -38,7 +38,7 @@ pub fn Stack.oldest_pickup(self) -> Pickup? {
   @entries.filter_map(entry => entry.pickup).min_by(pickup => pickup.ticket)
 }
 
-// A container stays where it was until its lift is finished.
+// A container stays where it was until its lift counts as made.
 pub type Yard {
   pub readonly layout: ValidLayout,
   pub readonly stacks: Map<Slot, Stack>,

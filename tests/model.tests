@@ -16,6 +16,7 @@ type Pick = Int where 0 <= it < 100
 type Step =
   | arrive(Side, Pick)
   | request(Side, Pick)
+  | carry(Side, Pick)
   | finish(Side)
   | break_off(Side, Pick)
   | dispatch
@@ -27,6 +28,7 @@ type Model {
   requests: Map<Int, Side> = Map(),
   positions: Map<Side, Int>,
   orders: Map<Side, Order> = Map(),
+  loaded: Set<Side> = Set(),  // The cranes that have reported that they're carrying.
   next_id: Int = 0,
 }
 
@@ -72,6 +74,7 @@ fn Model.range(self, crane: Side) -> Range {
 
 fn Model.should_yield(self, crane: Side) -> Bool {
   some(:lift(lift)) = @orders.get(crane)?.task else return false
+  if @loaded.has(crane) { return false }
   (lift.purpose is :tidy and @has_work()) or @buries_needlessly(lift)
 }
 
@@ -79,6 +82,7 @@ fn Model.apply(edit self, step: Step) {
   match step {
     :arrive(side, due) => @arrive(side, Container { id: @next_id, due })
     :request(side, pick) => @request(side, pick)
+    :carry(crane, pick) => @carry(crane, pick)
     :finish(crane) => @finish(crane)
     :break_off(crane, pick) => @break_off(crane, pick)
     :dispatch => @dispatch()
@@ -123,6 +127,29 @@ fn Model.request(edit self, side: Side, pick: Int) {
   @requests[id] = side
 }
 
+fn Model.somewhere_in_range(self, crane: Side, pick: Int) -> Int {
+  range = @range(crane)
+  range.low + pick % (range.high - range.low + 1)
+}
+
+fn Model.carry(edit self, crane: Side, pick: Int) {
+  here = @somewhere_in_range(crane, pick)
+  some(:lift(lift)) = @orders.get(crane)?.task else {
+    expect @director.carrying(crane, here) fails :no_lift
+    return
+  }
+
+  for outside in [@range(crane).low - 1, @range(crane).high + 1] {
+    expect @director.carrying(crane, outside) fails :outside_range
+  }
+
+  @director.carrying(crane, here)
+  if not @loaded.has(crane) { @move(crane, lift) }
+  @loaded.add(crane)
+  goal = position(@layout, lift.to)
+  @orders[crane].range = Range { low: min(here, goal), high: max(here, goal) }
+}
+
 fn Model.finish(edit self, crane: Side) {
   order = @orders.swap_remove(crane) else {
     expect @director.finished(crane) fails :no_order
@@ -133,7 +160,7 @@ fn Model.finish(edit self, crane: Side) {
   match order.task {
     :give_way(to) | :approach(to) => @positions[crane] = to
     :lift(lift) => {
-      @move(crane, lift)
+      if not @loaded.swap_remove(crane) { @move(crane, lift) }
       @positions[crane] = position(@layout, lift.to)
     }
   }
@@ -141,7 +168,12 @@ fn Model.finish(edit self, crane: Side) {
 
 fn Model.break_off(edit self, crane: Side, pick: Int) {
   range = @range(crane)
-  stop = range.low + pick % (range.high - range.low + 1)
+  stop = @somewhere_in_range(crane, pick)
+  if @loaded.has(crane) {
+    expect @director.broke_off(crane, stop) fails :already_carrying
+    return
+  }
+
   if @orders.swap_remove(crane) is none {
     expect @director.broke_off(crane, stop) fails :no_order
     return
@@ -295,6 +327,8 @@ test "long runs keep the rules" {
           :request(side, rng.below(100))
         } else if rng.below(10) == 0 {
           :break_off(side, rng.below(100))
+        } else if rng.below(3) == 0 {
+          :carry(side, rng.below(100))
         } else {
           :finish(side)
         }

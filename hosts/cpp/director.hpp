@@ -61,6 +61,10 @@ class Director {
     check(twinyard_Director_requested(&handle_, side, container_id));
   }
 
+  void carrying(Side crane, int64_t position) {
+    check(twinyard_Director_carrying(&handle_, crane, position));
+  }
+
   void finished(Side crane) { check(twinyard_Director_finished(&handle_, crane)); }
 
   void broke_off(Side crane, int64_t position) {

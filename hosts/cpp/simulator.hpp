@@ -24,8 +24,11 @@ struct Totals {
 
 class Simulator {
  public:
-  explicit Simulator(const Layout &layout)
-      : layout_(layout), director_(layout), stacks_(layout.bays * layout.rows) {
+  Simulator(const Layout &layout, bool reports_progress)
+      : layout_(layout),
+        reports_progress_(reports_progress),
+        director_(layout),
+        stacks_(layout.bays * layout.rows) {
     for (Side side : {sea, land}) cranes_[side].position = director_.granted(side).low;
   }
 
@@ -89,19 +92,21 @@ class Simulator {
   }
 
   void advance(Side side) {
-    Crane &crane = cranes_[side];
-    const twinyard_Task &task = crane.order->task;
+    const twinyard_Task &task = cranes_[side].order->task;
     if (task.kind == twinyard_Task_lift) return advance_lift(side, task.lift);
 
     bool is_giving_way = task.kind == twinyard_Task_give_way;
-    if (!travel(crane, is_giving_way ? task.give_way : task.approach)) return;
+    if (!travel(side, is_giving_way ? task.give_way : task.approach)) return;
     if (is_giving_way) totals_.give_ways++;
     finish(side);
   }
 
   void advance_lift(Side side, const Lift &lift) {
     Crane &crane = cranes_[side];
-    if (!travel(crane, director_.position(crane.is_loaded ? lift.to : lift.from))) return;
+    if (!travel(side, director_.position(crane.is_loaded ? lift.to : lift.from))) {
+      if (crane.is_loaded) report_progress(side);
+      return;
+    }
     if (++crane.hoist_ticks < ticks_per_hoist) return;
 
     crane.hoist_ticks = 0;
@@ -114,10 +119,11 @@ class Simulator {
   }
 
   // Moves a crane one bay toward `goal`, or returns true if it's already there.
-  static bool travel(Crane &crane, int64_t goal) {
+  bool travel(Side side, int64_t goal) {
+    Crane &crane = cranes_[side];
     if (crane.position == goal) return true;
     crane.position += goal > crane.position ? 1 : -1;
-    Range range = crane.order->range;
+    Range range = director_.granted(side);
     demand(range.low <= crane.position && crane.position <= range.high, "a crane left its range");
     return false;
   }
@@ -145,6 +151,12 @@ class Simulator {
     totals_.pickup_seconds[lift.to.transfer].push_back(now_ - request.mapped().made_at);
   }
 
+  void report_progress(Side side) {
+    if (!reports_progress_) return;
+    director_.carrying(side, cranes_[side].position);
+    has_news_ = true;
+  }
+
   void finish(Side side) {
     director_.finished(side);
     cranes_[side].order.reset();
@@ -152,6 +164,7 @@ class Simulator {
   }
 
   Layout layout_;
+  bool reports_progress_;  // Whether it makes the optional `carrying` reports.
   Director director_;
   std::vector<std::deque<int64_t>> stacks_;
   std::array<std::deque<int64_t>, 2> queues_;

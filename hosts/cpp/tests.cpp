@@ -64,6 +64,10 @@ static void a_container_crosses_by_a_handover() {
   EXPECT(order.crane == sea && order.range.low == -2 && order.range.high == 4);
   EXPECT(order.task.kind == twinyard_Task_lift && order.task.lift.purpose == twinyard_Purpose_hand_over);
   EXPECT(order.task.lift.container_id == 7 && director.position(order.task.lift.to) == 4);
+
+  order = director.next_order().value();
+  EXPECT(order.crane == land && order.task.kind == twinyard_Task_approach && order.task.approach == 6);
+  director.finished(land);
   EXPECT(!director.next_order());
   director.finished(sea);
 
@@ -88,9 +92,9 @@ static void tidying_is_recalled() {
 
 // The simulator throws if there's an accident, so this only has to check that the work got done.
 static void traffic_is_served(const Layout &layout, int per_ship) {
-  for (unsigned seed = 0; seed < 5; seed++) {
+  for (unsigned seed = 0; seed < 6; seed++) {
     auto events = make_traffic(7, per_ship, seed);
-    Totals totals = play(layout, events);
+    Totals totals = play(layout, events, /*reports_progress=*/seed % 2 == 0);
     EXPECT(totals.lifts[twinyard_Purpose_store] == std::ssize(events) / 2);
     EXPECT(totals.lifts[twinyard_Purpose_deliver] == std::ssize(events) / 2);
   }

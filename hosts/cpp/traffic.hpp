@@ -47,8 +47,8 @@ inline std::vector<Event> make_traffic(int days, int per_ship, unsigned seed) {
 }
 
 // Plays the events, and goes on until the cranes have stopped.
-inline Totals play(const Layout &layout, const std::vector<Event> &events) {
-  Simulator simulator(layout);
+inline Totals play(const Layout &layout, const std::vector<Event> &events, bool reports_progress = true) {
+  Simulator simulator(layout, reports_progress);
   for (const Event &event : events) {
     while (simulator.now() < event.time) simulator.tick();
     if (event.is_arrival) simulator.arrive(event.side, event.container);

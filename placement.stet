@@ -66,7 +66,7 @@ fn least_harmful_place(yard: Yard, load: Load) -> Slot? {
 }
 
 fn best_harmless_place(yard: Yard, load: Load, suits: fn(Slot, Stack) -> Bool) -> Slot? {
-  var best: Slot? = none, best_rank = (0, 0)
+  var best: Slot? = none, best_rank = (0, i128(0))
   for slot, stack in yard.stacks {
     if not is_harmless(yard, stack) or not suits(slot, stack) { continue }
 
@@ -77,16 +77,17 @@ fn best_harmless_place(yard: Yard, load: Load, suits: fn(Slot, Stack) -> Bool) -
   best
 }
 
-// Lower is better. Of two stacks that cost the same, the one whose next container leaves first is
-// used, which keeps the other for a container that's due later.
-fn rank_place(yard: Yard, load: Load, slot: Slot, stack: Stack) -> (Int, Int) {
-  next_due = stack.soonest_due()
+// Lower is better. Of two stacks that cost the same, the one whose due time is closer to the load's
+// is used. That covers the container that leaves last, or else keeps a later stack for a later
+// load.
+fn rank_place(yard: Yard, load: Load, slot: Slot, stack: Stack) -> (Int, i128) {
+  slack = i128(stack.soonest_due()) - load.container.due
   travel = (yard.layout.position(load.from) - slot.bay).abs()
-  covering = if next_due < load.container.due { cost_of_covering } else { 0 }
+  covering = if slack < 0 { cost_of_covering } else { 0 }
   zone = match yard.layout.half(slot.bay) {
     some(side) => if side == load.crane { 0 } else { cost_of_crossing }
     none => cost_of_clogging
   }
 
-  (travel + covering + zone, next_due)
+  (travel + covering + zone, max(slack, -slack))
 }

@@ -333,3 +333,16 @@ test "a crane that reports its progress frees the track behind it" {
   expect director.granted(:sea) == Range.at(-2)
   expect director.carrying(:sea, -2) fails :no_lift
 }
+
+test "of two stacks in a bay, the one whose due time is closer is used" {
+  (first, second, due) = each((20, 30, 90), (90, 80, 10), (Int.min_value(), 0, Int.max_value()))
+  stock = [
+    Stock { container: Container { id: 1, due: first }, slot: Slot { bay: 0, row: 0 } },
+    Stock { container: Container { id: 2, due: second }, slot: Slot { bay: 0, row: 1 } },
+  ]
+
+  var director = Director.new(Layout { ..usual, bays: 1, rows: 2, handover_bays: 1 }, stock)
+  director.arrived(:sea, Container { id: 3, due })
+  _ = director.run()
+  expect director.stack(Slot { bay: 0, row: 1 }).map(container => container.id) == [2, 3]
+}

@@ -1,6 +1,7 @@
 // Chooses the stack that a container goes on.
 
 import ./layout { Place, Side, Slot }
+import ./rules { has_room_at, is_harmless_at }
 import ./yard { Container, Stack, Yard }
 
 // What a drawback costs, as the bays of travel that it's worth to avoid it.
@@ -24,6 +25,8 @@ pub fn has_handover_place(yard: Yard) -> Bool {
 
 // Returns a harmless stack in the handover bays.
 pub fn handover_place(yard: Yard, load: Load) -> Slot? {
+  claim if result is some(slot) { is_harmless_at(yard, slot) }
+
   best_harmless_place(yard, load, (slot, _) => yard.layout.is_handover(slot))
 }
 
@@ -37,6 +40,10 @@ pub fn resting_place(yard: Yard, load: Load) -> Slot? {
 // sooner than itself there, or failing that, the latest container that it can. Returns none if that
 // would be no improvement, which is why tidying comes to an end.
 pub fn tidy_place(yard: Yard, load: Load, covered_due: Int) -> Slot? {
+  claim if result is some(slot) {
+    is_harmless_at(yard, slot) and yard.stacks[slot].soonest_due() > covered_due
+  }
+
   var latest_due = covered_due
   for slot, stack in yard.stacks {
     if yard.has_room(stack) and not yard.layout.is_handover(slot) {
@@ -54,6 +61,8 @@ pub fn tidy_place(yard: Yard, load: Load, covered_due: Int) -> Slot? {
 
 // Returns the stack with room whose requests will be served last.
 fn least_harmful_place(yard: Yard, load: Load) -> Slot? {
+  claim if result is some(slot) { has_room_at(yard, slot) and load.from != :stack(slot) }
+
   var best: Slot? = none, best_ticket = 0
   for slot, stack in yard.stacks {
     if not yard.has_room(stack) or load.from == :stack(slot) { continue }
@@ -65,7 +74,11 @@ fn least_harmful_place(yard: Yard, load: Load) -> Slot? {
   best
 }
 
-fn best_harmless_place(yard: Yard, load: Load, suits: fn(Slot, Stack) -> Bool) -> Slot? {
+fn best_harmless_place(yard: Yard, load: Load, suits: pure fn(Slot, Stack) -> Bool) -> Slot? {
+  claim if result is some(slot) {
+    is_harmless_at(yard, slot) and suits(slot, yard.stacks[slot])
+  }
+
   var best: Slot? = none, best_rank = (0, i128(0))
   for slot, stack in yard.stacks {
     if not is_harmless(yard, stack) or not suits(slot, stack) { continue }

@@ -3,6 +3,7 @@
 import ./layout { Place, Side, Slot }
 import ./orders { Lift, Purpose }
 import ./placement { Load }
+import ./rules { exposed, holds_request, is_legal }
 import ./yard { Stack, Yard }
 
 // When both cranes have a plan, the one with the lower rank goes first. Real work is ranked by
@@ -12,7 +13,22 @@ pub data Plan { crane: Side, lift: Lift, rank: Int }
 // The next step of some work, before a destination has been chosen.
 data Job { load: Load, purpose: Purpose, rank: Int }
 
+// The job's container can be lifted, and needs moving for the reason that the job gives.
+spec fn is_needed(yard: Yard, job: Job) -> Bool {
+  entry = exposed(yard, job.load.from) else return false
+  :stack(slot) =
+    job.load.from else return entry.container == job.load.container and job.purpose is :store
+  entry.container == job.load.container and match job.purpose {
+    :store => false
+    :dig | :hand_over => holds_request(yard.stacks[slot])
+    :deliver => entry.pickup is some(pickup) and pickup.side == job.load.crane
+    :tidy => yard.stacks[slot].soonest_due() == job.rank
+  }
+}
+
 pub fn plan(yard: Yard, crane: Side) -> Plan? {
+  claim if result is some(plan) { plan.crane == crane and is_legal(yard, plan.lift) }
+
   job = try if yard.has_work() { next_job(yard, crane) } else { next_tidy_job(yard, crane) }
   to = try destination(yard, job)
   Job { load, purpose, rank } = job
@@ -29,6 +45,8 @@ pub fn is_outdated(yard: Yard, lift: Lift) -> Bool {
 
 // Returns the oldest job that a crane can start.
 fn next_job(yard: Yard, crane: Side) -> Job? {
+  claim if result is some(job) { job.load.crane == crane and is_needed(yard, job) }
+
   jobs = waiting_jobs(yard)
   oldest = try jobs.min_by(job => job.rank)
   if oldest.load.crane == crane { return oldest }
@@ -43,6 +61,8 @@ fn next_job(yard: Yard, crane: Side) -> Job? {
 
 // Returns a job for each end that has an arrival, and for each stack that has a request.
 fn waiting_jobs(yard: Yard) -> List<Job> {
+  claim every job in result { is_needed(yard, job) }
+
   can_hand_over = placement.has_handover_place(yard)
   yard.stacks.filter_map((slot, stack) => pickup_job(yard, slot, stack, can_hand_over))
     + Side.all.filter_map(side => arrival_job(yard, side))
@@ -80,6 +100,8 @@ fn pickup_job(yard: Yard, slot: Slot, stack: Stack, can_hand_over: Bool) -> Job?
 // Returns the job that uncovers the soonest container on a crane's side. If that job has no better
 // place for its load, nor has any later one.
 fn next_tidy_job(yard: Yard, crane: Side) -> Job? {
+  claim if result is some(job) { job.load.crane == crane and is_needed(yard, job) }
+
   yard.stacks
     .filter_map((slot, stack) => tidy_job(yard, crane, slot, stack))
     .min_by(job => job.rank)

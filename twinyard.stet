@@ -4,6 +4,7 @@ import ./layout { Layout, Place, Side, Slot }
 import ./orders { Order, Task }
 import ./planner { Plan }
 import ./problem { Problem }
+import ./rules { is_legal, reaches }
 import ./track { Range, Track }
 import ./yard { Container, Stock, Yard }
 
@@ -14,10 +15,36 @@ type Activity =
   | carrying(Int)  // It's on its way to this position. The yard already counts its lift as made.
 
 pub type Director { yard: Yard, track: Track, sea: Activity = :idle, land: Activity = :idle }
+  claim @track.layout == @yard.layout
+  claim every method { @yard.layout == old @yard.layout }
+  // **Top container, height limit.** Whatever is reported while a lift is under way, it stays
+  // legal.
+  claim is_sound(@yard, @sea, @track.sea) and is_sound(@yard, @land, @track.land)
+
+// A crane can do what it's doing without leaving its range.
+spec fn is_sound(yard: Yard, activity: Activity, range: Range) -> Bool {
+  match activity {
+    :idle => range.low == range.high
+    :ordered(:lift(lift)) => {
+      is_legal(yard, lift)
+        and reaches(yard.layout, range, lift.from)
+        and reaches(yard.layout, range, lift.to)
+    }
+    :ordered(:give_way(goal)) | :ordered(:approach(goal)) | :carrying(goal) =>
+      range.low <= goal <= range.high
+  }
+}
+
+// **Safety gap.** This holds of every director, so it holds after any calls.
+pub proof fn cranes_keep_apart(director: Director) {
+  claim director.granted(:sea).high + director.yard.layout.safety_gap <= director.granted(:land).low
+}
 
 // Starts on a block that already holds `stock`, in which each stack is listed from the ground up.
 // Each crane starts at its own transfer point.
 export fn Director.new(layout: Layout, stock: [Stock]) -> Director fails Problem {
+  claim if succeeds { result.yard.layout == layout }
+
   if not layout.is_valid() { fail :bad_layout }
   Director { yard: Yard.new(layout, stock), track: Track.new(layout) }
 }
@@ -36,29 +63,29 @@ export fn Director.requested(edit self, side: Side, container_id: Int) fails Pro
 // it sets that down. The track behind it is freed for the other crane, and the lift counts as made.
 // This report is optional, and can be repeated as the crane moves.
 export fn Director.carrying(edit self, crane: Side, position: Int) fails Problem {
-  goal = match @activity(crane) {
+  activity = @activity(crane)
+  goal = match activity {
     :ordered(:lift(lift)) => @position(lift.to)
     :carrying(goal) => goal
     :idle | :ordered(_) => fail :no_lift
   }
 
   if not @granted(crane).has(position) { fail :outside_range }
-  if @activity(crane) is :ordered(:lift(lift)) { @yard.finish(lift) }
   @assign(crane, :carrying(goal), Range.at(position).including(goal))
+  if activity is :ordered(:lift(lift)) { @yard.finish(lift) }
 }
 
 // Reports that a crane has carried out its order, and is at rest where that ended.
 export fn Director.finished(edit self, crane: Side) fails Problem {
-  position = match @activity(crane) {
+  activity = @activity(crane)
+  position = match activity {
     :idle => fail :no_order
-    :ordered(:lift(lift)) => {
-      @yard.finish(lift)
-      @position(lift.to)
-    }
+    :ordered(:lift(lift)) => @position(lift.to)
     :ordered(:give_way(goal)) | :ordered(:approach(goal)) | :carrying(goal) => goal
   }
 
   @assign(crane, :idle, Range.at(position))
+  if activity is :ordered(:lift(lift)) { @yard.finish(lift) }
 }
 
 // Reports that a crane has given up its order, without moving the container, and is at rest at
@@ -72,6 +99,22 @@ export fn Director.broke_off(edit self, crane: Side, position: Int) fails Proble
 
 // Gives an order to a crane that has none. After each report, call this until it returns none.
 export fn Director.next_order(edit self) -> Order? {
+  claim identical(@yard, old @yard)
+  claim if result is none { identical(self, old self) }
+
+  // An order goes to a crane that's at rest. Its range is what that crane is now granted, and it
+  // includes where the crane stands. The other crane keeps what it had.
+  claim if result is some(order) {
+    (old self).activity(order.crane) is :idle
+      and @activity(order.crane) == :ordered(order.task)
+      and @granted(order.crane) == order.range
+      and order.range.low <= (old self).granted(order.crane).low <= order.range.high
+      and @granted(order.crane.other()) == (old self).granted(order.crane.other())
+  }
+
+  // **Top container, height limit.**
+  claim if result is some(order) { is_sound(@yard, :ordered(order.task), order.range) }
+
   order = try @choose_order()
   @assign(order.crane, :ordered(order.task), order.range)
   order
@@ -107,6 +150,8 @@ fn Director.activity(self, crane: Side) -> Activity {
 }
 
 fn Director.assign(edit self, crane: Side, activity: Activity, range: Range) {
+  proved require @track.is_free(crane, range) and is_sound(@yard, activity, range)
+
   @track.grant(crane, range)
   match crane {
     :sea => @sea = activity

@@ -3,6 +3,7 @@
 import ./layout { Place, Side, Slot, ValidLayout }
 import ./orders { Lift }
 import ./problem { Problem }
+import ./rules { holds_request, is_legal }
 
 pub data Container {
   id: Int,
@@ -32,9 +33,15 @@ pub fn Stack.soonest_due(self) -> Int {
   @entries.min_by(entry => entry.container.due)?.container.due else Int.max_value()
 }
 
-pub fn Stack.is_wanted(self) -> Bool { @entries.any(entry => entry.pickup is not none) }
+pub fn Stack.is_wanted(self) -> Bool {
+  claim result == holds_request(self)
+
+  @entries.any(entry => entry.pickup is not none)
+}
 
 pub fn Stack.oldest_pickup(self) -> Pickup? {
+  claim (result is not none) == holds_request(self)
+
   @entries.filter_map(entry => entry.pickup).min_by(pickup => pickup.ticket)
 }
 
@@ -42,8 +49,8 @@ pub fn Stack.oldest_pickup(self) -> Pickup? {
 pub type Yard {
   pub readonly layout: ValidLayout,
   pub readonly stacks: Map<Slot, Stack>,
-  sea_queue: List<Arrival> = [],
-  land_queue: List<Arrival> = [],
+  pub readonly sea_queue: List<Arrival> = [],
+  pub readonly land_queue: List<Arrival> = [],
   tickets_issued: Size = 0,
 }
   claim every slot, _ in @stacks { @layout.has(slot) }
@@ -120,6 +127,11 @@ fn Yard.find(self, id: Int) -> (Place, Int)? {
 }
 
 pub fn Yard.arrive(edit self, side: Side, container: Container) fails Problem {
+  claim @layout == old @layout
+  claim every lift: Lift {
+    if is_legal(old self, lift) { is_legal(self, lift) }
+  }
+
   if @find(container.id) is not none { fail :duplicate_container }
   if @count() >= @layout.capacity() { fail :block_full }
 
@@ -132,6 +144,11 @@ pub fn Yard.arrive(edit self, side: Side, container: Container) fails Problem {
 }
 
 pub fn Yard.request(edit self, side: Side, id: Int) fails Problem {
+  claim @layout == old @layout
+  claim every lift: Lift {
+    if is_legal(old self, lift) { is_legal(self, lift) }
+  }
+
   (place, index) = @find(id) else fail :unknown_container
   pickup = Pickup { side, ticket: @tickets_issued }
   match place {
@@ -149,6 +166,20 @@ fn Entry.request(edit self, pickup: Pickup) fails Problem {
 }
 
 pub fn Yard.finish(edit self, lift: Lift) {
+  proved require is_legal(self, lift)
+  claim @layout == old @layout
+
+  // A lift between two other places isn't affected.
+  claim every other: Lift {
+    if is_legal(old self, other)
+        and other.from != lift.from
+        and other.from != lift.to
+        and other.to != lift.from
+        and other.to != lift.to {
+      is_legal(self, other)
+    }
+  }
+
   entry = @top(lift.from) else panic("a lift's container stays on top until it's moved")
   match lift.from {
     :stack(slot) => _ = @stacks[slot].entries.pop()

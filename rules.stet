@@ -1,0 +1,52 @@
+// The terms that the claims use. They're written apart from the code that they judge, so that one
+// slip can't change both.
+
+import ./layout { Layout, Place, Slot }
+import ./orders { Lift }
+import ./track { Range }
+import ./yard { Entry, Stack, Yard }
+
+// The container on top of a stack, or the one that has waited longest at a transfer point.
+pub spec fn exposed(yard: Yard, place: Place) -> Entry? {
+  match place {
+    :stack(slot) => if yard.stacks.get(slot) is some(stack) { stack.entries.last() } else { none }
+    :transfer(:sea) => yard.sea_queue.first()?.entry
+    :transfer(:land) => yard.land_queue.first()?.entry
+  }
+}
+
+// The lift takes a container that nothing covers, and puts it on another stack that's under the
+// height limit, or out at the end where it was requested.
+pub spec fn is_legal(yard: Yard, lift: Lift) -> Bool {
+  lift.from != lift.to
+    and exposed(yard, lift.from) is some(entry)
+    and entry.container.id == lift.container_id
+    and match lift.to {
+      :stack(slot) => has_room_at(yard, slot)
+      :transfer(side) => entry.pickup is some(pickup) and pickup.side == side
+    }
+}
+
+// A crane can work at the place without leaving the range.
+pub spec fn reaches(layout: Layout, range: Range, place: Place) -> Bool {
+  position = match place {
+    :stack(slot) => slot.bay
+    :transfer(:sea) => -layout.safety_gap
+    :transfer(:land) => layout.bays - 1 + layout.safety_gap
+  }
+
+  range.low <= position <= range.high
+}
+
+pub spec fn holds_request(stack: Stack) -> Bool {
+  any entry in stack.entries { entry.pickup is not none }
+}
+
+pub spec fn has_room_at(yard: Yard, slot: Slot) -> Bool {
+  yard.stacks.get(slot) is some(stack) and stack.entries.size < yard.layout.tiers
+}
+
+// The stack has room, and a container that's put there buries nothing that has been requested.
+pub spec fn is_harmless_at(yard: Yard, slot: Slot) -> Bool {
+  has_room_at(yard, slot) and not holds_request(yard.stacks[slot])
+}

@@ -1,7 +1,7 @@
 // Chooses the stack that a container goes on.
 
 import ./layout { Place, Side, Slot }
-import ./rules { has_room_at, is_harmless_at }
+import ./rules { any_harmless, has_room_at, is_harmless_at }
 import ./yard { Container, Stack, Yard }
 
 // What a drawback costs, as the bays of travel that it's worth to avoid it.
@@ -16,6 +16,8 @@ pub data Load { crane: Side, container: Container, from: Place }
 fn is_harmless(yard: Yard, stack: Stack) -> Bool { yard.has_room(stack) and not stack.is_wanted() }
 
 pub fn has_harmless_place(yard: Yard) -> Bool {
+  claim result == any_harmless(yard)
+
   yard.stacks.any((_, stack) => is_harmless(yard, stack))
 }
 
@@ -33,6 +35,8 @@ pub fn handover_place(yard: Yard, load: Load) -> Slot? {
 // Returns a stack for a container that has arrived or is in the way. It's a harmless one if the
 // block has any, however far away that is.
 pub fn resting_place(yard: Yard, load: Load) -> Slot? {
+  claim if any_harmless(yard) { result is some(slot) and is_harmless_at(yard, slot) }
+
   best_harmless_place(yard, load, (_, _) => true) else least_harmful_place(yard, load)
 }
 
@@ -77,6 +81,10 @@ fn least_harmful_place(yard: Yard, load: Load) -> Slot? {
 fn best_harmless_place(yard: Yard, load: Load, suits: pure fn(Slot, Stack) -> Bool) -> Slot? {
   claim if result is some(slot) {
     is_harmless_at(yard, slot) and suits(slot, yard.stacks[slot])
+  }
+
+  claim if result is none {
+    every slot, stack in yard.stacks { not (is_harmless_at(yard, slot) and suits(slot, stack)) }
   }
 
   var best: Slot? = none, best_rank = (0, i128(0))

@@ -3,7 +3,7 @@
 import ./layout { Place, Side, Slot }
 import ./orders { Lift, Purpose }
 import ./placement { Load }
-import ./rules { exposed, holds_request, is_legal }
+import ./rules { buries_needlessly, exposed, holds_request, is_legal, is_quiet }
 import ./yard { Stack, Yard }
 
 // When both cranes have a plan, the one with the lower rank goes first. Real work is ranked by
@@ -22,12 +22,14 @@ spec fn is_needed(yard: Yard, job: Job) -> Bool {
     :store => false
     :dig | :hand_over => holds_request(yard.stacks[slot])
     :deliver => entry.pickup is some(pickup) and pickup.side == job.load.crane
-    :tidy => yard.stacks[slot].soonest_due() == job.rank
+    :tidy => is_quiet(yard) and yard.stacks[slot].soonest_due() == job.rank
   }
 }
 
 pub fn plan(yard: Yard, crane: Side) -> Plan? {
   claim if result is some(plan) { plan.crane == crane and is_legal(yard, plan.lift) }
+  claim if result is some(plan) { not buries_needlessly(yard, plan.lift) }
+  claim if result is some(plan) { (plan.lift.purpose is :tidy) == is_quiet(yard) }
 
   job = try if yard.has_work() { next_job(yard, crane) } else { next_tidy_job(yard, crane) }
   to = try destination(yard, job)
@@ -37,6 +39,10 @@ pub fn plan(yard: Yard, crane: Side) -> Plan? {
 
 // Returns whether something that has happened since a lift was planned makes it a bad idea.
 pub fn is_outdated(yard: Yard, lift: Lift) -> Bool {
+  proved require is_legal(yard, lift)
+  claim result
+    == if lift.purpose is :tidy { not is_quiet(yard) } else { buries_needlessly(yard, lift) }
+
   if lift.purpose is :tidy { return yard.has_work() }
 
   :stack(slot) = lift.to else return false
@@ -100,6 +106,7 @@ fn pickup_job(yard: Yard, slot: Slot, stack: Stack, can_hand_over: Bool) -> Job?
 // Returns the job that uncovers the soonest container on a crane's side. If that job has no better
 // place for its load, nor has any later one.
 fn next_tidy_job(yard: Yard, crane: Side) -> Job? {
+  proved require is_quiet(yard)
   claim if result is some(job) { job.load.crane == crane and is_needed(yard, job) }
 
   yard.stacks

@@ -50,3 +50,22 @@ pub spec fn has_room_at(yard: Yard, slot: Slot) -> Bool {
 pub spec fn is_harmless_at(yard: Yard, slot: Slot) -> Bool {
   has_room_at(yard, slot) and not holds_request(yard.stacks[slot])
 }
+
+pub spec fn any_harmless(yard: Yard) -> Bool {
+  any slot, _ in yard.stacks { is_harmless_at(yard, slot) }
+}
+
+// The lift covers a requested container, although some stack in the block is harmless.
+pub spec fn buries_needlessly(yard: Yard, lift: Lift) -> Bool {
+  lift.to is :stack(slot)
+    and yard.stacks.get(slot) is some(stack)
+    and holds_request(stack)
+    and any_harmless(yard)
+}
+
+// Nothing is waiting at either end, and nothing in the stacks has been requested.
+pub spec fn is_quiet(yard: Yard) -> Bool {
+  yard.sea_queue.size == 0
+    and yard.land_queue.size == 0
+    and every _, stack in yard.stacks { not holds_request(stack) }
+}

@@ -4,7 +4,7 @@ import ./layout { Layout, Place, Side, Slot }
 import ./orders { Order, Task }
 import ./planner { Plan }
 import ./problem { Problem }
-import ./rules { is_legal, reaches }
+import ./rules { buries_needlessly, is_legal, is_quiet, reaches }
 import ./track { Range, Track }
 import ./yard { Container, Stock, Yard }
 
@@ -115,6 +115,12 @@ export fn Director.next_order(edit self) -> Order? {
   // **Top container, height limit.**
   claim if result is some(order) { is_sound(@yard, :ordered(order.task), order.range) }
 
+  // **No needless burying.** This covers every lift, and not just digging.
+  claim if result?.task is some(:lift(lift)) { not buries_needlessly(@yard, lift) }
+
+  // **Real work first.**
+  claim if result?.task is some(:lift(lift)) { (lift.purpose is :tidy) == is_quiet(@yard) }
+
   order = try @choose_order()
   @assign(order.crane, :ordered(order.task), order.range)
   order
@@ -124,6 +130,10 @@ export fn Director.next_order(edit self) -> Order? {
 // arrived, or when it would now bury a requested container and there's a harmless place. A crane
 // that has already picked up its container just finishes.
 export fn Director.is_recalled(self, crane: Side) -> Bool {
+  claim result
+    == (@activity(crane) is :ordered(:lift(lift))
+      and ((lift.purpose is :tidy and not is_quiet(@yard)) or buries_needlessly(@yard, lift)))
+
   @activity(crane) is :ordered(:lift(lift)) and planner.is_outdated(@yard, lift)
 }
 

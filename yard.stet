@@ -3,7 +3,7 @@
 import ./layout { Place, Side, Slot, ValidLayout }
 import ./orders { Lift }
 import ./problem { Problem }
-import ./rules { holds_request, is_legal }
+import ./rules { holds_request, is_legal, is_quiet }
 
 pub data Container {
   id: Int,
@@ -53,7 +53,7 @@ pub type Yard {
   pub readonly land_queue: List<Arrival> = [],
   tickets_issued: Size = 0,
 }
-  claim every slot, _ in @stacks { @layout.has(slot) }
+  claim every slot: Slot { @stacks.has(slot) == @layout.has(slot) }
   // **Height limit.**
   claim every _, stack in @stacks { stack.height() <= @layout.tiers }
 
@@ -98,6 +98,8 @@ pub fn Yard.has_room(self, stack: Stack) -> Bool { stack.height() < @layout.tier
 
 // Returns whether any arrival or request is still to be served.
 pub fn Yard.has_work(self) -> Bool {
+  claim result == not is_quiet(self)
+
   not @sea_queue.is_empty()
     or not @land_queue.is_empty()
     or @stacks.any((_, stack) => stack.is_wanted())

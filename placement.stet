@@ -1,7 +1,7 @@
 // Chooses the stack that a container goes on.
 
 import ./layout { Place, Side, Slot }
-import ./rules { any_harmless, has_room_at, is_harmless_at }
+import ./rules { any_harmless, has_room_at, holds_request, is_harmless_at }
 import ./yard { Container, Stack, Yard }
 
 // What a drawback costs, as the bays of travel that it's worth to avoid it.
@@ -28,6 +28,7 @@ pub fn has_handover_place(yard: Yard) -> Bool {
 // Returns a harmless stack in the handover bays.
 pub fn handover_place(yard: Yard, load: Load) -> Slot? {
   claim if result is some(slot) { is_harmless_at(yard, slot) }
+  claim (result is not none) == has_handover_place(yard)
 
   best_harmless_place(yard, load, (slot, _) => yard.layout.is_handover(slot))
 }
@@ -36,6 +37,9 @@ pub fn handover_place(yard: Yard, load: Load) -> Slot? {
 // block has any, however far away that is.
 pub fn resting_place(yard: Yard, load: Load) -> Slot? {
   claim if any_harmless(yard) { result is some(slot) and is_harmless_at(yard, slot) }
+  claim if result is none {
+    every slot, _ in yard.stacks { load.from == :stack(slot) or not has_room_at(yard, slot) }
+  }
 
   best_harmless_place(yard, load, (_, _) => true) else least_harmful_place(yard, load)
 }
@@ -66,6 +70,11 @@ pub fn tidy_place(yard: Yard, load: Load, covered_due: Int) -> Slot? {
 // Returns the stack with room whose requests will be served last.
 fn least_harmful_place(yard: Yard, load: Load) -> Slot? {
   claim if result is some(slot) { has_room_at(yard, slot) and load.from != :stack(slot) }
+  claim if result is none {
+    every slot, stack in yard.stacks {
+      load.from == :stack(slot) or not (has_room_at(yard, slot) and holds_request(stack))
+    }
+  }
 
   var best: Slot? = none, best_ticket = 0
   for slot, stack in yard.stacks {

@@ -3,8 +3,8 @@
 import ./layout { Place, Side, Slot }
 import ./orders { Lift, Purpose }
 import ./placement { Load }
-import ./rules { buries_needlessly, exposed, holds_request, is_legal, is_quiet }
-import ./yard { Stack, Yard }
+import ./rules { avoids_far_end, buries_needlessly, exposed, holds_request, is_legal, is_quiet }
+import ./yard { Stack, Yard, room_to_dig, room_to_store }
 
 // When both cranes have a plan, the one with the lower rank goes first. Real work is ranked by
 // its ticket, and tidying by when the covered container is due. The two are never planned together.
@@ -16,20 +16,34 @@ data Job { load: Load, purpose: Purpose, rank: Int }
 // The job's container can be lifted, and needs moving for the reason that the job gives.
 spec fn is_needed(yard: Yard, job: Job) -> Bool {
   entry = exposed(yard, job.load.from) else return false
-  :stack(slot) =
-    job.load.from else return entry.container == job.load.container and job.purpose is :store
-  entry.container == job.load.container and match job.purpose {
+  if entry.container != job.load.container { return false }
+  if job.purpose is :store { return job.load.from == :transfer(job.load.crane) }
+
+  :stack(slot) = job.load.from else return false
+  match job.purpose {
     :store => false
-    :dig | :hand_over => holds_request(yard.stacks[slot])
+    :dig => holds_request(yard.stacks[slot]) and yard.stacks[slot].entries.size >= 2
+    :hand_over => holds_request(yard.stacks[slot]) and placement.has_handover_place(yard)
     :deliver => entry.pickup is some(pickup) and pickup.side == job.load.crane
     :tidy => is_quiet(yard) and yard.stacks[slot].soonest_due() == job.rank
   }
 }
 
+pub spec fn has_oldest_job(yard: Yard, crane: Side) -> Bool {
+  waiting_jobs(yard).min_by(job => job.rank)?.load.crane == crane
+}
+
+// Whenever there's real work, at least one crane has a plan.
+pub proof fn work_has_a_plan(yard: Yard) {
+  claim is_quiet(yard) or has_oldest_job(yard, :sea) or has_oldest_job(yard, :land)
+}
+
 pub fn plan(yard: Yard, crane: Side) -> Plan? {
   claim if result is some(plan) { plan.crane == crane and is_legal(yard, plan.lift) }
+  claim if result is some(plan) { avoids_far_end(crane, plan.lift) }
   claim if result is some(plan) { not buries_needlessly(yard, plan.lift) }
   claim if result is some(plan) { (plan.lift.purpose is :tidy) == is_quiet(yard) }
+  claim if has_oldest_job(yard, crane) { result is not none }
 
   job = try if yard.has_work() { next_job(yard, crane) } else { next_tidy_job(yard, crane) }
   to = try destination(yard, job)
@@ -52,6 +66,7 @@ pub fn is_outdated(yard: Yard, lift: Lift) -> Bool {
 // Returns the oldest job that a crane can start.
 fn next_job(yard: Yard, crane: Side) -> Job? {
   claim if result is some(job) { job.load.crane == crane and is_needed(yard, job) }
+  claim if has_oldest_job(yard, crane) { result is not none }
 
   jobs = waiting_jobs(yard)
   oldest = try jobs.min_by(job => job.rank)
@@ -68,6 +83,7 @@ fn next_job(yard: Yard, crane: Side) -> Job? {
 // Returns a job for each end that has an arrival, and for each stack that has a request.
 fn waiting_jobs(yard: Yard) -> List<Job> {
   claim every job in result { is_needed(yard, job) }
+  claim result.is_empty() == is_quiet(yard)
 
   can_hand_over = placement.has_handover_place(yard)
   yard.stacks.filter_map((slot, stack) => pickup_job(yard, slot, stack, can_hand_over))
@@ -125,6 +141,17 @@ fn tidy_job(yard: Yard, crane: Side, slot: Slot, stack: Stack) -> Job? {
 }
 
 fn destination(yard: Yard, job: Job) -> Place? {
+  proved require is_needed(yard, job)
+  claim result is not none or job.purpose is :tidy
+
+  if job.purpose is :store {
+    proof room_to_store(yard)
+  }
+
+  if job.purpose is :dig and job.load.from is :stack(slot) {
+    proof room_to_dig(yard, slot)
+  }
+
   load = job.load
   match job.purpose {
     :store | :dig => :stack(try placement.resting_place(yard, load))

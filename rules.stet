@@ -1,7 +1,7 @@
 // The terms that the claims use. They're written apart from the code that they judge, so that one
 // slip can't change both.
 
-import ./layout { Layout, Place, Slot }
+import ./layout { Layout, Place, Side, Slot }
 import ./orders { Lift }
 import ./track { Range }
 import ./yard { Entry, Stack, Yard }
@@ -36,6 +36,12 @@ pub spec fn reaches(layout: Layout, range: Range, place: Place) -> Bool {
   }
 
   range.low <= position <= range.high
+}
+
+// A crane can't pass the other one, so it can't serve the other's transfer point.
+pub spec fn avoids_far_end(crane: Side, lift: Lift) -> Bool {
+  (lift.from is not :transfer(_) or lift.from == :transfer(crane))
+    and (lift.to is not :transfer(_) or lift.to == :transfer(crane))
 }
 
 pub spec fn holds_request(stack: Stack) -> Bool {

@@ -4,7 +4,7 @@ import ./layout { Layout, Place, Side, Slot }
 import ./orders { Order, Task }
 import ./planner { Plan }
 import ./problem { Problem }
-import ./rules { buries_needlessly, is_legal, is_quiet, reaches }
+import ./rules { avoids_far_end, buries_needlessly, is_legal, is_quiet, reaches }
 import ./track { Range, Track }
 import ./yard { Container, Stock, Yard }
 
@@ -121,6 +121,10 @@ export fn Director.next_order(edit self) -> Order? {
   // **Real work first.**
   claim if result?.task is some(:lift(lift)) { (lift.purpose is :tidy) == is_quiet(@yard) }
 
+  // **No standstill.** Both cranes are left idle only when there's no real work.
+  claim if result is none and @sea is :idle and @land is :idle { is_quiet(@yard) }
+
+  proof planner.work_has_a_plan(@yard)
   order = try @choose_order()
   @assign(order.crane, :ordered(order.task), order.range)
   order
@@ -170,6 +174,8 @@ fn Director.assign(edit self, crane: Side, activity: Activity, range: Range) {
 }
 
 fn Director.choose_order(self) -> Order? {
+  claim if result is some(order) { @track.is_free(order.crane, order.range) }
+
   Plan { crane, lift, .. } =
     @first_plan() else return @meet_handover(:sea) else @meet_handover(:land)
   range = @granted(crane).including(@position(lift.from)).including(@position(lift.to))
@@ -184,6 +190,14 @@ fn Director.choose_order(self) -> Order? {
 }
 
 fn Director.give_way(self, crane: Side, wanted: Range) -> Order {
+  proved require @activity(crane) is :idle and not @track.is_free(crane.other(), wanted)
+  proved require match crane {
+    :sea => 0 <= wanted.low <= wanted.high <= @yard.layout.end(:land)
+    :land => @yard.layout.end(:sea) <= wanted.low <= wanted.high < @yard.layout.bays
+  }
+
+  claim @track.is_free(crane, result.range)
+
   refuge = @track.refuge(crane, wanted)
   Order { crane, task: :give_way(refuge), range: @granted(crane).including(refuge) }
 }
@@ -200,6 +214,9 @@ fn Director.meet_handover(self, crane: Side) -> Order? {
 
 // Sends a crane as near to a place as the other one's range allows, unless it's already there.
 fn Director.approach(self, crane: Side, place: Place) -> Order? {
+  proved require if place is :stack(slot) { @yard.layout.has(slot) }
+  claim if result is some(order) { @track.is_free(crane, order.range) }
+
   stop = @track.nearest_free(crane, @position(place))
   if @granted(crane).has(stop) { return none }
   Order { crane, task: :approach(stop), range: @granted(crane).including(stop) }
@@ -207,6 +224,12 @@ fn Director.approach(self, crane: Side, place: Place) -> Order? {
 
 // Returns the plan that goes first, among those of the cranes that are at rest.
 fn Director.first_plan(self) -> Plan? {
+  claim if result is some(plan) {
+    @activity(plan.crane) is :idle
+      and is_legal(@yard, plan.lift)
+      and avoids_far_end(plan.crane, plan.lift)
+  }
+
   sea = @plan(:sea) else return @plan(:land)
   land = @plan(:land) else return sea
   if land.rank < sea.rank { land } else { sea }

@@ -3,7 +3,7 @@
 import ./layout { Place, Side, Slot, ValidLayout }
 import ./orders { Lift }
 import ./problem { Problem }
-import ./rules { holds_request, is_legal, is_quiet }
+import ./rules { has_room_at, holds_request, is_legal, is_quiet }
 
 pub data Container {
   id: Int,
@@ -56,6 +56,45 @@ pub type Yard {
   claim every slot: Slot { @stacks.has(slot) == @layout.has(slot) }
   // **Height limit.**
   claim every _, stack in @stacks { stack.height() <= @layout.tiers }
+  // **Room to dig.**
+  claim @stacks.size == @layout.bays * @layout.rows
+  claim stacked(@stacks) + @sea_queue.size + @land_queue.size <= @layout.capacity()
+
+spec fn stacked(stacks: Map<Slot, Stack>) -> Int {
+  stacks.values().sum(stack => stack.entries.size)
+}
+
+// A container that has arrived always has somewhere to go.
+pub proof fn room_to_store(yard: Yard) {
+  require yard.sea_queue.size > 0 or yard.land_queue.size > 0
+  claim any slot, _ in yard.stacks { has_room_at(yard, slot) }
+
+  if every slot, _ in yard.stacks { not has_room_at(yard, slot) } {
+    sum_bounds(
+      yard.stacks.values(),
+      stack => stack.entries.size,
+      yard.layout.tiers,
+      yard.layout.tiers,
+    )
+  }
+}
+
+// So does one that covers another.
+pub proof fn room_to_dig(yard: Yard, from: Slot) {
+  require yard.stacks.get(from) is some(stack) and stack.entries.size >= 2
+  claim any slot, _ in yard.stacks { slot != from and has_room_at(yard, slot) }
+
+  if every slot, _ in yard.stacks { slot == from or not has_room_at(yard, slot) } {
+    at = yard.stacks.position(from) else 0
+    sum_without(yard.stacks.values(), at, stack => stack.entries.size)
+    sum_bounds(
+      yard.stacks.values().without(at),
+      stack => stack.entries.size,
+      yard.layout.tiers,
+      yard.layout.tiers,
+    )
+  }
+}
 
 // Each stack's stock is listed from the ground up.
 pub fn Yard.new(layout: ValidLayout, stock: [Stock]) -> Yard fails Problem {
@@ -63,10 +102,22 @@ pub fn Yard.new(layout: ValidLayout, stock: [Stock]) -> Yard fails Problem {
 
   var stacks = Map<Slot, Stack>(), ids = Set<Int>()
   for bay in 0..layout.bays {
-    for row in 0..layout.rows { stacks[Slot { bay, row }] = Stack {} }
+    invariant stacks.size == bay * layout.rows
+
+    for row in 0..layout.rows {
+      invariant stacks.size == bay * layout.rows + row
+      invariant every slot: Slot {
+        stacks.has(slot)
+          == (layout.has(slot) and (slot.bay < bay or (slot.bay == bay and slot.row < row)))
+      }
+
+      stacks[Slot { bay, row }] = Stack {}
+    }
   }
 
-  for item in stock {
+  for index, item in stock {
+    invariant stacked(stacks) == index
+
     edit stack = stacks.get(item.slot) else fail :no_such_stack
     if stack.height() >= layout.tiers { fail :stack_full }
     if ids.has(item.container.id) { fail :duplicate_container }
@@ -106,6 +157,8 @@ pub fn Yard.has_work(self) -> Bool {
 }
 
 pub fn Yard.count(self) -> Int {
+  claim result == stacked(@stacks) + @sea_queue.size + @land_queue.size
+
   var count = @sea_queue.size + @land_queue.size
   for _, stack in @stacks { count += stack.height() }
   count

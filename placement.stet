@@ -96,7 +96,7 @@ fn best_harmless_place(yard: Yard, load: Load, suits: pure fn(Slot, Stack) -> Bo
     every slot, stack in yard.stacks { not (is_harmless_at(yard, slot) and suits(slot, stack)) }
   }
 
-  var best: Slot? = none, best_rank = (0, i128(0))
+  var best: Slot? = none, best_rank = (i128(0), i128(0))
   for slot, stack in yard.stacks {
     if not is_harmless(yard, stack) or not suits(slot, stack) { continue }
 
@@ -110,14 +110,17 @@ fn best_harmless_place(yard: Yard, load: Load, suits: pure fn(Slot, Stack) -> Bo
 // Lower is better. Of two stacks that cost the same, the one whose due time is closer to the load's
 // is used. That covers the container that leaves last, or else keeps a later stack for a later
 // load.
-fn rank_place(yard: Yard, load: Load, slot: Slot, stack: Stack) -> (Int, i128) {
-  slack = i128(stack.soonest_due()) - load.container.due
-  travel = (yard.layout.position(load.from) - slot.bay).abs()
-  covering = if slack < 0 { cost_of_covering } else { 0 }
+fn rank_place(yard: Yard, load: Load, slot: Slot, stack: Stack) -> (i128, i128) {
+  next_due = stack.soonest_due()
+  travel = distance(yard.layout.position(load.from), slot.bay)
+  covering = if next_due < load.container.due { cost_of_covering } else { 0 }
   zone = match yard.layout.half(slot.bay) {
     some(side) => if side == load.crane { 0 } else { cost_of_crossing }
     none => cost_of_clogging
   }
 
-  (travel + covering + zone, max(slack, -slack))
+  (travel + covering + zone, distance(next_due, load.container.due))
 }
+
+// Due times can be any Ints, so the distance between two may not fit in one.
+fn distance(a: Int, b: Int) -> i128 { i128(max(a, b)) - min(a, b) }

@@ -66,6 +66,8 @@ pub fn Track.nearest_free(self, crane: Side, goal: Int) -> Int {
 
 // Returns the nearest position at which a crane leaves the other one free to have `wanted`.
 pub fn Track.refuge(self, crane: Side, wanted: Range) -> Int {
+  require @layout.end(:sea) <= wanted.low <= wanted.high <= @layout.end(:land)
+
   match crane {
     :sea => wanted.low - @layout.safety_gap
     :land => wanted.high + @layout.safety_gap

@@ -1,5 +1,8 @@
 // Directs two cranes that share one track over a block of container stacks.
 
+// A panic would end the simulator's process.
+must only panic explicitly
+
 import ./layout { Layout, Place, Side, Slot }
 import ./orders { Order, Task }
 import ./planner { Plan }
@@ -51,11 +54,15 @@ export fn Director.new(layout: Layout, stock: [Stock]) -> Director fails Problem
 
 // Reports that a container has reached one end of the block, and is waiting to be stacked.
 export fn Director.arrived(edit self, side: Side, container: Container) fails Problem {
+  claim if fails { identical(self, old self) }
+
   @yard.arrive(side, container)
 }
 
 // Reports that a ship or a truck wants a container at one end of the block.
 export fn Director.requested(edit self, side: Side, container_id: Int) fails Problem {
+  claim if fails { identical(self, old self) }
+
   @yard.request(side, container_id)
 }
 
@@ -63,6 +70,8 @@ export fn Director.requested(edit self, side: Side, container_id: Int) fails Pro
 // it sets that down. The track behind it is freed for the other crane, and the lift counts as made.
 // This report is optional, and can be repeated as the crane moves.
 export fn Director.carrying(edit self, crane: Side, position: Int) fails Problem {
+  claim if fails { identical(self, old self) }
+
   activity = @activity(crane)
   goal = match activity {
     :ordered(:lift(lift)) => @position(lift.to)
@@ -77,6 +86,8 @@ export fn Director.carrying(edit self, crane: Side, position: Int) fails Problem
 
 // Reports that a crane has carried out its order, and is at rest where that ended.
 export fn Director.finished(edit self, crane: Side) fails Problem {
+  claim if fails { identical(self, old self) }
+
   activity = @activity(crane)
   position = match activity {
     :idle => fail :no_order
@@ -91,6 +102,8 @@ export fn Director.finished(edit self, crane: Side) fails Problem {
 // Reports that a crane has given up its order, without moving the container, and is at rest at
 // `position`. Work that's still needed will be ordered again.
 export fn Director.broke_off(edit self, crane: Side, position: Int) fails Problem {
+  claim if fails { identical(self, old self) }
+
   if @activity(crane) is :idle { fail :no_order }
   if @activity(crane) is :carrying(_) { fail :already_carrying }
   if not @granted(crane).has(position) { fail :outside_range }

@@ -182,6 +182,7 @@ fn Yard.find(self, id: Int) -> (Place, Int)? {
 }
 
 pub fn Yard.arrive(edit self, side: Side, container: Container) fails Problem {
+  claim if fails { identical(self, old self) }
   claim @layout == old @layout
   claim every lift: Lift {
     if is_legal(old self, lift) { is_legal(self, lift) }
@@ -199,6 +200,7 @@ pub fn Yard.arrive(edit self, side: Side, container: Container) fails Problem {
 }
 
 pub fn Yard.request(edit self, side: Side, id: Int) fails Problem {
+  claim if fails { identical(self, old self) }
   claim @layout == old @layout
   claim every lift: Lift {
     if is_legal(old self, lift) { is_legal(self, lift) }
@@ -222,6 +224,7 @@ fn Entry.request(edit self, pickup: Pickup) fails Problem {
 
 pub fn Yard.finish(edit self, lift: Lift) {
   proved require is_legal(self, lift)
+  claim never panics
   claim @layout == old @layout
 
   // A lift between two other places isn't affected.

@@ -4,7 +4,7 @@
 import ./layout { Layout, Place, Side, Slot }
 import ./orders { Lift }
 import ./track { Range }
-import ./yard { Entry, Stack, Yard }
+import ./yard { Container, Entry, Stack, Yard }
 
 // The container on top of a stack, or the one that has waited longest at a transfer point.
 pub spec fn exposed(yard: Yard, place: Place) -> Entry? {
@@ -74,4 +74,44 @@ pub spec fn is_quiet(yard: Yard) -> Bool {
   yard.sea_queue.size == 0
     and yard.land_queue.size == 0
     and every _, stack in yard.stacks { not holds_request(stack) }
+}
+
+// The containers at a place. A stack is listed from the ground up, and a queue from its front.
+pub spec fn contents(yard: Yard, place: Place) -> [Entry] {
+  match place {
+    :stack(slot) => if yard.stacks.get(slot) is some(stack) { stack.entries } else { [] }
+    :transfer(:sea) => yard.sea_queue.map(arrival => arrival.entry)
+    :transfer(:land) => yard.land_queue.map(arrival => arrival.entry)
+  }
+}
+
+// The container has joined the back of one queue, and nothing else has changed.
+pub spec fn has_arrived(before: Yard, after: Yard, side: Side, container: Container) -> Bool {
+  every place: Place {
+    added = if place == :transfer(side) { [Entry { container, pickup: none }] } else { [] }
+    contents(after, place) == contents(before, place) + added
+  }
+}
+
+// The container is now marked as wanted at that end.
+pub spec fn is_requested(yard: Yard, side: Side, id: Int) -> Bool {
+  any place: Place {
+    any entry in contents(yard, place) { entry.container.id == id and entry.pickup?.side == side }
+  }
+}
+
+// The lift's container has left its place and, unless it was delivered, is on top of its new stack.
+// Nothing else has changed.
+pub spec fn has_moved(before: Yard, after: Yard, lift: Lift) -> Bool {
+  entry = exposed(before, lift.from) else return false
+  every place: Place {
+    was = contents(before, place)
+    now = contents(after, place)
+    match place {
+      :stack(_) if place == lift.from => now + [entry] == was
+      :transfer(_) if place == lift.from => [entry] + now == was
+      :stack(_) if place == lift.to => now == was + [entry]
+      else => now == was
+    }
+  }
 }

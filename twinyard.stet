@@ -7,7 +7,10 @@ import ./layout { Layout, Place, Side, Slot }
 import ./orders { Order, Task }
 import ./planner { Plan }
 import ./problem { Problem }
-import ./rules { avoids_far_end, buries_needlessly, is_legal, is_quiet, reaches }
+import ./rules {
+  avoids_far_end, buries_needlessly, has_arrived, has_moved, is_legal, is_quiet, is_requested,
+  reaches,
+}
 import ./track { Range, Track }
 import ./yard { Container, Stock, Yard }
 
@@ -38,6 +41,15 @@ spec fn is_sound(yard: Yard, activity: Activity, range: Range) -> Bool {
   }
 }
 
+// **Nothing lost.** A lift moves its one container, once, and any other activity moves none.
+spec fn is_recorded(activity: Activity, before: Yard, after: Yard) -> Bool {
+  if activity is :ordered(:lift(lift)) {
+    has_moved(before, after, lift)
+  } else {
+    identical(after, before)
+  }
+}
+
 // **Safety gap.** This holds of every director, so it holds after any calls.
 pub proof fn cranes_keep_apart(director: Director) {
   claim director.granted(:sea).high + director.yard.layout.safety_gap <= director.granted(:land).low
@@ -54,6 +66,7 @@ export fn Director.new(layout: Layout, stock: [Stock]) -> Director fails Problem
 
 // Reports that a container has reached one end of the block, and is waiting to be stacked.
 export fn Director.arrived(edit self, side: Side, container: Container) fails Problem {
+  claim if succeeds { has_arrived(old @yard, @yard, side, container) }
   claim if fails { identical(self, old self) }
 
   @yard.arrive(side, container)
@@ -61,6 +74,7 @@ export fn Director.arrived(edit self, side: Side, container: Container) fails Pr
 
 // Reports that a ship or a truck wants a container at one end of the block.
 export fn Director.requested(edit self, side: Side, container_id: Int) fails Problem {
+  claim if succeeds { is_requested(@yard, side, container_id) }
   claim if fails { identical(self, old self) }
 
   @yard.request(side, container_id)
@@ -70,6 +84,7 @@ export fn Director.requested(edit self, side: Side, container_id: Int) fails Pro
 // it sets that down. The track behind it is freed for the other crane, and the lift counts as made.
 // This report is optional, and can be repeated as the crane moves.
 export fn Director.carrying(edit self, crane: Side, position: Int) fails Problem {
+  claim if succeeds { is_recorded((old self).activity(crane), old @yard, @yard) }
   claim if fails { identical(self, old self) }
 
   activity = @activity(crane)
@@ -86,6 +101,9 @@ export fn Director.carrying(edit self, crane: Side, position: Int) fails Problem
 
 // Reports that a crane has carried out its order, and is at rest where that ended.
 export fn Director.finished(edit self, crane: Side) fails Problem {
+  claim fails == ((old self).activity(crane) is :idle)
+  claim @activity(crane) is :idle
+  claim if succeeds { is_recorded((old self).activity(crane), old @yard, @yard) }
   claim if fails { identical(self, old self) }
 
   activity = @activity(crane)
@@ -102,6 +120,7 @@ export fn Director.finished(edit self, crane: Side) fails Problem {
 // Reports that a crane has given up its order, without moving the container, and is at rest at
 // `position`. Work that's still needed will be ordered again.
 export fn Director.broke_off(edit self, crane: Side, position: Int) fails Problem {
+  claim identical(@yard, old @yard)
   claim if fails { identical(self, old self) }
 
   if @activity(crane) is :idle { fail :no_order }

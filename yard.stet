@@ -3,7 +3,9 @@
 import ./layout { Place, Side, Slot, ValidLayout }
 import ./orders { Lift }
 import ./problem { Problem }
-import ./rules { has_room_at, holds_request, is_legal, is_quiet }
+import ./rules {
+  has_arrived, has_moved, has_room_at, holds_request, is_legal, is_quiet, is_requested,
+}
 
 pub data Container {
   id: Int,
@@ -55,7 +57,7 @@ pub type Yard {
 }
   claim every slot: Slot { @stacks.has(slot) == @layout.has(slot) }
   // **Height limit.**
-  claim every _, stack in @stacks { stack.height() <= @layout.tiers }
+  claim every _, stack in @stacks { stack.entries.size <= @layout.tiers }
   // **Room to dig.**
   claim @stacks.size == @layout.bays * @layout.rows
   claim stacked(@stacks) + @sea_queue.size + @land_queue.size <= @layout.capacity()
@@ -182,6 +184,7 @@ fn Yard.find(self, id: Int) -> (Place, Int)? {
 }
 
 pub fn Yard.arrive(edit self, side: Side, container: Container) fails Problem {
+  claim if succeeds { has_arrived(old self, self, side, container) }
   claim if fails { identical(self, old self) }
   claim @layout == old @layout
   claim every lift: Lift {
@@ -200,6 +203,7 @@ pub fn Yard.arrive(edit self, side: Side, container: Container) fails Problem {
 }
 
 pub fn Yard.request(edit self, side: Side, id: Int) fails Problem {
+  claim if succeeds { is_requested(self, side, id) }
   claim if fails { identical(self, old self) }
   claim @layout == old @layout
   claim every lift: Lift {
@@ -225,6 +229,7 @@ fn Entry.request(edit self, pickup: Pickup) fails Problem {
 pub fn Yard.finish(edit self, lift: Lift) {
   proved require is_legal(self, lift)
   claim never panics
+  claim has_moved(old self, self, lift)
   claim @layout == old @layout
 
   // A lift between two other places isn't affected.

@@ -304,21 +304,12 @@ test "any reports keep the rules" (
 // arrivals and requests, so that it fills, empties and is swamped with requests.
 test "long runs keep the rules" {
   var rng = random.new(each(0..150))
-  var model = Model.new(
-    small_layout(
-      1 + rng.below(9),
-      1 + rng.below(3),
-      1 + rng.below(5),
-      1 + rng.below(3),
-      1 + rng.below(3),
-    )
-  )
-
+  var model = Model.new(random_layout(edit rng))
   for _ in 0..6 {
     arrivals = rng.below(60)
     requests = rng.below(30)
     for _ in 0..100 {
-      side = if rng.below(2) == 0 { Side.sea } else { Side.land }
+      side = random_side(edit rng)
       roll = rng.below(100)
       model.apply(
         if roll < arrivals {
@@ -341,4 +332,44 @@ test "long runs keep the rules" {
   }
 
   model.drain(edit rng)
+}
+
+// A drain can't show starvation, since its reports stop. Here they keep coming, and each crane
+// finishes an order in every round.
+test "a request is served while newer work keeps coming" {
+  var rng = random.new(each(0..150))
+  var model = Model.new(random_layout(edit rng))
+  for _ in 0..100 { model.apply(:arrive(random_side(edit rng), rng.below(100))) }
+  model.drain(edit rng)
+
+  wanted = model.containers()[0].id
+  model.apply(:request(random_side(edit rng), 0))
+
+  // It takes a lift for each tier, and a handover. For each, a crane may have to wait for a lift,
+  // approach, wait for one more, and then wait for the other crane to give way.
+  for _ in 0..5 * (model.layout.tiers + 1) {
+    for side in Side.all {
+      model.apply(:arrive(side, rng.below(100)))
+      model.apply(:request(side, rng.below(100)))
+    }
+
+    model.apply(:dispatch)
+    for crane in Side.all { model.apply(:finish(crane)) }
+  }
+
+  expect not model.requests.has(wanted)
+}
+
+fn random_side(edit rng: random.Rng) -> Side {
+  if rng.below(2) == 0 { :sea } else { :land }
+}
+
+fn random_layout(edit rng: random.Rng) -> Layout {
+  small_layout(
+    1 + rng.below(9),
+    1 + rng.below(3),
+    1 + rng.below(5),
+    1 + rng.below(3),
+    1 + rng.below(3),
+  )
 }

@@ -1,5 +1,5 @@
 #!/bin/sh
-# Builds the library, and runs the C++ tests and the demo against it. It runs in the package's folder.
+# Builds the library, and runs the C++ programs against it. It runs in the package's folder.
 set -eu
 
 stet build --lib c twinyard.stet -o dist/c
@@ -13,3 +13,6 @@ dist/tests
 
 compile demo
 dist/demo
+
+compile largest
+dist/largest

@@ -29,6 +29,7 @@ spec fn is_needed(yard: Yard, job: Job) -> Bool {
   }
 }
 
+// The next step of the oldest work falls to this crane. That step can always be taken.
 pub spec fn has_oldest_job(yard: Yard, crane: Side) -> Bool {
   waiting_jobs(yard).min_by(job => job.rank)?.load.crane == crane
 }

@@ -86,9 +86,9 @@ pub proof fn room_to_dig(yard: Yard, from: Slot) {
   require yard.stacks.get(from) is some(stack) and stack.entries.size >= 2
   claim any slot, _ in yard.stacks { slot != from and has_room_at(yard, slot) }
 
+  // If every other stack were full, the block would hold more than its capacity.
   if every slot, _ in yard.stacks { slot == from or not has_room_at(yard, slot) } {
     at = yard.stacks.position(from) else 0
-    sum_without(yard.stacks.values(), at, stack => stack.entries.size)
     sum_bounds(
       yard.stacks.values().without(at),
       stack => stack.entries.size,

@@ -13,3 +13,19 @@
 5. No container is lost or duplicated, and one leaves only at the end where it was requested.
 6. Every arrival is stacked and every requested container comes out. The cranes never wait for each other forever.
 7. Tidying never starts while real work is waiting, and gives way when some arrives.
+
+## Other rules
+- A harmless place is any stack in the block that has room and holds no requested container. A crane crosses the whole block, or waits for the other one, to use it. Arrivals, handovers and tidying follow rule 4 too.
+- Rule 4 is judged when a lift is ordered. A container that's requested later can still be covered, if the crane is already loaded or the simulator ignores the recall.
+- With no harmless place, only the oldest work may bury a request, and it buries the one that will be served last. Newer work waits.
+- A block takes `bays × rows × tiers − (tiers − 1)` containers, counting those that wait at its ends, so that any of them can be dug out. An arrival beyond that is refused.
+- Each end's arrivals are stacked in the order they came. A container can be requested while it's waiting, and is then stacked before it's fetched.
+- A requested container that covers another goes out first, even if it was requested later. So deliveries aren't always in the order of their requests.
+- A request can't be canceled, and a due time can't be changed. An id can be used again once its container has left.
+- A container is dug out by the crane whose half it's in. In a handover bay, it's dug out by the crane that will deliver it.
+- A container in the far half is handed over if a handover bay has a harmless place. Otherwise the crane that delivers it fetches it.
+- If the bays outside the handover bays can't be shared evenly, the land half has one more.
+- A place is chosen by its distance, with a penalty for covering a container that's due sooner, for the other crane's half, and most of all for a handover bay.
+- When both cranes are at rest and want the same track, the one with newer work or none gives way. A crane that's busy finishes its order first.
+- Tidying moves a top container that's due later than one under it, starting with the soonest one covered on each crane's side. It only moves it to where everything is due later than that one, and never into a handover bay.
+- Tidying isn't limited to the near future, so a crowded block with long quiet spells gets a lot of it.

@@ -1,2 +1,74 @@
 # Twin Yard Crane Director
-A library for a C++ simulator. It directs two cranes that share one track over stacks of containers.
+A library that directs two cranes on one track over a block of container stacks. One crane serves ships and the other serves trucks, and they can't pass each other. Your C++ simulator keeps the motion and the clock, and reports what happens. The library chooses stacking places, digs out wanted containers, arranges handovers in the middle of the block and decides which crane gives way. In quiet spells it uncovers the containers that are due soonest.
+
+## Build it, and run the demo
+    stet release twinyard.stet --lib c -o dist/c
+    c++ -std=c++20 -O2 -Idist/c hosts/cpp/demo.cpp dist/c/libtwinyard.a -pthread -o dist/demo
+    dist/demo
+
+The demo runs two weeks of traffic through a small simulator, hosts/cpp/simulator.hpp, which also shows how to use every report. test/hosts.sh builds and runs the C++ tests.
+
+## Call it
+hosts/cpp/director.hpp wraps the generated header, dist/c/twinyard.h, which documents each call and type. Save this as example.cpp.
+
+```cpp
+#include <iostream>
+
+#include "director.hpp"
+
+using namespace twinyard;
+
+int main() {
+  Director director({.bays = 10, .rows = 4, .tiers = 5, .safety_gap = 2, .handover_bays = 2});
+  director.arrived(sea, {.id = 7, .due = 3600});
+  director.requested(land, 7);
+
+  while (auto order = director.next_order()) {
+    std::cout << (order->crane == sea ? "sea" : "land") << " crane, track " << order->range.low
+              << " to " << order->range.high << "\n";
+    director.finished(order->crane);  // A simulator reports this later, once the crane has moved.
+  }
+}
+```
+
+    c++ -std=c++20 -Idist/c -Ihosts/cpp example.cpp dist/c/libtwinyard.a -pthread -o dist/example
+    dist/example
+
+The sea crane stacks the container, takes it to the middle and gives way, and the land crane delivers it:
+
+    sea crane, track -2 to 0
+    sea crane, track 0 to 4
+    sea crane, track 2 to 4
+    land crane, track 4 to 11
+
+Positions are counted in bays, from 0 at the sea end. Each transfer point is one safety gap beyond the block, and each crane starts at its own. To start with containers in the block, pass them to the constructor too.
+
+| Call | When |
+|-|-|
+| `arrived(side, container)` | A container is waiting at one end to be stacked. |
+| `requested(side, id)` | A ship or a truck wants a container. |
+| `finished(crane)` | A crane has carried out its order. |
+| `next_order()` | After any report, until it gives none. An order is a lift, or a trip to give way or to approach the next lift. The crane has to stay in the order's range. |
+| `is_recalled(crane)` | Optional, after any report. It's true if a crane is tidying and real work has arrived, or if its lift would now bury a request needlessly. |
+| `broke_off(crane, position)` | Optional. A crane has given up its order before picking anything up. A recalled crane may also just finish. |
+| `carrying(crane, position)` | Optional, as a loaded crane moves. It frees the track behind that crane, and from then on `granted(crane)` is its range. Without it, a lift holds its whole range to the end, and handovers are slower. |
+
+A report that's impossible, or an arrival that the block has no room for, throws `Refused`. Passing a number that's no case of its type, such as a third `Side`, aborts the process, and so does running out of memory. Use a director from one thread at a time.
+
+Choosing an order reads the whole block. The demo's two weeks, on 1,050 places, take a fraction of a second. On the largest block, of ten million places, each order takes about a tenth of a second.
+
+## What's proved
+These hold for any layout, after any sequence of calls.
+- The two cranes' ranges always keep the safety gap. An order's range includes where the crane stands and everywhere that the order sends it.
+- A lift only takes a stack's top container, or the first in line at a transfer point. No stack goes over its height limit. Both stay true whatever is reported while the lift is under way.
+- No lift is ordered onto a requested container while any stack in the block has room and holds no requested container. If a later report makes that so of a lift that isn't yet being carried, it's recalled.
+- A lift moves its one container and nothing else, and a container only leaves at the end where it was requested.
+- Tidying is only ordered when no arrival or request is waiting. When one is, tidying that isn't yet being carried is recalled.
+- While work is waiting, `next_order` never leaves both cranes idle.
+- A refused report changes nothing. No index or sum in the library can go out of range, apart from its count of reports, which is checked at run time and stops at 2^56.
+
+## What's only tested
+- That all work gets done in the end, that newer work can't starve older work, and that tidying uncovers what it can and then stops.
+- That the starting stock is read correctly, that the right reports are refused, and that a request changes nothing but its own container.
+- Which of the allowed places is chosen, who digs, when there's a handover, and which crane gives way.
+- The C++ code. The library can't see the cranes, so all of the above relies on true reports, and on cranes that stay in their ranges.

@@ -109,6 +109,17 @@ test "a report that can't be true is refused" {
   expect director.finished(each(Side.all)) fails :no_order
 }
 
+test "an id is refused while its container waits at either end, and is free once that has left" {
+  var director = stocked(usual, [])
+  side = each(Side.all)
+  for id in [1, 2] { director.arrived(side, box(id)) }
+  expect director.arrived(each(Side.all), box(each(1, 2))) fails :duplicate_container
+
+  director.requested(side, 1)
+  _ = director.run()
+  expect director.arrived(side, box(1)) succeeds
+}
+
 // Every bay but 5 and 6 is full, so both cranes have to work there.
 fn crowded() -> Director {
   stocked(Layout { ..usual, tiers: 1 }, [0, 1, 2, 3, 4, 7, 8, 9].map(bay => (bay, [100 + bay])))

@@ -4,9 +4,10 @@
 import random
 import ../layout { Layout, Place, Side, Slot }
 import ../orders { Lift, Order }
+import ../problem { Problem }
 import ../track { Range }
 import ../twinyard { Director }
-import ../yard { Container }
+import ../yard { Container, Stock }
 
 // Small blocks fill up quickly, and keep the cranes in each other's way.
 type Few = Int where 1 <= it <= 3
@@ -15,7 +16,10 @@ type Pick = Int where 0 <= it < 100
 
 type Step =
   | arrive(Side, Pick)
+  // With an id that has been used, whether or not its container has left.
+  | arrive_again(Side, Pick)
   | request(Side, Pick)
+  | request_any(Side, Pick)  // For an id that may have left, or never have come.
   | carry(Side, Pick)
   | finish(Side)
   | break_off(Side, Pick)
@@ -29,19 +33,27 @@ type Model {
   positions: Map<Side, Int>,
   orders: Map<Side, Order> = Map(),
   loaded: Set<Side> = Set(),  // The cranes that have reported that they're carrying.
-  next_id: Int = 0,
+  next_id: Int,
 }
 
-fn Model.new(layout: Layout) -> Model {
+fn Model.new(layout: Layout, stock: [Stock]) -> Model {
+  director = Director.new(layout, stock)
   var piles = Map<Place, List<Container>>()
   for side in Side.all { piles[:transfer(side)] = [] }
   for bay in 0..layout.bays {
     for row in 0..layout.rows { piles[:stack(Slot { bay, row })] = [] }
   }
 
+  for item in stock { piles[:stack(item.slot)].push(item.container) }
+
   var positions = Map<Side, Int>()
   for side in Side.all { positions[side] = position(layout, :transfer(side)) }
-  Model { director: Director.new(layout, []), layout, piles, positions }
+  next_id = (stock.map(item => item.container.id).max() else -1) + 1
+  Model { director, layout, piles, positions, next_id }
+}
+
+fn capacity(layout: Layout) -> Int {
+  layout.bays * layout.rows * layout.tiers - (layout.tiers - 1)
 }
 
 fn position(layout: Layout, place: Place) -> Int {
@@ -53,6 +65,8 @@ fn position(layout: Layout, place: Place) -> Int {
 }
 
 fn Model.containers(self) -> List<Container> { @piles.values().flat_map(pile => pile) }
+
+fn Model.holds(self, id: Int) -> Bool { @containers().any(container => container.id == id) }
 
 fn Model.holds_request(self, place: Place) -> Bool {
   @piles[place].any(container => @requests.has(container.id))
@@ -81,7 +95,9 @@ fn Model.should_yield(self, crane: Side) -> Bool {
 fn Model.apply(edit self, step: Step) {
   match step {
     :arrive(side, due) => @arrive(side, Container { id: @next_id, due })
-    :request(side, pick) => @request(side, pick)
+    :arrive_again(side, pick) => @arrive(side, Container { id: @some_id(pick), due: pick })
+    :request(side, pick) => @request_held(side, pick)
+    :request_any(side, pick) => @request(side, @some_id(pick))
     :carry(crane, pick) => @carry(crane, pick)
     :finish(crane) => @finish(crane)
     :break_off(crane, pick) => @break_off(crane, pick)
@@ -101,23 +117,36 @@ fn Model.apply(edit self, step: Step) {
   }
 }
 
+// Returns any id that has been used, or the next one. Low picks are the most recent.
+fn Model.some_id(self, pick: Int) -> Int { @next_id - pick % (@next_id + 1) }
+
 fn Model.arrive(edit self, side: Side, container: Container) {
-  free = @layout.bays * @layout.rows * @layout.tiers - @containers().size
-  if free < @layout.tiers {
+  if @holds(container.id) {
+    expect @director.arrived(side, container) fails :duplicate_container
+    return
+  }
+
+  if @containers().size == capacity(@layout) {
     expect @director.arrived(side, container) fails :block_full
     return
   }
 
   @director.arrived(side, container)
   @piles[:transfer(side)].insert(0, container)
-  @next_id += 1
+  @next_id = max(@next_id, container.id + 1)
 }
 
-fn Model.request(edit self, side: Side, pick: Int) {
+fn Model.request_held(edit self, side: Side, pick: Int) {
   containers = @containers()
-  if containers.is_empty() { return }
+  if not containers.is_empty() { @request(side, containers[pick % containers.size].id) }
+}
 
-  id = containers[pick % containers.size].id
+fn Model.request(edit self, side: Side, id: Int) {
+  if not @holds(id) {
+    expect @director.requested(side, id) fails :unknown_container
+    return
+  }
+
   if @requests.has(id) {
     expect @director.requested(side, id) fails :already_requested
     return
@@ -295,7 +324,9 @@ test "any reports keep the rules" (
   steps: List<Step>,
   seed: u64,
 ) {
-  var model = Model.new(small_layout(bays, rows, tiers, gap, handover)), rng = random.new(seed)
+  layout = small_layout(bays, rows, tiers, gap, handover)
+  var rng = random.new(seed)
+  var model = Model.new(layout, random_stock(edit rng, layout))
   for step in steps { model.apply(step) }
   model.drain(edit rng)
 }
@@ -304,7 +335,7 @@ test "any reports keep the rules" (
 // arrivals and requests, so that it fills, empties and is swamped with requests.
 test "long runs keep the rules" {
   var rng = random.new(each(0..150))
-  var model = Model.new(random_layout(edit rng))
+  var model = random_model(edit rng)
   for _ in 0..6 {
     arrivals = rng.below(60)
     requests = rng.below(30)
@@ -325,6 +356,8 @@ test "long runs keep the rules" {
         }
       )
 
+      if rng.below(8) == 0 { model.apply(:arrive_again(side, rng.below(100))) }
+      if rng.below(16) == 0 { model.apply(:request_any(side, rng.below(100))) }
       if rng.below(4) > 0 { model.apply(:dispatch) }
     }
 
@@ -338,7 +371,7 @@ test "long runs keep the rules" {
 // finishes an order in every round.
 test "a request is served while newer work keeps coming" {
   var rng = random.new(each(0..150))
-  var model = Model.new(random_layout(edit rng))
+  var model = random_model(edit rng)
   for _ in 0..100 { model.apply(:arrive(random_side(edit rng), rng.below(100))) }
   model.drain(edit rng)
 
@@ -358,6 +391,62 @@ test "a request is served while newer work keeps coming" {
   }
 
   expect not model.requests.has(wanted)
+}
+
+// Returns each thing that's wrong with some stock.
+fn faults(layout: Layout, stock: [Stock]) -> List<Problem> {
+  var found = List<Problem>()
+  for item in stock {
+    Slot { bay, row } = item.slot
+    if not (0 <= bay < layout.bays and 0 <= row < layout.rows) { found.push(:no_such_stack) }
+    if stock.count(other => other.slot == item.slot) > layout.tiers { found.push(:stack_full) }
+    if stock.count(other => other.container.id == item.container.id) > 1 {
+      found.push(:duplicate_container)
+    }
+  }
+
+  if stock.size > capacity(layout) { found.push(:block_full) }
+  found
+}
+
+// The extra container goes in every slot of the block, and in those just outside it.
+test "stock is refused only for something that's wrong with it" {
+  var rng = random.new(each(0..60))
+  layout = random_layout(edit rng)
+  sound = random_stock(edit rng, layout)
+  for bay in -1..=layout.bays {
+    for row in -1..=layout.rows {
+      var stock = copy sound
+      extra = Container { id: rng.below(2 * sound.size + 1), due: 0 }
+      stock.insert(rng.below(sound.size + 1), Stock { container: extra, slot: Slot { bay, row } })
+      var model = Model.new(layout, stock) catch problem {
+        expect faults(layout, stock).has(problem)
+        continue
+      }
+
+      expect faults(layout, stock).is_empty()
+      model.apply(:dispatch)
+    }
+  }
+}
+
+fn random_model(edit rng: random.Rng) -> Model {
+  layout = random_layout(edit rng)
+  Model.new(layout, random_stock(edit rng, layout))
+}
+
+// A third of the blocks start empty, and a third full. The stacks' containers are interleaved.
+fn random_stock(edit rng: random.Rng, layout: Layout) -> List<Stock> {
+  var slots = List<Slot>()
+  for bay in 0..layout.bays {
+    for row in 0..layout.rows { slots.grow_by(layout.tiers, Slot { bay, row }) }
+  }
+
+  rng.shuffle(edit slots)
+  size = [0, rng.below(capacity(layout)), capacity(layout)][rng.below(3)]
+  List.filled_by(size, id => {
+    Stock { container: Container { id, due: rng.below(100) }, slot: slots[id] }
+  })
 }
 
 fn random_side(edit rng: random.Rng) -> Side {

@@ -115,3 +115,32 @@ pub spec fn has_moved(before: Yard, after: Yard, lift: Lift) -> Bool {
     }
   }
 }
+
+pub spec fn holds_id(yard: Yard, id: Int) -> Bool {
+  any place: Place {
+    any entry in contents(yard, place) { entry.container.id == id }
+  }
+}
+
+// No two containers have the same id, whether they're in a stack or waiting at either end.
+pub spec fn has_distinct_ids(yard: Yard) -> Bool {
+  every here: Place {
+    every there: Place {
+      every i, a in contents(yard, here) {
+        every j, b in contents(yard, there) {
+          if a.container.id == b.container.id { here == there and i == j }
+        }
+      }
+    }
+  }
+}
+
+// The most containers that still leave room to dig out the bottom of a full stack.
+pub spec fn most_containers(layout: Layout) -> Int {
+  layout.bays * layout.rows * layout.tiers - (layout.tiers - 1)
+}
+
+pub spec fn is_full(yard: Yard) -> Bool {
+  in_stacks = yard.stacks.values().sum(stack => stack.entries.size)
+  in_stacks + yard.sea_queue.size + yard.land_queue.size >= most_containers(yard.layout)
+}

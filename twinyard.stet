@@ -8,8 +8,8 @@ import ./orders { Order, Task }
 import ./planner { Plan }
 import ./problem { Problem }
 import ./rules {
-  avoids_far_end, buries_needlessly, has_arrived, has_moved, is_legal, is_quiet, is_requested,
-  reaches,
+  avoids_far_end, buries_needlessly, has_arrived, has_distinct_ids, has_moved, holds_id, is_full,
+  is_legal, is_quiet, is_requested, reaches,
 }
 import ./track { Range, Track }
 import ./yard { Container, Stock, Yard }
@@ -55,6 +55,9 @@ pub proof fn cranes_keep_apart(director: Director) {
   claim director.granted(:sea).high + director.yard.layout.safety_gap <= director.granted(:land).low
 }
 
+// **Nothing duplicated.** So does this.
+pub proof fn ids_are_distinct(director: Director) { claim has_distinct_ids(director.yard) }
+
 // Starts on a block that already holds `stock`, in which each stack is listed from the ground up.
 // Each crane starts at its own transfer point.
 export fn Director.new(layout: Layout, stock: [Stock]) -> Director fails Problem {
@@ -66,6 +69,7 @@ export fn Director.new(layout: Layout, stock: [Stock]) -> Director fails Problem
 
 // Reports that a container has reached one end of the block, and is waiting to be stacked.
 export fn Director.arrived(edit self, side: Side, container: Container) fails Problem {
+  claim fails == (holds_id(old @yard, container.id) or is_full(old @yard))
   claim if succeeds { has_arrived(old @yard, @yard, side, container) }
   claim if fails { identical(self, old self) }
 

@@ -4,7 +4,8 @@ import ./layout { Place, Side, Slot, ValidLayout }
 import ./orders { Lift }
 import ./problem { Problem }
 import ./rules {
-  has_arrived, has_moved, has_room_at, holds_request, is_legal, is_quiet, is_requested,
+  contents, has_arrived, has_distinct_ids, has_moved, has_room_at, holds_id, holds_request, is_full,
+  is_legal, is_quiet, is_requested,
 }
 
 pub data Container {
@@ -61,6 +62,8 @@ pub type Yard {
   // **Room to dig.**
   claim @stacks.size == @layout.bays * @layout.rows
   claim stacked(@stacks) + @sea_queue.size + @land_queue.size <= @layout.capacity()
+  // **No duplicates.**
+  claim has_distinct_ids(self)
 
 spec fn stacked(stacks: Map<Slot, Stack>) -> Int {
   stacks.values().sum(stack => stack.entries.size)
@@ -119,6 +122,19 @@ pub fn Yard.new(layout: ValidLayout, stock: [Stock]) -> Yard fails Problem {
 
   for index, item in stock {
     invariant stacked(stacks) == index
+    invariant every _, stack in stacks {
+      every entry in stack.entries { ids.has(entry.container.id) }
+    }
+
+    invariant every here, one in stacks {
+      every there, other in stacks {
+        every i, a in one.entries {
+          every j, b in other.entries {
+            if a.container.id == b.container.id { here == there and i == j }
+          }
+        }
+      }
+    }
 
     edit stack = stacks.get(item.slot) else fail :no_such_stack
     if stack.height() >= layout.tiers { fail :stack_full }
@@ -168,6 +184,9 @@ pub fn Yard.count(self) -> Int {
 
 // Returns where a container is, and its index in that stack or queue.
 fn Yard.find(self, id: Int) -> (Place, Int)? {
+  claim (result is not none) == holds_id(self, id)
+  claim if result is some((place, index)) { contents(self, place).get(index)?.container.id == id }
+
   for slot, stack in @stacks {
     if stack.entries.find_where(entry => entry.container.id == id) is some(index) {
       return (:stack(slot), index)
@@ -184,6 +203,7 @@ fn Yard.find(self, id: Int) -> (Place, Int)? {
 }
 
 pub fn Yard.arrive(edit self, side: Side, container: Container) fails Problem {
+  claim fails == (holds_id(old self, container.id) or is_full(old self))
   claim if succeeds { has_arrived(old self, self, side, container) }
   claim if fails { identical(self, old self) }
   claim @layout == old @layout
@@ -251,4 +271,17 @@ pub fn Yard.finish(edit self, lift: Lift) {
   }
 
   if lift.to is :stack(slot) { @stacks[slot].entries.push(entry) }
+
+  // Ids stay distinct, since each container that's now in the yard comes from a different spot.
+  prove every place: Place {
+    was = contents(old self, place)
+    every index, now in contents(self, place) {
+      match place {
+        :transfer(_) if place == lift.from => was.get(index + 1) == now
+        :stack(_) if place == lift.from => index < was.size - 1 and was[index] == now
+        :stack(_) if place == lift.to and index == was.size => now == entry
+        else => was.get(index) == now
+      }
+    }
+  }
 }

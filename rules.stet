@@ -4,7 +4,7 @@
 import ./layout { Layout, Place, Side, Slot }
 import ./orders { Lift }
 import ./track { Range }
-import ./yard { Container, Entry, Stack, Yard }
+import ./yard { Container, Entry, Stack, Stock, Yard }
 
 // The container on top of a stack, or the one that has waited longest at a transfer point.
 pub spec fn exposed(yard: Yard, place: Place) -> Entry? {
@@ -143,4 +143,33 @@ pub spec fn most_containers(layout: Layout) -> Int {
 pub spec fn is_full(yard: Yard) -> Bool {
   in_stacks = yard.stacks.values().sum(stack => stack.entries.size)
   in_stacks + yard.sea_queue.size + yard.land_queue.size >= most_containers(yard.layout)
+}
+
+pub spec fn is_in_block(layout: Layout, slot: Slot) -> Bool {
+  0 <= slot.bay < layout.bays and 0 <= slot.row < layout.rows
+}
+
+// The stock that's listed for one slot, in the order of the list, with nothing requested.
+pub spec fn stocked_at(stock: [Stock], slot: Slot) -> [Entry] {
+  stock
+    .filter(item => item.slot == slot)
+    .map(item => Entry { container: item.container, pickup: none })
+}
+
+// The stock fits in the block, and no id comes twice.
+pub spec fn is_possible_stock(layout: Layout, stock: [Stock]) -> Bool {
+  stock.size <= most_containers(layout)
+    and every item in stock {
+      is_in_block(layout, item.slot) and stocked_at(stock, item.slot).size <= layout.tiers
+    }
+    and every j in 0..stock.size {
+      every i in 0..j { stock[i].container.id != stock[j].container.id }
+    }
+}
+
+// The yard holds the stock, where it was listed, and nothing else.
+pub spec fn holds_just(yard: Yard, stock: [Stock]) -> Bool {
+  every place: Place {
+    contents(yard, place) == if place is :stack(slot) { stocked_at(stock, slot) } else { [] }
+  }
 }

@@ -8,8 +8,8 @@ import ./orders { Order, Task }
 import ./planner { Plan }
 import ./problem { Problem }
 import ./rules {
-  avoids_far_end, buries_needlessly, has_arrived, has_distinct_ids, has_moved, holds_id, is_full,
-  is_legal, is_quiet, is_requested, reaches,
+  avoids_far_end, buries_needlessly, contents, has_arrived, has_distinct_ids, has_moved, holds_id,
+  holds_just, is_full, is_in_block, is_legal, is_possible_stock, is_quiet, is_requested, reaches,
 }
 import ./track { Range, Track }
 import ./yard { Container, Stock, Yard }
@@ -61,7 +61,10 @@ pub proof fn ids_are_distinct(director: Director) { claim has_distinct_ids(direc
 // Starts on a block that already holds `stock`, in which each stack is listed from the ground up.
 // Each crane starts at its own transfer point.
 export fn Director.new(layout: Layout, stock: [Stock]) -> Director fails Problem {
-  claim if succeeds { result.yard.layout == layout }
+  claim succeeds == (layout.is_valid() and is_possible_stock(layout, stock))
+  claim if succeeds {
+    result.yard.layout == layout and holds_just(result.yard, stock)
+  }
 
   if not layout.is_valid() { fail :bad_layout }
   Director { yard: Yard.new(layout, stock), track: Track.new(layout) }
@@ -185,6 +188,11 @@ export fn Director.position(self, place: Place) -> Int { @yard.layout.position(p
 
 // Returns a stack's containers, from the ground up.
 export fn Director.stack(self, slot: Slot) -> List<Container> fails Problem {
+  claim succeeds == is_in_block(@yard.layout, slot)
+  claim if succeeds {
+    result == contents(@yard, :stack(slot)).map(entry => entry.container)
+  }
+
   stack = @yard.stacks.get(slot) else fail :no_such_stack
   stack.entries.map(entry => entry.container)
 }

@@ -4,8 +4,8 @@ import ./layout { Place, Side, Slot, ValidLayout }
 import ./orders { Lift }
 import ./problem { Problem }
 import ./rules {
-  contents, has_arrived, has_distinct_ids, has_moved, has_room_at, holds_id, holds_request, is_full,
-  is_legal, is_quiet, is_requested,
+  contents, has_arrived, has_distinct_ids, has_moved, has_room_at, holds_id, holds_just,
+  holds_request, is_full, is_legal, is_possible_stock, is_quiet, is_requested, stocked_at,
 }
 
 pub data Container {
@@ -103,7 +103,8 @@ pub proof fn room_to_dig(yard: Yard, from: Slot) {
 
 // Each stack's stock is listed from the ground up.
 pub fn Yard.new(layout: ValidLayout, stock: [Stock]) -> Yard fails Problem {
-  claim if succeeds { result.layout == layout }
+  claim succeeds == is_possible_stock(layout, stock)
+  claim if succeeds { result.layout == layout and holds_just(result, stock) }
 
   var stacks = Map<Slot, Stack>(), ids = Set<Int>()
   for bay in 0..layout.bays {
@@ -122,6 +123,16 @@ pub fn Yard.new(layout: ValidLayout, stock: [Stock]) -> Yard fails Problem {
 
   for index, item in stock {
     invariant stacked(stacks) == index
+    invariant every slot, stack in stacks { stack.entries == stocked_at(stock[..index], slot) }
+    invariant every item in stock[..index] { layout.has(item.slot) }
+    invariant every id: Int {
+      ids.has(id) == any i in 0..index { stock[i].container.id == id }
+    }
+
+    invariant every j in 0..index {
+      every i in 0..j { stock[i].container.id != stock[j].container.id }
+    }
+
     invariant every _, stack in stacks {
       every entry in stack.entries { ids.has(entry.container.id) }
     }
@@ -141,6 +152,14 @@ pub fn Yard.new(layout: ValidLayout, stock: [Stock]) -> Yard fails Problem {
     if ids.has(item.container.id) { fail :duplicate_container }
     ids.add(item.container.id)
     stack.entries.push(Entry { container: item.container })
+  }
+
+  prove stock[..stock.size] == stock
+  prove every slot, stack in stacks { stack.entries == stocked_at(stock, slot) }
+  prove every _, stack in stacks { stack.entries.size <= layout.tiers }
+  prove every item in stock { stacks.has(item.slot) }
+  prove every slot: Slot {
+    if not stacks.has(slot) { stock.filter(item => item.slot == slot).size == 0 }
   }
 
   if stock.size > layout.capacity() { fail :block_full }

@@ -93,10 +93,28 @@ pub spec fn has_arrived(before: Yard, after: Yard, side: Side, container: Contai
   }
 }
 
+// The container is in the yard, and nobody has asked for it.
+pub spec fn is_unrequested(yard: Yard, id: Int) -> Bool {
+  any place: Place {
+    any entry in contents(yard, place) { entry.container.id == id and entry.pickup is none }
+  }
+}
+
 // The container is now marked as wanted at that end.
 pub spec fn is_requested(yard: Yard, side: Side, id: Int) -> Bool {
   any place: Place {
     any entry in contents(yard, place) { entry.container.id == id and entry.pickup?.side == side }
+  }
+}
+
+// Every container is where it was, and only this one's request may have changed.
+pub spec fn has_only_marked(before: Yard, after: Yard, id: Int) -> Bool {
+  every place: Place {
+    was = contents(before, place)
+    now = contents(after, place)
+    now.size == was.size and every i, entry in was {
+      now[i].container == entry.container and (entry.container.id == id or now[i] == entry)
+    }
   }
 }
 

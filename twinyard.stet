@@ -8,8 +8,9 @@ import ./orders { Order, Task }
 import ./planner { Plan }
 import ./problem { Problem }
 import ./rules {
-  avoids_far_end, buries_needlessly, contents, has_arrived, has_distinct_ids, has_moved, holds_id,
-  holds_just, is_full, is_in_block, is_legal, is_possible_stock, is_quiet, is_requested, reaches,
+  avoids_far_end, buries_needlessly, contents, has_arrived, has_distinct_ids, has_moved,
+  has_only_marked, holds_id, holds_just, is_full, is_in_block, is_legal, is_possible_stock,
+  is_quiet, is_requested, is_unrequested, reaches,
 }
 import ./track { Range, Track }
 import ./yard { Container, Stock, Yard }
@@ -81,7 +82,9 @@ export fn Director.arrived(edit self, side: Side, container: Container) fails Pr
 
 // Reports that a ship or a truck wants a container at one end of the block.
 export fn Director.requested(edit self, side: Side, container_id: Int) fails Problem {
+  claim succeeds == is_unrequested(old @yard, container_id)
   claim if succeeds { is_requested(@yard, side, container_id) }
+  claim if succeeds { has_only_marked(old @yard, @yard, container_id) }
   claim if fails { identical(self, old self) }
 
   @yard.request(side, container_id)

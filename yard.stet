@@ -4,8 +4,9 @@ import ./layout { Place, Side, Slot, ValidLayout }
 import ./orders { Lift }
 import ./problem { Problem }
 import ./rules {
-  contents, has_arrived, has_distinct_ids, has_moved, has_room_at, holds_id, holds_just,
-  holds_request, is_full, is_legal, is_possible_stock, is_quiet, is_requested, stocked_at,
+  contents, has_arrived, has_distinct_ids, has_moved, has_only_marked, has_room_at, holds_id,
+  holds_just, holds_request, is_full, is_legal, is_possible_stock, is_quiet, is_requested,
+  is_unrequested, stocked_at,
 }
 
 pub data Container {
@@ -242,7 +243,11 @@ pub fn Yard.arrive(edit self, side: Side, container: Container) fails Problem {
 }
 
 pub fn Yard.request(edit self, side: Side, id: Int) fails Problem {
-  claim if succeeds { is_requested(self, side, id) }
+  claim succeeds == is_unrequested(old self, id)
+  claim if succeeds {
+    is_requested(self, side, id) and has_only_marked(old self, self, id)
+  }
+
   claim if fails { identical(self, old self) }
   claim @layout == old @layout
   claim every lift: Lift {

@@ -10,6 +10,8 @@
 pub type Side = sea | land
 
 pub fn Side.other(self) -> Side {
+  claim result != self
+
   match self {
     :sea => :land
     :land => :sea

@@ -10,7 +10,7 @@ import ./problem { Problem }
 import ./rules {
   avoids_far_end, buries_needlessly, contents, has_arrived, has_distinct_ids, has_moved,
   has_only_marked, holds_id, holds_just, is_full, is_in_block, is_legal, is_possible_stock,
-  is_quiet, is_requested, is_unrequested, reaches,
+  is_quiet, is_requested, is_unrequested, is_within, position_of, reaches,
 }
 import ./track { Range, Track }
 import ./yard { Container, Stock, Yard }
@@ -51,6 +51,26 @@ spec fn is_recorded(activity: Activity, before: Yard, after: Yard) -> Bool {
   }
 }
 
+// Where a crane will stand when it has finished what it's doing.
+spec fn goal_of(director: Director, crane: Side) -> Int {
+  match director.activity(crane) {
+    :idle => director.granted(crane).low
+    :ordered(:lift(lift)) => position_of(director.yard.layout, lift.to)
+    :ordered(:give_way(goal)) | :ordered(:approach(goal)) | :carrying(goal) => goal
+  }
+}
+
+// The crane has no order, and is granted just the position that it stands at.
+spec fn rests_at(director: Director, crane: Side, position: Int) -> Bool {
+  range = director.granted(crane)
+  director.activity(crane) is :idle and range.low == position and range.high == position
+}
+
+// The crane has the same order and the same range.
+spec fn is_undisturbed(before: Director, after: Director, crane: Side) -> Bool {
+  after.activity(crane) == before.activity(crane) and after.granted(crane) == before.granted(crane)
+}
+
 // **Safety gap.** This holds of every director, so it holds after any calls.
 pub proof fn cranes_keep_apart(director: Director) {
   claim director.granted(:sea).high + director.yard.layout.safety_gap <= director.granted(:land).low
@@ -67,6 +87,12 @@ export fn Director.new(layout: Layout, stock: [Stock]) -> Director fails Problem
     result.yard.layout == layout and holds_just(result.yard, stock)
   }
 
+  claim if succeeds {
+    every crane: Side {
+      rests_at(result, crane, position_of(layout, :transfer(crane)))
+    }
+  }
+
   if not layout.is_valid() { fail :bad_layout }
   Director { yard: Yard.new(layout, stock), track: Track.new(layout) }
 }
@@ -76,6 +102,7 @@ export fn Director.arrived(edit self, side: Side, container: Container) fails Pr
   claim fails == (holds_id(old @yard, container.id) or is_full(old @yard))
   claim if succeeds { has_arrived(old @yard, @yard, side, container) }
   claim if fails { identical(self, old self) }
+  claim every crane: Side { is_undisturbed(old self, self, crane) }
 
   @yard.arrive(side, container)
 }
@@ -86,6 +113,7 @@ export fn Director.requested(edit self, side: Side, container_id: Int) fails Pro
   claim if succeeds { is_requested(@yard, side, container_id) }
   claim if succeeds { has_only_marked(old @yard, @yard, container_id) }
   claim if fails { identical(self, old self) }
+  claim every crane: Side { is_undisturbed(old self, self, crane) }
 
   @yard.request(side, container_id)
 }
@@ -94,8 +122,22 @@ export fn Director.requested(edit self, side: Side, container_id: Int) fails Pro
 // it sets that down. The track behind it is freed for the other crane, and the lift counts as made.
 // This report is optional, and can be repeated as the crane moves.
 export fn Director.carrying(edit self, crane: Side, position: Int) fails Problem {
+  claim succeeds
+    == ((old self).activity(crane) is :ordered(:lift(_)) | :carrying(_)
+      and is_within((old self).granted(crane), position))
+
+  // The crane keeps all of the track from where it is to where it's going, and no more.
+  claim if succeeds {
+    end = goal_of(old self, crane)
+    @activity(crane) is :carrying(going_to)
+      and going_to == end
+      and @granted(crane).low == min(position, end)
+      and @granted(crane).high == max(position, end)
+  }
+
   claim if succeeds { is_recorded((old self).activity(crane), old @yard, @yard) }
   claim if fails { identical(self, old self) }
+  claim is_undisturbed(old self, self, crane.other())
 
   activity = @activity(crane)
   goal = match activity {
@@ -112,9 +154,10 @@ export fn Director.carrying(edit self, crane: Side, position: Int) fails Problem
 // Reports that a crane has carried out its order, and is at rest where that ended.
 export fn Director.finished(edit self, crane: Side) fails Problem {
   claim fails == ((old self).activity(crane) is :idle)
-  claim @activity(crane) is :idle
+  claim rests_at(self, crane, goal_of(old self, crane))
   claim if succeeds { is_recorded((old self).activity(crane), old @yard, @yard) }
   claim if fails { identical(self, old self) }
+  claim is_undisturbed(old self, self, crane.other())
 
   activity = @activity(crane)
   position = match activity {
@@ -130,8 +173,13 @@ export fn Director.finished(edit self, crane: Side) fails Problem {
 // Reports that a crane has given up its order, without moving the container, and is at rest at
 // `position`. Work that's still needed will be ordered again.
 export fn Director.broke_off(edit self, crane: Side, position: Int) fails Problem {
+  claim succeeds
+    == ((old self).activity(crane) is :ordered(_)
+      and is_within((old self).granted(crane), position))
+  claim if succeeds { rests_at(self, crane, position) }
   claim identical(@yard, old @yard)
   claim if fails { identical(self, old self) }
+  claim is_undisturbed(old self, self, crane.other())
 
   if @activity(crane) is :idle { fail :no_order }
   if @activity(crane) is :carrying(_) { fail :already_carrying }
@@ -151,7 +199,7 @@ export fn Director.next_order(edit self) -> Order? {
       and @activity(order.crane) == :ordered(order.task)
       and @granted(order.crane) == order.range
       and order.range.low <= (old self).granted(order.crane).low <= order.range.high
-      and @granted(order.crane.other()) == (old self).granted(order.crane.other())
+      and is_undisturbed(old self, self, order.crane.other())
   }
 
   // **Top container, height limit.**
@@ -184,10 +232,18 @@ export fn Director.is_recalled(self, crane: Side) -> Bool {
 }
 
 // Returns the track that a crane may use. For a crane at rest, that's just where it stands.
-export fn Director.granted(self, crane: Side) -> Range { @track.granted(crane) }
+export fn Director.granted(self, crane: Side) -> Range {
+  claim result == if crane is :sea { @track.sea } else { @track.land }
+
+  @track.granted(crane)
+}
 
 // Returns where on the track a place is.
-export fn Director.position(self, place: Place) -> Int { @yard.layout.position(place) }
+export fn Director.position(self, place: Place) -> Int {
+  claim result == position_of(@yard.layout, place)
+
+  @yard.layout.position(place)
+}
 
 // Returns a stack's containers, from the ground up.
 export fn Director.stack(self, slot: Slot) -> List<Container> fails Problem {
@@ -204,6 +260,8 @@ export fn Director.stack(self, slot: Slot) -> List<Container> fails Problem {
 export fn describe(problem: Problem) -> Str { problem.message }
 
 fn Director.activity(self, crane: Side) -> Activity {
+  claim result == if crane is :sea { @sea } else { @land }
+
   match crane {
     :sea => @sea
     :land => @land

@@ -23,7 +23,7 @@
 - A requested container that covers another goes out first, even if it was requested later. So deliveries aren't always in the order of their requests.
 - A request can't be canceled, and a due time can't be changed. An id can be used again once its container has left.
 - A container is dug out by the crane whose half it's in. In a handover bay, it's dug out by the crane that will deliver it.
-- A container in the far half is handed over if a handover bay has a harmless place. Otherwise the crane that delivers it fetches it.
+- A container in the far half is handed over if a handover bay has a harmless place. Otherwise the crane that delivers it fetches it, and if that's the oldest work, the other crane starts nothing newer until it has been ordered.
 - If the bays outside the handover bays can't be shared evenly, the land half has one more.
 - A place is chosen by its distance, with a penalty for covering a container that's due sooner, for the other crane's half, and most of all for a handover bay.
 - When both cranes are at rest and want the same track, the one with newer work or none gives way. A crane that's busy finishes its order first.

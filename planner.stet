@@ -73,6 +73,10 @@ fn next_job(yard: Yard, crane: Side) -> Job? {
   oldest = try jobs.min_by(job => job.rank)
   if oldest.load.crane == crane { return oldest }
 
+  // The other crane is to fetch from this one's half, but the job comes back to this one if a
+  // handover place opens. If both took newer work meanwhile, it could always be the busy one's.
+  if oldest.load.from is :stack(slot) and yard.layout.half(slot.bay) == crane { return none }
+
   // Only the oldest job may bury a requested container, and the others wait for a harmless place.
   // Otherwise two cranes could go on burying each other's containers forever.
   has_place = placement.has_harmless_place(yard)

@@ -242,6 +242,36 @@ test "when the handover bays are full, a crane fetches from the far half" {
   expect director.run() == ["land: deliver 1 from 0 to land"]
 }
 
+// Only bay 3, the handover bay, has room. Container 1 is the sea crane's to hand over while that
+// bay is harmless, and otherwise the land crane's to fetch. If the sea crane went for container 5,
+// the bay would be harmless again by the time the land crane was free, and this could go on
+// forever.
+test "a request isn't passed back and forth between two busy cranes" {
+  layout = Layout { bays: 7, rows: 1, tiers: 2, safety_gap: 1, handover_bays: 1 }
+  var director = stocked(layout, [0, 1, 2, 4, 5, 6].map(bay => (bay, [20 + bay, 1 + bay * 100])))
+  director.arrived(:sea, box(4))
+  director.requested(:sea, 4)
+  director.requested(:land, 1)
+  expect director.next() == "sea: store 4 from sea to 3"
+  director.finished(:sea)
+  expect director.next() == "sea: deliver 4 from 3 to sea"
+  director.carrying(:sea, 0)
+
+  // The land crane gets on with newer work, since container 1 is waiting for the sea crane.
+  director.arrived(:land, box(5))
+  expect director.next() == "land: store 5 from land to 3"
+  director.finished(:land)
+  director.requested(:land, 601)
+  expect director.next() == "land: deliver 601 from 6 to land"
+  director.carrying(:land, 6)
+
+  director.requested(:sea, 5)
+  director.finished(:sea)
+  expect director.next() == "nothing"
+  director.finished(:land)
+  expect director.next() == "land: deliver 1 from 0 to land"
+}
+
 test "in a quiet spell, the container that's due soonest is uncovered first" {
   var director = stocked(usual, [(0, [20, 90]), (3, [10, 80, 70])])
   expect director.run()

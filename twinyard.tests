@@ -230,6 +230,19 @@ test "containers are handed over in both directions, in the order they were requ
   ]
 }
 
+test "an older handover goes before the other crane's newer work" {
+  var director = stocked(usual, [(0, [1]), (9, [2])])
+  (first, second, order) = each(
+    ((Side.sea, 2), (Side.land, 1), "land: hand_over 2 from 9 to 5"),
+    ((Side.land, 1), (Side.sea, 2), "sea: hand_over 1 from 0 to 4"),
+  )
+
+  for (side, id) in [first, second] { director.requested(side, id) }
+  director.arrived(:sea, box(3))
+  director.arrived(:land, box(4))
+  expect director.next() == order
+}
+
 test "a handover doesn't bury another requested container" {
   var director = stocked(usual, [(0, [1]), (4, [2])])
   for id in [1, 2] { director.requested(:land, id) }

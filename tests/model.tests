@@ -3,7 +3,7 @@
 
 import random
 import ../layout { Layout, Place, Side, Slot }
-import ../orders { Lift, Order }
+import ../orders { Lift, Order, Purpose }
 import ../problem { Problem }
 import ../track { Range }
 import ../twinyard { Director }
@@ -30,6 +30,9 @@ type Model {
   layout: Layout,
   piles: Map<Place, List<Container>>,  // Each pile's last container is the one that can be lifted.
   requests: Map<Int, Side> = Map(),
+  now: Int = 0,  // Counts the steps.
+  arrived_at: Map<Int, Int> = Map(),
+  requested_at: Map<Int, Int> = Map(),
   positions: Map<Side, Int>,
   orders: Map<Side, Order> = Map(),
   loaded: Set<Side> = Set(),  // The cranes that have reported that they're carrying.
@@ -76,11 +79,13 @@ fn Model.has_work(self) -> Bool {
   not @requests.is_empty() or Side.all.any(side => not @piles[:transfer(side)].is_empty())
 }
 
-fn Model.has_harmless_place(self) -> Bool {
-  @piles.any((place, pile) => {
-    place is :stack(_) and pile.size < @layout.tiers and not @holds_request(place)
-  })
+fn Model.has_room(self, place: Place) -> Bool {
+  place is :stack(_) and @piles[place].size < @layout.tiers
 }
+
+fn Model.is_harmless(self, place: Place) -> Bool { @has_room(place) and not @holds_request(place) }
+
+fn Model.has_harmless_place(self) -> Bool { @piles.any((place, _) => @is_harmless(place)) }
 
 fn Model.range(self, crane: Side) -> Range {
   @orders.get(crane)?.range else Range { low: @positions[crane], high: @positions[crane] }
@@ -93,6 +98,7 @@ fn Model.should_yield(self, crane: Side) -> Bool {
 }
 
 fn Model.apply(edit self, step: Step) {
+  @now += 1
   match step {
     :arrive(side, due) => @arrive(side, Container { id: @next_id, due })
     :arrive_again(side, pick) => @arrive(side, Container { id: @some_id(pick), due: pick })
@@ -133,6 +139,7 @@ fn Model.arrive(edit self, side: Side, container: Container) {
 
   @director.arrived(side, container)
   @piles[:transfer(side)].insert(0, container)
+  @arrived_at[container.id] = @now
   @next_id = max(@next_id, container.id + 1)
 }
 
@@ -154,6 +161,7 @@ fn Model.request(edit self, side: Side, id: Int) {
 
   @director.requested(side, id)
   @requests[id] = side
+  @requested_at[id] = @now
 }
 
 fn Model.somewhere_in_range(self, crane: Side, pick: Int) -> Int {
@@ -239,9 +247,14 @@ fn Model.check(self, order: Order) {
 
   var stops: List<Int> = [@positions[order.crane]]
   match order.task {
-    :give_way(to) | :approach(to) => stops.push(to)
+    :give_way(to) => {
+      @check_giving_way(order.crane)
+      stops.push(to)
+    }
+    :approach(to) => stops.push(to)
     :lift(lift) => {
       @check_lift(lift)
+      if lift.purpose is not :tidy { @check_turn(order.crane, lift) }
       stops.extend([position(@layout, lift.from), position(@layout, lift.to)])
     }
   }
@@ -266,6 +279,75 @@ fn Model.check_lift(self, lift: Lift) {
   }
 }
 
+// Returns when the oldest work at a place was reported.
+fn Model.waiting_since(self, place: Place) -> Int? {
+  @piles[place]
+    .filter_map(container => {
+      if place is :transfer(_) {
+        @arrived_at.get(container.id)
+      } else if @requests.has(container.id) {
+        @requested_at.get(container.id)
+      } else {
+        none
+      }
+    })
+    .min()
+}
+
+// Returns the places where work is waiting, oldest first.
+fn Model.backlog(self) -> List<Place> {
+  @piles.keys()
+    .filter(place => @waiting_since(place) is not none)
+    .sorted_by(place => @waiting_since(place) else 0)
+}
+
+// Returns who makes the next lift from a place where work is waiting, and why.
+fn Model.next_lift(self, place: Place) -> (Side, Purpose) {
+  if place is :transfer(side) { return (side, :store) }
+
+  pile = @piles[place]
+  wanted_at = @requests.get(pile[pile.size - 1].id) else {
+    first = pile
+        .filter(container => @requests.has(container.id))
+        .min_by(container => @requested_at[container.id])
+      else panic("no work is waiting there")
+    return (@half(place) else @requests[first.id], :dig)
+  }
+
+  can_hand_over = @piles.keys().any(other => @half(other) is none and @is_harmless(other))
+  if @half(place) is some(side) and side != wanted_at and can_hand_over {
+    (side, :hand_over)
+  } else {
+    (wanted_at, :deliver)
+  }
+}
+
+// Older work is only passed over if its crane is busy, or if it's waiting for a harmless place.
+fn Model.check_turn(self, crane: Side, lift: Lift) {
+  expect @next_lift(lift.from) == (crane, lift.purpose)
+
+  backlog = @backlog()
+  for index, older in backlog {
+    if older == lift.from { break }
+
+    (its_crane, purpose) = @next_lift(older)
+    expect @orders.has(its_crane)
+      or (index > 0 and purpose is not :deliver and not @has_harmless_place())
+  }
+
+  expect lift.from == backlog[0] or @half(backlog[0]) != crane
+  if lift.to is :stack(_) and @holds_request(lift.to) {
+    expect lift.from == backlog[0]
+    expect lift.to == backlog.last_where(place => place != lift.from and @has_room(place))
+  }
+}
+
+// A crane only gives way to one that's at rest, and never while it has the oldest work.
+fn Model.check_giving_way(self, crane: Side) {
+  expect @orders.is_empty()
+  if @backlog().first() is some(oldest) { expect @next_lift(oldest).0 != crane }
+}
+
 // Returns whether moving a stack's top container helps to uncover one that's due sooner than it,
 // and sooner than all that it would then cover.
 fn Model.is_improvement(self, from: Place, to: Place) -> Bool {
@@ -280,10 +362,13 @@ fn Model.is_improvement(self, from: Place, to: Place) -> Bool {
 }
 
 // If the bays that are left can't be shared evenly, the land half has one more.
-fn Model.is_handover(self, slot: Slot) -> Bool {
+fn Model.half(self, place: Place) -> Side? {
   sea_bays = (@layout.bays - @layout.handover_bays) / 2
-  sea_bays <= slot.bay < sea_bays + @layout.handover_bays
+  bay = position(@layout, place)
+  if bay < sea_bays { :sea } else if bay >= sea_bays + @layout.handover_bays { :land } else { none }
 }
+
+fn Model.is_handover(self, slot: Slot) -> Bool { @half(:stack(slot)) is none }
 
 fn Model.buries_needlessly(self, lift: Lift) -> Bool {
   lift.to is :stack(_) and @holds_request(lift.to) and @has_harmless_place()

@@ -90,12 +90,26 @@ pub spec fn contents(yard: Yard, place: Place) -> [Entry] {
   }
 }
 
-// The container has joined the back of one queue, and nothing else has changed.
-pub spec fn has_arrived(before: Yard, after: Yard, side: Side, container: Container) -> Bool {
-  every place: Place {
-    added = if place == :transfer(side) { [Entry { container, pickup: none }] } else { [] }
-    contents(after, place) == contents(before, place) + added
+// The tickets of the arrivals at one end, from the front of its queue.
+pub spec fn arrival_tickets(yard: Yard, side: Side) -> [Int] {
+  match side {
+    :sea => yard.sea_queue.map(arrival => arrival.ticket)
+    :land => yard.land_queue.map(arrival => arrival.ticket)
   }
+}
+
+// The container has joined the back of one queue with the next ticket, and nothing else has
+// changed.
+pub spec fn has_arrived(before: Yard, after: Yard, side: Side, container: Container) -> Bool {
+  after.tickets_issued == before.tickets_issued + 1
+    and every place: Place {
+      added = if place == :transfer(side) { [Entry { container, pickup: none }] } else { [] }
+      contents(after, place) == contents(before, place) + added
+    }
+    and every end: Side {
+      added = if end == side { [Int(before.tickets_issued)] } else { [] }
+      arrival_tickets(after, end) == arrival_tickets(before, end) + added
+    }
 }
 
 // The container is in the yard, and nobody has asked for it.
@@ -112,15 +126,21 @@ pub spec fn is_requested(yard: Yard, side: Side, id: Int) -> Bool {
   }
 }
 
-// Every container is where it was, and only this one's request may have changed.
+// This container has a request with the next ticket, and nothing else has changed.
 pub spec fn has_only_marked(before: Yard, after: Yard, id: Int) -> Bool {
-  every place: Place {
-    was = contents(before, place)
-    now = contents(after, place)
-    now.size == was.size and every i, entry in was {
-      now[i].container == entry.container and (entry.container.id == id or now[i] == entry)
+  after.tickets_issued == before.tickets_issued + 1
+    and every place: Place {
+      was = contents(before, place)
+      now = contents(after, place)
+      now.size == was.size and every i, entry in was {
+        if entry.container.id == id {
+          now[i].container == entry.container and now[i].pickup?.ticket == before.tickets_issued
+        } else {
+          now[i] == entry
+        }
+      }
     }
-  }
+    and every end: Side { arrival_tickets(after, end) == arrival_tickets(before, end) }
 }
 
 // The lift's container has left its place and, unless it was delivered, is on top of its new stack.
@@ -139,6 +159,16 @@ pub spec fn has_moved(before: Yard, after: Yard, lift: Lift) -> Bool {
   }
 }
 
+// The work that's still waiting after a lift from this place keeps its turn.
+pub spec fn keeps_turns(before: Yard, after: Yard, from: Place) -> Bool {
+  after.tickets_issued == before.tickets_issued and every end: Side {
+    was = arrival_tickets(before, end)
+    arrival_tickets(after, end)
+      == if from == :transfer(end) and was.size > 0 { was[1..] } else { was }
+  }
+}
+
+// Some container in a stack or at either end has this id.
 pub spec fn holds_id(yard: Yard, id: Int) -> Bool {
   any place: Place {
     any entry in contents(yard, place) { entry.container.id == id }

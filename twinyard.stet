@@ -10,7 +10,7 @@ import ./problem { Problem }
 import ./rules {
   avoids_far_end, buries_needlessly, contents, has_arrived, has_distinct_ids, has_moved,
   has_only_marked, holds_id, holds_just, is_full, is_in_block, is_legal, is_possible_stock,
-  is_quiet, is_requested, is_unrequested, is_within, position_of, reaches,
+  is_quiet, is_requested, is_unrequested, is_within, keeps_turns, position_of, reaches,
 }
 import ./track { Range, Track }
 import ./yard { Container, Stock, Yard }
@@ -45,7 +45,7 @@ spec fn is_sound(yard: Yard, activity: Activity, range: Range) -> Bool {
 // **Nothing lost.** A lift moves its one container, once, and any other activity moves none.
 spec fn is_recorded(activity: Activity, before: Yard, after: Yard) -> Bool {
   if activity is :ordered(:lift(lift)) {
-    has_moved(before, after, lift)
+    has_moved(before, after, lift) and keeps_turns(before, after, lift.from)
   } else {
     identical(after, before)
   }

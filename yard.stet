@@ -6,7 +6,7 @@ import ./problem { Problem }
 import ./rules {
   contents, has_arrived, has_distinct_ids, has_moved, has_only_marked, has_room_at, holds_id,
   holds_just, holds_request, is_full, is_legal, is_possible_stock, is_quiet, is_requested,
-  is_unrequested, stocked_at,
+  is_unrequested, keeps_turns, stocked_at,
 }
 
 pub data Container {
@@ -55,7 +55,7 @@ pub type Yard {
   pub readonly stacks: Map<Slot, Stack>,
   pub readonly sea_queue: List<Arrival> = [],
   pub readonly land_queue: List<Arrival> = [],
-  tickets_issued: Size = 0,
+  pub readonly tickets_issued: Size = 0,
 }
   claim every slot: Slot { @stacks.has(slot) == @layout.has(slot) }
   // **Height limit.**
@@ -65,6 +65,14 @@ pub type Yard {
   claim stacked(@stacks) + @sea_queue.size + @land_queue.size <= @layout.capacity()
   // **No duplicates.**
   claim has_distinct_ids(self)
+  claim is_in_turn(@sea_queue, @tickets_issued) and is_in_turn(@land_queue, @tickets_issued)
+
+// A queue is in the order of its tickets, and the next ticket would come after them all.
+spec fn is_in_turn(queue: [Arrival], next_ticket: Int) -> Bool {
+  every j, later in queue {
+    later.ticket < next_ticket and every i in 0..j { queue[i].ticket < later.ticket }
+  }
+}
 
 spec fn stacked(stacks: Map<Slot, Stack>) -> Int {
   stacks.values().sum(stack => stack.entries.size)
@@ -273,7 +281,7 @@ fn Entry.request(edit self, pickup: Pickup) fails Problem {
 pub fn Yard.finish(edit self, lift: Lift) {
   proved require is_legal(self, lift)
   claim never panics
-  claim has_moved(old self, self, lift)
+  claim has_moved(old self, self, lift) and keeps_turns(old self, self, lift.from)
   claim @layout == old @layout
 
   // A lift between two other places isn't affected.

@@ -2,6 +2,7 @@
 
 import ./layout { Place, Side, Slot }
 import ./rules { any_harmless, has_room_at, holds_request, is_harmless_at }
+import ./turns { is_handover_place }
 import ./yard { Container, Stack, Yard }
 
 // What a drawback costs, as the bays of travel that it's worth to avoid it.
@@ -22,12 +23,14 @@ pub fn has_harmless_place(yard: Yard) -> Bool {
 }
 
 pub fn has_handover_place(yard: Yard) -> Bool {
+  claim result == any slot, _ in yard.stacks { is_handover_place(yard, :stack(slot)) }
+
   yard.stacks.any((slot, stack) => yard.layout.is_handover(slot) and is_harmless(yard, stack))
 }
 
 // Returns a harmless stack in the handover bays.
 pub fn handover_place(yard: Yard, load: Load) -> Slot? {
-  claim if result is some(slot) { is_harmless_at(yard, slot) }
+  claim if result is some(slot) { is_handover_place(yard, :stack(slot)) }
   claim (result is not none) == has_handover_place(yard)
 
   best_harmless_place(yard, load, (slot, _) => yard.layout.is_handover(slot))

@@ -4,6 +4,7 @@ import ./layout { Place, Side, Slot }
 import ./orders { Lift, Purpose }
 import ./placement { Load }
 import ./rules { avoids_far_end, buries_needlessly, exposed, holds_request, is_legal, is_quiet }
+import ./turns { is_next_step, next_crane, next_purpose, waiting_since }
 import ./yard { Stack, Yard, room_to_dig, room_to_store }
 
 // When both cranes have a plan, the one with the lower rank goes first. Real work is ranked by
@@ -29,6 +30,13 @@ spec fn is_needed(yard: Yard, job: Job) -> Bool {
   }
 }
 
+// The job is the next step of the work that's waiting at its place, and has that work's ticket.
+spec fn is_next(yard: Yard, job: Job) -> Bool {
+  waiting_since(yard, job.load.from) == job.rank
+    and next_crane(yard, job.load.from) == job.load.crane
+    and next_purpose(yard, job.load.from) == job.purpose
+}
+
 // The next step of the oldest work falls to this crane. That step can always be taken.
 pub spec fn has_oldest_job(yard: Yard, crane: Side) -> Bool {
   waiting_jobs(yard).min_by(job => job.rank)?.load.crane == crane
@@ -45,6 +53,9 @@ pub fn plan(yard: Yard, crane: Side) -> Plan? {
   claim if result is some(plan) { not buries_needlessly(yard, plan.lift) }
   claim if result is some(plan) { (plan.lift.purpose is :tidy) == is_quiet(yard) }
   claim if has_oldest_job(yard, crane) { result is not none }
+  claim if result is some(plan) and not is_quiet(yard) {
+    is_next_step(yard, crane, plan.lift) and waiting_since(yard, plan.lift.from) == plan.rank
+  }
 
   job = try if yard.has_work() { next_job(yard, crane) } else { next_tidy_job(yard, crane) }
   to = try destination(yard, job)
@@ -67,6 +78,7 @@ pub fn is_outdated(yard: Yard, lift: Lift) -> Bool {
 // Returns the oldest job that a crane can start.
 fn next_job(yard: Yard, crane: Side) -> Job? {
   claim if result is some(job) { job.load.crane == crane and is_needed(yard, job) }
+  claim if result is some(job) { is_next(yard, job) }
   claim if has_oldest_job(yard, crane) { result is not none }
 
   jobs = waiting_jobs(yard)
@@ -87,7 +99,7 @@ fn next_job(yard: Yard, crane: Side) -> Job? {
 
 // Returns a job for each end that has an arrival, and for each stack that has a request.
 fn waiting_jobs(yard: Yard) -> List<Job> {
-  claim every job in result { is_needed(yard, job) }
+  claim every job in result { is_needed(yard, job) and is_next(yard, job) }
   claim result.is_empty() == is_quiet(yard)
 
   can_hand_over = placement.has_handover_place(yard)

@@ -13,6 +13,7 @@ import ./rules {
   is_quiet, is_requested, is_unrequested, is_within, keeps_turns, position_of, reaches,
 }
 import ./track { Range, Track }
+import ./turns { is_next_step }
 import ./yard { Container, Stock, Yard }
 
 // What a crane is doing, as far as it has reported.
@@ -210,6 +211,11 @@ export fn Director.next_order(edit self) -> Order? {
 
   // **Real work first.**
   claim if result?.task is some(:lift(lift)) { (lift.purpose is :tidy) == is_quiet(@yard) }
+
+  // **The right crane.** Any lift but tidying is the next step of some work that's waiting.
+  claim if result is some(Order { crane, task: :lift(lift), .. }) and not is_quiet(@yard) {
+    is_next_step(@yard, crane, lift)
+  }
 
   // **No standstill.** Both cranes are left idle only when there's no real work.
   claim if result is none and @sea is :idle and @land is :idle { is_quiet(@yard) }

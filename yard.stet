@@ -8,6 +8,7 @@ import ./rules {
   holds_just, holds_request, is_full, is_legal, is_possible_stock, is_quiet, is_requested,
   is_unrequested, keeps_turns, stocked_at,
 }
+import ./turns { first_request }
 
 pub data Container {
   id: Int,
@@ -45,6 +46,7 @@ pub fn Stack.is_wanted(self) -> Bool {
 
 pub fn Stack.oldest_pickup(self) -> Pickup? {
   claim (result is not none) == holds_request(self)
+  claim result == first_request(@entries)
 
   @entries.filter_map(entry => entry.pickup).min_by(pickup => pickup.ticket)
 }

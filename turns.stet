@@ -1,0 +1,61 @@
+// The terms for claims about whose turn it is. Like those in rules.stet, they're written apart from
+// the code that they judge.
+
+import ./layout { Layout, Place, Side }
+import ./orders { Lift, Purpose }
+import ./rules { arrival_tickets, contents, exposed, is_harmless_at }
+import ./yard { Entry, Pickup, Yard }
+
+pub spec fn first_request(entries: [Entry]) -> Pickup? {
+  entries.filter_map(entry => entry.pickup).min_by(pickup => pickup.ticket)
+}
+
+// The ticket of the oldest request in a stack, or of the oldest arrival at a transfer point.
+pub spec fn waiting_since(yard: Yard, place: Place) -> Int? {
+  match place {
+    :stack(_) => first_request(contents(yard, place))?.ticket
+    :transfer(side) => arrival_tickets(yard, side).min()
+  }
+}
+
+// Whose half a stack is in. A handover bay is in neither, and nor is a transfer point.
+pub spec fn half_of(layout: Layout, place: Place) -> Side? {
+  :stack(slot) = place else return none
+  sea_bays = (layout.bays - layout.handover_bays) / 2
+  if slot.bay < sea_bays { return :sea }
+  if slot.bay >= sea_bays + layout.handover_bays { :land } else { none }
+}
+
+pub spec fn is_handover_place(yard: Yard, place: Place) -> Bool {
+  place is :stack(slot) and half_of(yard.layout, place) is none and is_harmless_at(yard, slot)
+}
+
+// Why the next lift is made from a place where work is waiting.
+pub spec fn next_purpose(yard: Yard, place: Place) -> Purpose {
+  if place is :transfer(_) { return :store }
+
+  pickup = exposed(yard, place)?.pickup else return :dig
+  is_in_far_half = half_of(yard.layout, place) is some(side) and side != pickup.side
+  can_hand_over = any slot, _ in yard.stacks { is_handover_place(yard, :stack(slot)) }
+  if is_in_far_half and can_hand_over { :hand_over } else { :deliver }
+}
+
+// Which crane makes that lift.
+pub spec fn next_crane(yard: Yard, place: Place) -> Side? {
+  if place is :transfer(side) { return side }
+
+  if next_purpose(yard, place) is :deliver {
+    exposed(yard, place)?.pickup?.side
+  } else {
+    half_of(yard.layout, place) else first_request(contents(yard, place))?.side
+  }
+}
+
+// The lift is the next step of some waiting work, and falls to this crane.
+pub spec fn is_next_step(yard: Yard, crane: Side, lift: Lift) -> Bool {
+  waiting_since(yard, lift.from) is not none
+    and next_crane(yard, lift.from) == crane
+    and next_purpose(yard, lift.from) == lift.purpose
+    and (lift.purpose is :deliver) == (lift.to is :transfer(_))
+    and (lift.purpose is not :hand_over or is_handover_place(yard, lift.to))
+}

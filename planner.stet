@@ -3,8 +3,13 @@
 import ./layout { Place, Side, Slot }
 import ./orders { Lift, Purpose }
 import ./placement { Load }
-import ./rules { avoids_far_end, buries_needlessly, exposed, holds_request, is_legal, is_quiet }
-import ./turns { is_next_step, next_crane, next_purpose, waiting_since }
+import ./rules {
+  any_harmless, avoids_far_end, buries, buries_needlessly, exposed, holds_request, is_legal,
+  is_quiet,
+}
+import ./turns {
+  can_start, has_none_older, is_next_step, keeps_clear, next_crane, next_purpose, waiting_since,
+}
 import ./yard { Stack, Yard, room_to_dig, room_to_store }
 
 // When both cranes have a plan, the one with the lower rank goes first. Real work is ranked by
@@ -42,6 +47,19 @@ pub spec fn has_oldest_job(yard: Yard, crane: Side) -> Bool {
   waiting_jobs(yard).min_by(job => job.rank)?.load.crane == crane
 }
 
+// Whatever a crane takes on is as old as any work that it could start. It only takes on nothing,
+// when there's such work, if the other crane has the oldest.
+spec fn passes_none_over(yard: Yard, crane: Side, rank: Int?) -> Bool {
+  every place: Place {
+    if can_start(yard, place) and next_crane(yard, place) == crane {
+      match rank {
+        some(ticket) => waiting_since(yard, place) is some(since) and ticket <= since
+        none => has_oldest_job(yard, crane.other())
+      }
+    }
+  }
+}
+
 // Whenever there's real work, at least one crane has a plan.
 pub proof fn work_has_a_plan(yard: Yard) {
   claim is_quiet(yard) or has_oldest_job(yard, :sea) or has_oldest_job(yard, :land)
@@ -56,6 +74,14 @@ pub fn plan(yard: Yard, crane: Side) -> Plan? {
   claim if result is some(plan) and not is_quiet(yard) {
     is_next_step(yard, crane, plan.lift) and waiting_since(yard, plan.lift.from) == plan.rank
   }
+
+  claim passes_none_over(yard, crane, result?.rank)
+  claim if result is some(plan) and has_oldest_job(yard, crane) {
+    has_none_older(yard, plan.lift.from)
+  }
+
+  claim if result is some(plan) { keeps_clear(yard, crane, plan.lift.from) }
+  claim if result is some(plan) and buries(yard, plan.lift) { has_none_older(yard, plan.lift.from) }
 
   job = try if yard.has_work() { next_job(yard, crane) } else { next_tidy_job(yard, crane) }
   to = try destination(yard, job)
@@ -79,7 +105,16 @@ pub fn is_outdated(yard: Yard, lift: Lift) -> Bool {
 fn next_job(yard: Yard, crane: Side) -> Job? {
   claim if result is some(job) { job.load.crane == crane and is_needed(yard, job) }
   claim if result is some(job) { is_next(yard, job) }
-  claim if has_oldest_job(yard, crane) { result is not none }
+  claim if has_oldest_job(yard, crane) {
+    result is some(job) and has_none_older(yard, job.load.from)
+  }
+
+  claim if result is some(job) { keeps_clear(yard, crane, job.load.from) }
+  claim if result is some(job) {
+    has_oldest_job(yard, crane) or any_harmless(yard) or job.purpose is :deliver
+  }
+
+  claim passes_none_over(yard, crane, result?.rank)
 
   jobs = waiting_jobs(yard)
   oldest = try jobs.min_by(job => job.rank)
@@ -100,6 +135,10 @@ fn next_job(yard: Yard, crane: Side) -> Job? {
 // Returns a job for each end that has an arrival, and for each stack that has a request.
 fn waiting_jobs(yard: Yard) -> List<Job> {
   claim every job in result { is_needed(yard, job) and is_next(yard, job) }
+  claim every place: Place {
+    waiting_since(yard, place) is none or any job in result { job.load.from == place }
+  }
+
   claim result.is_empty() == is_quiet(yard)
 
   can_hand_over = placement.has_handover_place(yard)

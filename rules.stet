@@ -66,12 +66,14 @@ pub spec fn any_harmless(yard: Yard) -> Bool {
   any slot, _ in yard.stacks { is_harmless_at(yard, slot) }
 }
 
-// The lift covers a requested container, although some stack in the block is harmless.
+// The lift covers a requested container.
+pub spec fn buries(yard: Yard, lift: Lift) -> Bool {
+  lift.to is :stack(slot) and yard.stacks.get(slot) is some(stack) and holds_request(stack)
+}
+
+// It does so although some stack in the block is harmless.
 pub spec fn buries_needlessly(yard: Yard, lift: Lift) -> Bool {
-  lift.to is :stack(slot)
-    and yard.stacks.get(slot) is some(stack)
-    and holds_request(stack)
-    and any_harmless(yard)
+  buries(yard, lift) and any_harmless(yard)
 }
 
 // Nothing is waiting at either end, and nothing in the stacks has been requested.

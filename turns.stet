@@ -3,7 +3,7 @@
 
 import ./layout { Layout, Place, Side }
 import ./orders { Lift, Purpose }
-import ./rules { arrival_tickets, contents, exposed, is_harmless_at }
+import ./rules { any_harmless, arrival_tickets, contents, exposed, is_harmless_at }
 import ./yard { Entry, Pickup, Yard }
 
 pub spec fn first_request(entries: [Entry]) -> Pickup? {
@@ -15,6 +15,23 @@ pub spec fn waiting_since(yard: Yard, place: Place) -> Int? {
   match place {
     :stack(_) => first_request(contents(yard, place))?.ticket
     :transfer(side) => arrival_tickets(yard, side).min()
+  }
+}
+
+// Work is waiting at both places, and that at `place` was reported first.
+pub spec fn is_older(yard: Yard, place: Place, other: Place) -> Bool {
+  waiting_since(yard, place) is some(ticket)
+    and waiting_since(yard, other) is some(other_ticket)
+    and ticket < other_ticket
+}
+
+pub spec fn has_none_older(yard: Yard, place: Place) -> Bool {
+  every other: Place { not is_older(yard, other, place) }
+}
+
+pub spec fn is_oldest(yard: Yard, place: Place) -> Bool {
+  waiting_since(yard, place) is not none and every other: Place {
+    other == place or waiting_since(yard, other) is none or is_older(yard, place, other)
   }
 }
 
@@ -51,6 +68,12 @@ pub spec fn next_crane(yard: Yard, place: Place) -> Side? {
   }
 }
 
+// Work is waiting at the place, and doesn't have to wait for a harmless stack.
+pub spec fn can_start(yard: Yard, place: Place) -> Bool {
+  waiting_since(yard, place) is not none
+    and (is_oldest(yard, place) or any_harmless(yard) or next_purpose(yard, place) is :deliver)
+}
+
 // The lift is the next step of some waiting work, and falls to this crane.
 pub spec fn is_next_step(yard: Yard, crane: Side, lift: Lift) -> Bool {
   waiting_since(yard, lift.from) is not none
@@ -58,4 +81,13 @@ pub spec fn is_next_step(yard: Yard, crane: Side, lift: Lift) -> Bool {
     and next_purpose(yard, lift.from) == lift.purpose
     and (lift.purpose is :deliver) == (lift.to is :transfer(_))
     and (lift.purpose is not :hand_over or is_handover_place(yard, lift.to))
+}
+
+// If the oldest work is in this crane's half, or falls to it, then that's what it's lifting.
+pub spec fn keeps_clear(yard: Yard, crane: Side, from: Place) -> Bool {
+  every place: Place {
+    if is_oldest(yard, place) and place != from {
+      next_crane(yard, place) != crane and half_of(yard.layout, place) != crane
+    }
+  }
 }

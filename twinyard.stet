@@ -8,12 +8,12 @@ import ./orders { Order, Task }
 import ./planner { Plan }
 import ./problem { Problem }
 import ./rules {
-  avoids_far_end, buries_needlessly, contents, has_arrived, has_distinct_ids, has_moved,
+  avoids_far_end, buries, buries_needlessly, contents, has_arrived, has_distinct_ids, has_moved,
   has_only_marked, holds_id, holds_just, is_full, is_in_block, is_legal, is_possible_stock,
   is_quiet, is_requested, is_unrequested, is_within, keeps_turns, position_of, reaches,
 }
 import ./track { Range, Track }
-import ./turns { is_next_step }
+import ./turns { can_start, has_none_older, is_next_step, is_older, keeps_clear, next_crane }
 import ./yard { Container, Stock, Yard }
 
 // What a crane is doing, as far as it has reported.
@@ -215,6 +215,27 @@ export fn Director.next_order(edit self) -> Order? {
   // **The right crane.** Any lift but tidying is the next step of some work that's waiting.
   claim if result is some(Order { crane, task: :lift(lift), .. }) and not is_quiet(@yard) {
     is_next_step(@yard, crane, lift)
+  }
+
+  // **Oldest first.** Older work is only passed over if its crane is busy, or if it has to wait for
+  // a harmless place.
+  claim if result?.task is some(:lift(lift)) {
+    every place: Place {
+      if is_older(@yard, place, lift.from) and can_start(@yard, place) {
+        next_crane(@yard, place) is some(crane) and (old self).activity(crane) is not :idle
+      }
+    }
+  }
+
+  // Nobody jumps the queue when both cranes are free, and nobody buries a request out of turn.
+  claim if result?.task is some(:lift(lift))
+      and ((old @sea is :idle and old @land is :idle) or buries(@yard, lift)) {
+    has_none_older(@yard, lift.from)
+  }
+
+  // A crane that the oldest work may need starts nothing newer.
+  claim if result is some(Order { crane, task: :lift(lift), .. }) {
+    keeps_clear(@yard, crane, lift.from)
   }
 
   // **No standstill.** Both cranes are left idle only when there's no real work.

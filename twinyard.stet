@@ -80,6 +80,21 @@ pub proof fn cranes_keep_apart(director: Director) {
 // **Nothing duplicated.** So does this.
 pub proof fn ids_are_distinct(director: Director) { claim has_distinct_ids(director.yard) }
 
+// **No mutual waiting.** If work is waiting and both cranes are at rest, then the next order is a
+// lift, or else one crane gives way and the order after that is a lift.
+pub fn gets_to_work(take director: Director) -> Bool {
+  spec start = old director
+  claim if start.sea is :idle and start.land is :idle and not is_quiet(start.yard) {
+    succeeds and result
+  }
+
+  first = director.next_order() else return false
+  if first.task is not :give_way(_) { return first.task is :lift(_) }
+
+  director.finished(first.crane)
+  director.next_order()?.task is some(:lift(_))
+}
+
 // Starts on a block that already holds `stock`, in which each stack is listed from the ground up.
 // Each crane starts at its own transfer point.
 export fn Director.new(layout: Layout, stock: [Stock]) -> Director fails Problem {
@@ -346,8 +361,16 @@ fn Director.meet_handover(self, crane: Side) -> Order? {
 
 // Sends a crane as near to a place as the other one's range allows, unless it's already there.
 fn Director.approach(self, crane: Side, place: Place) -> Order? {
+  proved require @activity(crane) is :idle
   proved require if place is :stack(slot) { @yard.layout.has(slot) }
   claim if result is some(order) { @track.is_free(crane, order.range) }
+
+  // It gets nearer, so a crane can't be kept busy with approaches.
+  claim if result is some(order) {
+    goal = position_of(@yard.layout, place)
+    here = @granted(crane).low
+    order.task is :approach(stop) and (here < stop <= goal or goal <= stop < here)
+  }
 
   stop = @track.nearest_free(crane, @position(place))
   if @granted(crane).has(stop) { return none }

@@ -100,6 +100,37 @@ test "a crane whose half is full uses the other half, and keeps the handover bay
   expect director.run() == ["sea: store 5 from sea to 6"]
 }
 
+// Returns the bay that an arrival from the sea goes to, in a long block where only some bays have
+// room. Bays 0 to 98 are the sea half, and 99 and 100 are for handovers.
+fn chosen_bay(clear: [Int], due_sooner: [Int]) -> Int? {
+  var stacks = List<(Int, List<Int>)>()
+  for bay in 0..200 {
+    if not clear.has(bay) {
+      stacks.push((bay, if due_sooner.has(bay) { [bay] } else { [bay, -1 - bay] }))
+    }
+  }
+
+  var director = stocked(Layout { ..usual, bays: 200, tiers: 2 }, stacks)
+  director.arrived(:sea, box(1000))
+  some(:lift(lift)) = director.next_order()?.task else return none
+  director.position(lift.to)
+}
+
+// The costs are estimates, so this leaves room to tune them.
+test "a drawback is worth some travel to avoid, and a handover bay is worth the most" {
+  expect chosen_bay(clear: [10], due_sooner: [5]) == 10
+  expect chosen_bay(clear: [98], due_sooner: [0]) == 0
+
+  expect chosen_bay(clear: [99], due_sooner: [101]) == 101
+}
+
+test "a crane stays in its own half when the other is just as near" {
+  layout = Layout { ..usual, bays: 7, tiers: 2, handover_bays: 1 }
+  var director = stocked(layout, [(4, [1, 2]), (5, [3, 4])])
+  director.requested(:land, 1)
+  expect director.next() == "land: dig 2 from 4 to 6"
+}
+
 test "a report that can't be true is refused" {
   var director = stocked(tiny, [(0, [1])])
   director.arrived(:sea, box(2))
@@ -358,6 +389,13 @@ test "a crane goes to meet a handover, as near as the safety gap allows" {
   expect director.next() == "land: approach 6"
   director.finished(:land)
   expect director.next() == "nothing"
+}
+
+test "the sea crane goes to meet a handover too" {
+  var director = stocked(usual, [(8, [1])])
+  director.requested(:sea, 1)
+  expect director.next() == "land: hand_over 1 from 8 to 5"
+  expect director.next() == "sea: approach 3"
 }
 
 test "a crane that has to wait goes to its container meanwhile" {

@@ -254,7 +254,12 @@ fn Model.check(self, order: Order) {
     :approach(to) => stops.push(to)
     :lift(lift) => {
       @check_lift(lift)
-      if lift.purpose is not :tidy { @check_turn(order.crane, lift) }
+      if lift.purpose is :tidy {
+        @check_tidying(order.crane, lift)
+      } else {
+        @check_turn(order.crane, lift)
+      }
+
       stops.extend([position(@layout, lift.from), position(@layout, lift.to)])
     }
   }
@@ -340,6 +345,24 @@ fn Model.check_turn(self, crane: Side, lift: Lift) {
     expect lift.from == backlog[0]
     expect lift.to == backlog.last_where(place => place != lift.from and @has_room(place))
   }
+}
+
+// A crane tidies on its own side of the middle, and uncovers the soonest container there.
+fn Model.check_tidying(self, crane: Side, lift: Lift) {
+  expect @nearer_end(lift.from) == crane
+  for place, pile in @piles {
+    top = pile.last() else continue
+    if @nearer_end(place) == crane {
+      expect pile.all(under => {
+        under.due >= top.due or @piles[lift.from].any(other => other.due <= under.due)
+      })
+    }
+  }
+}
+
+fn Model.nearer_end(self, place: Place) -> Side {
+  bay = position(@layout, place)
+  if bay <= @layout.bays - 1 - bay { :sea } else { :land }
 }
 
 // A crane only gives way to one that's at rest, and never while it has the oldest work.

@@ -11,8 +11,9 @@
 3. No stack goes over its height limit.
 4. Digging never buries another requested container when a harmless place is available.
 5. No container is lost or duplicated, and one leaves only at the end where it was requested.
-6. Every arrival is stacked and every requested container comes out. The cranes never wait for each other forever.
+6. Every arrival is stacked and every requested container comes out. The cranes never wait for each other forever. This needs cranes that go on finishing orders, and don't break them all off.
 7. Tidying never starts while real work is waiting, and gives way when some arrives.
+8. The oldest work goes first. Older work is only passed over if its crane is busy, or if it's waiting for a harmless place.
 
 ## Other rules
 - A harmless place is any stack in the block that has room and holds no requested container. A crane crosses the whole block, or waits for the other one, to use it. Arrivals, handovers and tidying follow rule 4 too.
@@ -21,9 +22,10 @@
 - A block takes `bays × rows × tiers − (tiers − 1)` containers, counting those that wait at its ends, so that any of them can be dug out. An arrival beyond that is refused.
 - Each end's arrivals are stacked in the order they came. A container can be requested while it's waiting, and is then stacked before it's fetched.
 - A requested container that covers another goes out first, even if it was requested later. So deliveries aren't always in the order of their requests.
-- A request can't be canceled, and a due time can't be changed. An id can be used again once its container has left.
+- A request can't be canceled, and a due time can't be changed. An id can be used again once its container has left, which includes being reported as carried to its ship or truck.
 - A container is dug out by the crane whose half it's in. In a handover bay, it's dug out by the crane that will deliver it.
-- A container in the far half is handed over if a handover bay has a harmless place. Otherwise the crane that delivers it fetches it, and if that's the oldest work, the other crane starts nothing newer until it has been ordered.
+- A container in the far half is handed over if a handover bay has a harmless place. Otherwise the crane that delivers it fetches it.
+- A crane starts no newer lift while the oldest work is in its half, even if the other crane is to fetch that container.
 - If the bays outside the handover bays can't be shared evenly, the land half has one more.
 - A place is chosen by its distance, with a penalty for covering a container that's due sooner, for the other crane's half, and most of all for a handover bay.
 - When both cranes are at rest and want the same track, the one with newer work or none gives way. A crane that's busy finishes its order first.

@@ -58,17 +58,40 @@ A report that's impossible, or an arrival that the block has no room for, throws
 Choosing an order reads the whole block. The demo's two weeks, on 1,050 places, take a fraction of a second. On the largest block, of ten million places, each order takes about a tenth of a second.
 
 ## What's proved
-These hold for any layout, after any sequence of calls.
+These hold for any layout, after any sequence of calls. The claims are in twinyard.stet, and their terms are in rules.stet and turns.stet.
+
+The cranes:
 - The two cranes' ranges always keep the safety gap. An order's range includes where the crane stands and everywhere that the order sends it.
+- A crane starts at its own transfer point. After `finished` it stands where its order ended, and after `broke_off` where it was reported. After `carrying`, its range is just the track from there to where it sets the container down.
+- A crane's order and range are only changed by an order to that crane, or a report about it.
+
+The containers:
 - A lift only takes a stack's top container, or the first in line at a transfer point. No stack goes over its height limit. Both stay true whatever is reported while the lift is under way.
 - No lift is ordered onto a requested container while any stack in the block has room and holds no requested container. If a later report makes that so of a lift that isn't yet being carried, it's recalled.
-- A lift moves its one container and nothing else, and a container only leaves at the end where it was requested.
+- No container is lost or duplicated. The block starts with just the stock that was listed, an arrival adds its one container, a request marks its one container, and a lift moves its one container. No two ever have the same id, and `stack` returns what's there.
+- A container only leaves at the end where it was requested.
+
+The order of work:
+- Each lift is made by the crane that NOTES.md gives it to. A container is handed over exactly when it's in the far half and a handover bay has a harmless place.
+- With both cranes at rest, a lift is for the oldest work. Otherwise older work is only passed over if its crane is busy, or if it's waiting for a harmless place. A stack counts as being as old as its oldest request.
+- Only a lift for the oldest work is ordered onto a requested container. A crane starts no newer lift while the oldest work falls to it, or is in its half.
 - Tidying is only ordered when no arrival or request is waiting. When one is, tidying that isn't yet being carried is recalled.
-- While work is waiting, `next_order` never leaves both cranes idle.
+- While work is waiting, `next_order` never leaves both cranes idle. With both at rest it orders a lift, or has one crane give way and then, if only that trip is reported, orders a lift.
+
+Refusals:
+- Stock is refused exactly when it doesn't fit or repeats an id, an arrival when its id is in the yard or the block is full, and a request when its container is unknown or already requested. A crane's report is refused exactly when it doesn't suit that crane's order or range.
 - A refused report changes nothing. No index or sum in the library can go out of range, apart from its count of reports, which is checked at run time and stops at 2^56.
 
+## Where the proofs stop
+- They're about the yard as it was reported. The library can't see the cranes, so everything relies on true reports, and on cranes that stay in their ranges.
+- They're about one or two orders at a time, so they don't say that the work ever ends. Nor can it, if the simulator keeps breaking orders off.
+- They suppose that memory doesn't run out, and don't cover the C++ code.
+
 ## What's only tested
-- That all work gets done in the end, that newer work can't starve older work, and that tidying uncovers what it can and then stops.
-- That the starting stock is read correctly, that the right reports are refused, and that a request changes nothing but its own container.
-- Which of the allowed places is chosen, who digs, when there's a handover, and which crane gives way.
-- The C++ code. The library can't see the cranes, so all of the above relies on true reports, and on cranes that stay in their ranges.
+tests/model.tests holds each order to a plain model, under random stock and reports. twinyard.tests has examples, and hosts/cpp has the C++ tests.
+- That all work gets done in the end, and that newer work can't starve older work.
+- Which containers are tidied and by which crane, and that tidying uncovers what it can and then stops.
+- Which of the allowed places is chosen, and which request is buried when one has to be.
+- Which crane gives way and how far, when a crane goes to meet its next lift, and that an order's range is no wider than it needs.
+- Which reason a refusal gives, and the limits on a layout's numbers.
+- The C++ wrapper, and that simulated cranes which follow the orders have no accidents.

@@ -72,7 +72,7 @@ The containers:
 - A container only leaves at the end where it was requested.
 
 The order of work:
-- Each lift is made by the crane that NOTES.md gives it to. A container is handed over exactly when it's in the far half and a handover bay has a harmless place.
+- Apart from tidying, each lift is made by the crane that NOTES.md gives it to. A requested container is handed over exactly when it's in the far half and a handover bay has a harmless place.
 - With both cranes at rest, a lift is for the oldest work. Otherwise older work is only passed over if its crane is busy, or if it's waiting for a harmless place. A stack counts as being as old as its oldest request.
 - Only a lift for the oldest work is ordered onto a requested container. A crane starts no newer lift while the oldest work falls to it, or is in its half.
 - Tidying is only ordered when no arrival or request is waiting. When one is, tidying that isn't yet being carried is recalled.

@@ -363,6 +363,23 @@ test "tidying is recalled when real work arrives, and taken up again afterward" 
   expect director.run() == ["sea: store 50 from sea to 0", "sea: tidy 90 from 3 to 2"]
 }
 
+// Bay 8 is the only place for container 90, and the land crane is left standing in the way of it.
+test "a crane that's giving way for tidying is recalled too" {
+  full = [1, 2, 3, 7, 9].map(bay => (bay, List.filled_by(2, tier => 110 + bay - 10 * tier)))
+  var director = stocked(Layout { ..usual, tiers: 2 }, [(0, [20, 90]), (6, [60]), (8, [30])] + full)
+
+  director.arrived(:land, box(50))
+  expect director.next() == "land: store 50 from land to 6"
+  director.finished(:land)
+  expect director.next() == "land: give way to 10"
+  expect not director.is_recalled(:land)
+
+  director.requested(:land, 50)
+  expect director.is_recalled(:land)
+  director.broke_off(:land, 6)
+  expect director.next() == "land: deliver 50 from 6 to land"
+}
+
 test "a recalled crane may finish its lift instead" {
   var director = stocked(usual, [(3, [20, 90])])
   _ = director.next()

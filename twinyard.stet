@@ -95,6 +95,27 @@ pub fn gets_to_work(take director: Director) -> Bool {
   director.next_order()?.task is some(:lift(_))
 }
 
+// **Tidying yields.** Whatever a crane is told to do in a quiet spell, it's recalled as soon as an
+// arrival or a request is reported.
+pub fn yields_to_work(
+  take director: Director,
+  side: Side,
+  container: Container,
+  is_arrival: Bool,
+) -> Bool {
+  spec start = old director
+  claim if is_quiet(start.yard) and succeeds { result }
+
+  order = director.next_order() else return true
+  if is_arrival {
+    director.arrived(side, container)
+  } else {
+    director.requested(side, container.id)
+  }
+
+  director.is_recalled(order.crane)
+}
+
 // Starts on a block that already holds `stock`, in which each stack is listed from the ground up.
 // Each crane starts at its own transfer point.
 export fn Director.new(layout: Layout, stock: [Stock]) -> Director fails Problem {

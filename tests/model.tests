@@ -35,7 +35,8 @@ type Model {
   requested_at: Map<Int, Int> = Map(),
   positions: Map<Side, Int>,
   orders: Map<Side, Order> = Map(),
-  loaded: Set<Side> = Set(),  // The cranes that have reported that they're carrying.
+  loaded: Set<Side> = Set(),   // The cranes that have reported that they're carrying.
+  tidying: Set<Side> = Set(),  // The cranes whose last order was given with no work waiting.
   next_id: Int,
 }
 
@@ -92,9 +93,9 @@ fn Model.range(self, crane: Side) -> Range {
 }
 
 fn Model.should_yield(self, crane: Side) -> Bool {
-  some(:lift(lift)) = @orders.get(crane)?.task else return false
+  task = @orders.get(crane)?.task else return false
   if @loaded.has(crane) { return false }
-  (lift.purpose is :tidy and @has_work()) or @buries_needlessly(lift)
+  (@tidying.has(crane) and @has_work()) or (task is :lift(lift) and @buries_needlessly(lift))
 }
 
 fn Model.apply(edit self, step: Step) {
@@ -237,6 +238,7 @@ fn Model.dispatch(edit self) {
   while @director.next_order() is some(order) {
     @check(order)
     @orders[order.crane] = order
+    if @has_work() { _ = @tidying.swap_remove(order.crane) } else { @tidying.add(order.crane) }
   }
 
   expect not @orders.is_empty() or not @has_work()

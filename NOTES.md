@@ -12,7 +12,7 @@
 4. Digging never buries another requested container when a harmless place is available.
 5. No container is lost or duplicated, and one leaves only at the end where it was requested.
 6. Every arrival is stacked and every requested container comes out. The cranes never wait for each other forever. This needs cranes that go on finishing orders, and don't break them all off.
-7. Tidying never starts while real work is waiting, and gives way when some arrives.
+7. Tidying never starts while real work is waiting, and is recalled when some arrives. So is a trip that makes room for tidying.
 8. The oldest work goes first. Older work is only passed over if its crane is busy, or if it's waiting for a harmless place.
 
 ## Other rules

@@ -49,7 +49,7 @@ Positions are counted in bays, from 0 at the sea end. Each transfer point is one
 | `requested(side, id)` | A ship or a truck wants a container. |
 | `finished(crane)` | A crane has carried out its order. |
 | `next_order()` | After any report, until it gives none. An order is a lift, or a trip to give way or to approach the next lift. The crane has to stay in the order's range. |
-| `is_recalled(crane)` | Optional, after any report. It's true if a crane is tidying and real work has arrived, or if its lift would now bury a request needlessly. |
+| `is_recalled(crane)` | Optional, after any report. It's true if a crane is tidying, or giving way for tidying, and real work has arrived. It's also true if a crane's lift would now bury a request needlessly. |
 | `broke_off(crane, position)` | Optional. A crane has given up its order before picking anything up. A recalled crane may also just finish. |
 | `carrying(crane, position)` | Optional, as a loaded crane moves. It frees the track behind that crane, and from then on `granted(crane)` is its range. Without it, a lift holds its whole range to the end, and handovers are slower. |
 
@@ -75,7 +75,7 @@ The order of work:
 - Apart from tidying, each lift is made by the crane that NOTES.md gives it to. A requested container is handed over exactly when it's in the far half and a handover bay has a harmless place.
 - With both cranes at rest, a lift is for the oldest work. Otherwise older work is only passed over if its crane is busy, or if it's waiting for a harmless place. A stack counts as being as old as its oldest request.
 - Only a lift for the oldest work is ordered onto a requested container. A crane starts no newer lift while the oldest work falls to it, or is in its half.
-- Tidying is only ordered when no arrival or request is waiting. When one is, tidying that isn't yet being carried is recalled.
+- Tidying is only ordered when no arrival or request is waiting. When one is, every order that was given in the quiet spell is recalled, unless its container is already being carried.
 - While work is waiting, `next_order` never leaves both cranes idle. With both at rest it orders a lift, or has one crane give way and then, if only that trip is reported, orders a lift.
 
 Refusals:

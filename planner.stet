@@ -89,13 +89,10 @@ pub fn plan(yard: Yard, crane: Side) -> Plan? {
   Plan { crane, lift: Lift { purpose, container_id: load.container.id, from: load.from, to }, rank }
 }
 
-// Returns whether something that has happened since a lift was planned makes it a bad idea.
+// Returns whether a lift has come to bury a request needlessly, since it was planned.
 pub fn is_outdated(yard: Yard, lift: Lift) -> Bool {
   proved require is_legal(yard, lift)
-  claim result
-    == if lift.purpose is :tidy { not is_quiet(yard) } else { buries_needlessly(yard, lift) }
-
-  if lift.purpose is :tidy { return yard.has_work() }
+  claim result == buries_needlessly(yard, lift)
 
   :stack(slot) = lift.to else return false
   yard.stacks[slot].is_wanted() and placement.has_harmless_place(yard)

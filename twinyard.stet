@@ -16,10 +16,14 @@ import ./track { Range, Track }
 import ./turns { can_start, has_none_older, is_next_step, is_older, keeps_clear, next_crane }
 import ./yard { Container, Stock, Yard }
 
+// Whether any real work was waiting when an order was given. In a quiet spell every order is for
+// tidying, including a trip to give way.
+type Spell = quiet | busy
+
 // What a crane is doing, as far as it has reported.
 type Activity =
   | idle
-  | ordered(Task)
+  | ordered(Task, Spell)
   | carrying(Int)  // It's on its way to this position. The yard already counts its lift as made.
 
 pub type Director { yard: Yard, track: Track, sea: Activity = :idle, land: Activity = :idle }
@@ -33,19 +37,20 @@ pub type Director { yard: Yard, track: Track, sea: Activity = :idle, land: Activ
 spec fn is_sound(yard: Yard, activity: Activity, range: Range) -> Bool {
   match activity {
     :idle => range.low == range.high
-    :ordered(:lift(lift)) => {
+    :ordered(:lift(lift), spell) => {
       is_legal(yard, lift)
+        and (lift.purpose is :tidy) == (spell is :quiet)
         and reaches(yard.layout, range, lift.from)
         and reaches(yard.layout, range, lift.to)
     }
-    :ordered(:give_way(goal)) | :ordered(:approach(goal)) | :carrying(goal) =>
+    :ordered(:give_way(goal), _) | :ordered(:approach(goal), _) | :carrying(goal) =>
       range.low <= goal <= range.high
   }
 }
 
 // **Nothing lost.** A lift moves its one container, once, and any other activity moves none.
 spec fn is_recorded(activity: Activity, before: Yard, after: Yard) -> Bool {
-  if activity is :ordered(:lift(lift)) {
+  if activity is :ordered(:lift(lift), _) {
     has_moved(before, after, lift) and keeps_turns(before, after, lift.from)
   } else {
     identical(after, before)
@@ -56,8 +61,8 @@ spec fn is_recorded(activity: Activity, before: Yard, after: Yard) -> Bool {
 spec fn goal_of(director: Director, crane: Side) -> Int {
   match director.activity(crane) {
     :idle => director.granted(crane).low
-    :ordered(:lift(lift)) => position_of(director.yard.layout, lift.to)
-    :ordered(:give_way(goal)) | :ordered(:approach(goal)) | :carrying(goal) => goal
+    :ordered(:lift(lift), _) => position_of(director.yard.layout, lift.to)
+    :ordered(:give_way(goal), _) | :ordered(:approach(goal), _) | :carrying(goal) => goal
   }
 }
 
@@ -160,7 +165,7 @@ export fn Director.requested(edit self, side: Side, container_id: Int) fails Pro
 // This report is optional, and can be repeated as the crane moves.
 export fn Director.carrying(edit self, crane: Side, position: Int) fails Problem {
   claim succeeds
-    == ((old self).activity(crane) is :ordered(:lift(_)) | :carrying(_)
+    == ((old self).activity(crane) is :ordered(:lift(_), _) | :carrying(_)
       and is_within((old self).granted(crane), position))
 
   // The crane keeps all of the track from where it is to where it's going, and no more.
@@ -178,14 +183,14 @@ export fn Director.carrying(edit self, crane: Side, position: Int) fails Problem
 
   activity = @activity(crane)
   goal = match activity {
-    :ordered(:lift(lift)) => @position(lift.to)
+    :ordered(:lift(lift), _) => @position(lift.to)
     :carrying(goal) => goal
-    :idle | :ordered(_) => fail :no_lift
+    :idle | :ordered(_, _) => fail :no_lift
   }
 
   if not @granted(crane).has(position) { fail :outside_range }
   @assign(crane, :carrying(goal), Range.at(position).including(goal))
-  if activity is :ordered(:lift(lift)) { @yard.finish(lift) }
+  if activity is :ordered(:lift(lift), _) { @yard.finish(lift) }
 }
 
 // Reports that a crane has carried out its order, and is at rest where that ended.
@@ -199,19 +204,19 @@ export fn Director.finished(edit self, crane: Side) fails Problem {
   activity = @activity(crane)
   position = match activity {
     :idle => fail :no_order
-    :ordered(:lift(lift)) => @position(lift.to)
-    :ordered(:give_way(goal)) | :ordered(:approach(goal)) | :carrying(goal) => goal
+    :ordered(:lift(lift), _) => @position(lift.to)
+    :ordered(:give_way(goal), _) | :ordered(:approach(goal), _) | :carrying(goal) => goal
   }
 
   @assign(crane, :idle, Range.at(position))
-  if activity is :ordered(:lift(lift)) { @yard.finish(lift) }
+  if activity is :ordered(:lift(lift), _) { @yard.finish(lift) }
 }
 
 // Reports that a crane has given up its order, without moving the container, and is at rest at
 // `position`. Work that's still needed will be ordered again.
 export fn Director.broke_off(edit self, crane: Side, position: Int) fails Problem {
   claim succeeds
-    == ((old self).activity(crane) is :ordered(_)
+    == ((old self).activity(crane) is :ordered(_, _)
       and is_within((old self).granted(crane), position))
   claim if succeeds { rests_at(self, crane, position) }
   claim identical(@yard, old @yard)
@@ -233,14 +238,15 @@ export fn Director.next_order(edit self) -> Order? {
   // includes where the crane stands. The other crane keeps what it had.
   claim if result is some(order) {
     (old self).activity(order.crane) is :idle
-      and @activity(order.crane) == :ordered(order.task)
+      and @activity(order.crane)
+        == :ordered(order.task, if is_quiet(@yard) { :quiet } else { :busy })
       and @granted(order.crane) == order.range
       and order.range.low <= (old self).granted(order.crane).low <= order.range.high
       and is_undisturbed(old self, self, order.crane.other())
   }
 
   // **Top container, height limit.**
-  claim if result is some(order) { is_sound(@yard, :ordered(order.task), order.range) }
+  claim if result is some(order) { is_sound(@yard, @activity(order.crane), order.range) }
 
   // **No needless burying.** This covers every lift, and not just digging.
   claim if result?.task is some(:lift(lift)) { not buries_needlessly(@yard, lift) }
@@ -279,19 +285,25 @@ export fn Director.next_order(edit self) -> Order? {
 
   proof planner.work_has_a_plan(@yard)
   order = try @choose_order()
-  @assign(order.crane, :ordered(order.task), order.range)
+  spell: Spell = if @yard.has_work() { :busy } else { :quiet }
+  @assign(order.crane, :ordered(order.task, spell), order.range)
   order
 }
 
-// Returns whether a crane should break off its lift. That's when it's tidying and real work has
-// arrived, or when it would now bury a requested container and there's a harmless place. A crane
-// that has already picked up its container just finishes.
+// Returns whether a crane should break off its order. That's when it's tidying, or giving way for
+// tidying, and real work has arrived, or when it would now bury a requested container and there's a
+// harmless place. A crane that has already picked up its container just finishes.
 export fn Director.is_recalled(self, crane: Side) -> Bool {
   claim result
-    == (@activity(crane) is :ordered(:lift(lift))
-      and ((lift.purpose is :tidy and not is_quiet(@yard)) or buries_needlessly(@yard, lift)))
+    == (@activity(crane) is :ordered(task, spell)
+      and ((spell is :quiet and not is_quiet(@yard))
+        or (task is :lift(lift) and buries_needlessly(@yard, lift))))
 
-  @activity(crane) is :ordered(:lift(lift)) and planner.is_outdated(@yard, lift)
+  match @activity(crane) {
+    :ordered(_, :quiet) => @yard.has_work()
+    :ordered(task, :busy) => task is :lift(lift) and planner.is_outdated(@yard, lift)
+    :idle | :carrying(_) => false
+  }
 }
 
 // Returns the track that a crane may use. For a crane at rest, that's just where it stands.
@@ -352,7 +364,7 @@ fn Director.choose_order(self) -> Order? {
   // The other crane is in the way. If it's busy, the plans are compared again once it has finished.
   match @activity(crane.other()) {
     :idle => @give_way(crane.other(), range)
-    :ordered(:lift(_)) | :carrying(_) if lift.purpose is not :tidy => @approach(crane, lift.from)
+    :ordered(:lift(_), _) | :carrying(_) if lift.purpose is not :tidy => @approach(crane, lift.from)
     else => none
   }
 }
@@ -372,7 +384,7 @@ fn Director.give_way(self, crane: Side, wanted: Range) -> Order {
 
 // Sends an idle crane toward a container that the other one is bringing for it.
 fn Director.meet_handover(self, crane: Side) -> Order? {
-  :ordered(:lift(lift)) = @activity(crane.other()) else return none
+  :ordered(:lift(lift), _) = @activity(crane.other()) else return none
   if @activity(crane) is :idle and lift.purpose is :hand_over {
     @approach(crane, lift.to)
   } else {

@@ -25,7 +25,7 @@ int main() {
   print_count("Handovers", totals.lifts[twinyard_Purpose_hand_over]);
   print_count("Lifts to dig", totals.lifts[twinyard_Purpose_dig]);
   print_count("Lifts to tidy", totals.lifts[twinyard_Purpose_tidy]);
-  print_count("Lifts broken off", totals.recalls);
+  print_count("Orders broken off", totals.recalls);
   print_count("Times a crane gave way", totals.give_ways);
   print_count("Closest approach, bays", totals.closest_approach);
   print_waits("Ships waited", totals.pickup_seconds[sea]);

@@ -96,6 +96,9 @@ pub fn gets_to_work(take director: Director) -> Bool {
   first = director.next_order() else return false
   if first.task is not :give_way(_) { return first.task is :lift(_) }
 
+  // A simulator asks until there are no more orders, before the trip can end.
+  if director.next_order() is not none { return false }
+
   director.finished(first.crane)
   director.next_order()?.task is some(:lift(_))
 }

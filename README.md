@@ -55,7 +55,7 @@ Positions are counted in bays, from 0 at the sea end. Each transfer point is one
 
 A report that's impossible, or an arrival that the block has no room for, throws `Refused`. Passing a number that's no case of its type, such as a third `Side`, aborts the process, and so does running out of memory. Use a director from one thread at a time.
 
-Choosing an order reads the whole block. The demo's two weeks, on 1,050 places, take a fraction of a second. On the largest block, of ten million places, each order takes about a tenth of a second.
+Choosing an order reads the whole block, and so can an arrival or a request. The demo's two weeks, on 1,050 places, take a fraction of a second. On the largest block, of ten million places, each order takes 0.1 to 0.3 seconds.
 
 ## What's proved
 These hold for any layout, after any sequence of calls. The claims are in twinyard.stet, and their terms are in rules.stet and turns.stet.
@@ -68,7 +68,7 @@ The cranes:
 The containers:
 - A lift only takes a stack's top container, or the first in line at a transfer point. No stack goes over its height limit. Both stay true whatever is reported while the lift is under way.
 - No lift is ordered onto a requested container while any stack in the block has room and holds no requested container. If a later report makes that so of a lift that isn't yet being carried, it's recalled.
-- No container is lost or duplicated. The block starts with just the stock that was listed, an arrival adds its one container, a request marks its one container, and a lift moves its one container. No two ever have the same id, and `stack` returns what's there.
+- No container is lost or duplicated. The block starts with just the stock that was listed, an arrival adds its one container, a request marks its one container, and a lift moves its one container. No two ever have the same id, and `stack` returns what's there. A lift counts as made once it's reported as carried or finished.
 - A container only leaves at the end where it was requested.
 
 The order of work:
@@ -84,13 +84,13 @@ Refusals:
 
 ## Where the proofs stop
 - They're about the yard as it was reported. The library can't see the cranes, so everything relies on true reports, and on cranes that stay in their ranges.
-- They're about one or two orders at a time, so they don't say that the work ever ends. Nor can it, if the simulator keeps breaking orders off.
+- They're about one or two orders at a time, so they don't say that the work ever ends. Nor can it, if the simulator keeps breaking orders off, even if each of them was recalled.
 - They suppose that memory doesn't run out, and don't cover the C++ code.
 
 ## What's only tested
 tests/model.tests holds each order to a plain model, under random stock and reports. twinyard.tests has examples, and hosts/cpp has the C++ tests.
-- That all work gets done in the end, and that newer work can't starve older work.
-- Which containers are tidied and by which crane, and that tidying uncovers what it can and then stops.
+- That all work gets done in the end, and that newer work can't starve older work, if the cranes finish their orders.
+- Which containers are tidied and by which crane, and that tidying stops once NOTES.md allows it no more moves.
 - Which of the allowed places is chosen, and which request is buried when one has to be.
 - Which crane gives way and how far, when a crane goes to meet its next lift, and that an order's range is no wider than it needs.
 - Which reason a refusal gives, and the limits on a layout's numbers.

@@ -1,13 +1,7 @@
 # Notes
 
 ## Open questions about the spec
-- **Can each crane reach every bay?** The spec doesn't say. We assume so: each transfer point is one safety gap beyond the end of the block, so a crane that stands at its own is out of the other's way. A yard with less room than that can't be described.
-- **Do ships come before trucks?** The spec doesn't say. Neither does here: the work that was reported first goes first, so that nobody waits forever.
-- **Is it a quiet spell when only one crane has nothing to do?** We say no. It's quiet when no arrival and no pickup is waiting at either end.
-- **Can a loaded crane be sent somewhere else?** We assume not. So a dig can bury a request although there's a harmless place, if the request is made or the place opens after the crane has picked up. In the demo's traffic that's 2 digs in 700. A loaded crane finishes its tidying too. The alternative is a new kind of order, which the simulator would have to follow.
-- **Should tidying move a container that's due soonest, to get at one under it?** We say no. So if a stack's due times are 10, 90 and 10 from the ground up, the lower 10 stays covered, even with empty stacks nearby. That's common if a whole ship shares one due time. The alternative takes two tidying lifts to save a dig, and saved up to 5% of the digs in a trial.
-- **May tidying use the handover bays?** We say no, to keep them clear. So if every bay is a handover bay, nothing is ever tidied.
-- **How far ahead should tidying look?** We set no limit. In the demo it takes 6,400 lifts to save 1,500 digs, and halves a ship's usual wait. The alternative is a horizon, for which the simulator would have to report the time.
+None.
 
 ## Rules that always hold
 1. The track ranges granted to the two cranes keep the safety gap between them, and no order takes a crane outside its range.
@@ -16,17 +10,22 @@
 4. Digging never buries another requested container when a harmless place is available.
 5. No container is lost or duplicated, and one leaves only at the end where it was requested.
 6. Every arrival is stacked and every requested container comes out. The cranes never wait for each other forever. This needs cranes that go on finishing orders, and don't break them all off. A crane that's slow to break off can be recalled from the same lift again and again, since newer work can take the harmless place meanwhile.
-7. Tidying never starts while real work is waiting, and is recalled when some arrives. So is a trip that makes room for tidying.
-8. The oldest work goes first. Older work is only passed over if its crane is busy, or if it's waiting for a harmless place.
+7. Tidying and staging never start while real work is waiting, and are recalled when some arrives. So is a trip that makes room for either.
+8. The oldest work goes first, and ships don't outrank trucks. Older work is only passed over if its crane is busy, or if it's waiting for a harmless place or for its turn in a ship's plan.
+9. A ship gets its planned containers in its plan's order, whatever is reported meanwhile, and a truck never gets one.
+10. Left alone, staging and tidying come to an end.
 
 ## Other rules
-- A harmless place is any stack in the block that has room and holds no requested container. A crane crosses the whole block, or waits for the other one, to use it. Arrivals, handovers and tidying follow rule 4 too.
+- Each crane can reach every bay, since each transfer point is one safety gap beyond the end of the block.
+- It's a quiet spell when no arrival and no pickup is waiting at either end, and not when just one crane has nothing to do.
+- A loaded crane is never sent somewhere else. It finishes its lift, even one for tidying or staging.
+- A harmless place is any stack in the block that has room and holds no requested container. A crane crosses the whole block, or waits for the other one, to use it. Arrivals, handovers, tidying and staging follow rule 4 too.
 - Rule 4 is judged when a lift is ordered. If a later request or a newly harmless place makes the lift break that rule, it's recalled. It still goes ahead if the crane is already loaded, or the simulator ignores the recall.
 - With no harmless place, only the oldest work may bury a request, and it buries the one that will be served last. Newer work waits.
 - A block takes `bays × rows × tiers − (tiers − 1)` containers, counting those that wait at its ends, so that any of them can be dug out. An arrival beyond that is refused.
 - Each end's arrivals are stacked in the order they came. A container can be requested while it's waiting, and is then stacked before it's fetched.
-- A requested container that covers another goes out first, even if it was requested later. So deliveries aren't always in the order of their requests.
-- A request can't be canceled, and a due time can't be changed. An id can be used again once its container has left, which includes being reported as carried to its ship or truck.
+- A requested container that covers another goes out first, even if it was requested later, unless its turn in a plan hasn't come. So deliveries aren't always in the order of their requests.
+- A request can't be canceled, and only a plan changes a due time. An id can be used again once its container has left, which includes being reported as carried to its ship or truck.
 - A container is dug out by the crane whose half it's in. In a handover bay, it's dug out by the crane that will deliver it.
 - A container in the far half is handed over if a handover bay has a harmless place. Otherwise the crane that delivers it fetches it.
 - A crane starts no newer lift while the oldest work is in its half, even if the other crane is to fetch that container.
@@ -34,3 +33,23 @@
 - A place is chosen by its distance, with a penalty for covering a container that's due sooner, for the other crane's half, and most of all for a handover bay.
 - When both cranes are at rest and want the same track, the one with newer work or none gives way. A crane that's busy finishes its order first.
 - Tidying moves a top container that's due later than one under it, starting with the soonest one covered on each crane's side. It only moves it to where everything is due later than that one, and never into a handover bay.
+- Tidying doesn't move a top container that's due soonest in its stack, even to get at one under it. With due times of 10, 90 and 10 from the ground up, the lower 10 stays covered.
+- Tidying has no horizon. If every bay is a handover bay, nothing is tidied.
+
+### Plans
+- A plan lists a ship's containers in loading order, each with a new due time that applies at once. They may be stacked or still waiting. Several ships can have plans.
+- A ship's new plan replaces the unrequested part of its old one, and an empty list withdraws that part. Its requested containers keep their turns ahead of the new list, whatever the new due times are. Dropped containers become ordinary, and keep their latest due times.
+- A container leaves its plan when it leaves the yard.
+- A plan is refused if it lists a container that's unknown, already requested, in another ship's plan or listed twice, or if its due times don't strictly rise.
+- A plan isn't real work. It requests nothing, ends no quiet spell, and changes or recalls no order that has been given.
+- A request for a planned container is refused at the land end, and while an earlier one in its plan is unrequested.
+- A planned container's turn comes when every earlier one in its plan has left. Until then a requested one is uncovered and handed over as usual, but not delivered. Other ships' containers and unplanned ones may go out in between.
+- Where it would have been delivered, it's dug aside if it covers an older request, by the crane that digs that request out, and stays requested. Otherwise it waits where it is, and so does any newer request under it, even a truck's. Newer work elsewhere may pass it.
+
+### Staging
+- In a quiet spell the land crane brings planned containers into the sea half, each in one lift.
+- A planned container can be staged if it tops a stack outside the sea half, and a stack in the sea half has room and holds nothing due sooner. The place is chosen among those stacks as usual.
+- Of those that can be staged, the one that's due latest goes first. Ties may go either way.
+- While one can be staged, the land crane starts no tidying, and with both cranes at rest staging goes first. The sea crane gives way as usual, and may tidy meanwhile.
+- As with tidying, a crane that's waiting for the track to stage doesn't approach its container meanwhile.
+- Tidying is never ordered to take a planned container out of the sea half. It chooses among that half's stacks for such a container, and if none will do, goes on to other stacks. Digging may still use any harmless place.

@@ -11,4 +11,9 @@ pub table Problem     | message: Str {
   no_lift             | "the crane has no order to lift a container"
   already_carrying    | "the crane has picked up its container, so it has to finish"
   outside_range       | "that position is outside the crane's range"
+  listed_twice        | "the plan lists a container twice"
+  due_out_of_order    | "the plan's due times don't strictly rise"
+  in_another_plan     | "the plan lists a container that's in another ship's plan"
+  planned_for_ship    | "that container is in a ship's plan, so it can't go to the land end"
+  requested_too_soon  | "an earlier container in that one's plan hasn't been requested"
 }

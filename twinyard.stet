@@ -152,7 +152,8 @@ export fn Director.arrived(edit self, side: Side, container: Container) fails Pr
   @yard.arrive(side, container)
 }
 
-// Reports that a ship or a truck wants a container at one end of the block.
+// Reports that a ship or a truck wants a container at one end of the block. A planned container can
+// only be requested at the sea end, and after those that come before it in its plan.
 export fn Director.requested(edit self, side: Side, container_id: Int) fails Problem {
   claim succeeds == is_unrequested(old @yard, container_id)
   claim if succeeds { is_requested(@yard, side, container_id) }
@@ -161,6 +162,13 @@ export fn Director.requested(edit self, side: Side, container_id: Int) fails Pro
   claim every crane: Side { is_undisturbed(old self, self, crane) }
 
   @yard.request(side, container_id)
+}
+
+// Reports a ship's plan, which lists its containers in loading order with their new due times.
+// Those have to rise. It replaces the part of the ship's old plan that hasn't been requested, so an
+// empty list withdraws that part.
+export fn Director.planned(edit self, ship: Int, containers: [Container]) fails Problem {
+  @yard.replan(ship, containers)
 }
 
 // Reports that a crane has picked up its container, is at `position`, and will go straight to where

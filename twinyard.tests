@@ -455,3 +455,73 @@ test "of two stacks in a bay, the one whose due time is closer is used" {
   _ = director.run()
   expect director.stack(Slot { bay: 0, row: 1 }).map(container => container.id) == [2, 3]
 }
+
+// Like `stocked`, for tests of ships' plans. The block is the usual one, and all is due at 10.
+fn due_at_ten(stacks: [(Int, List<Int>)]) -> Director {
+  stock = stacks.flat_map(((bay, ids)) => {
+    ids.map(id => Stock { container: Container { id, due: 10 }, slot: Slot { bay, row: 0 } })
+  })
+
+  Director.new(usual, stock)
+}
+
+// Reports a plan, given as each container's id and due time.
+fn Director.load(edit self, ship: Int, list: [(Int, Int)]) {
+  @planned(ship, list.map(((id, due)) => Container { id, due }))
+}
+
+fn Director.dues(self, bay: Int) -> List<Int> {
+  @stack(Slot { bay, row: 0 }).map(container => container.due)
+}
+
+test "a plan's due times apply at once, to stacked and waiting containers" {
+  var director = due_at_ten([(0, [1, 2])])
+  director.arrived(:sea, box(3))
+  director.arrived(:land, box(4))
+  director.load(7, [(3, 100), (1, 200), (4, 300)])
+  expect director.dues(0) == [200, 10]
+
+  expect director.next() == "sea: store 3 from sea to 1"
+  expect director.next() == "land: store 4 from land to 9"
+  for crane in Side.all { director.finished(crane) }
+  expect director.dues(1) == [100] and director.dues(9) == [300]
+}
+
+test "a request or a plan that breaks a plan's rules is refused, and changes nothing" {
+  var director = due_at_ten([(0, [1]), (1, [2]), (2, [3]), (3, [4])])
+  director.load(7, [(1, 100), (2, 200)])
+  director.requested(:land, 4)
+
+  expect director.requested(:sea, 2) fails :requested_too_soon
+  expect director.requested(:land, 1) fails :planned_for_ship
+  expect director.load(7, [(2, 100), (1, each(100, 99))]) fails :due_out_of_order
+  expect director.load(8, [(3, 100), (1, 200)]) fails :in_another_plan
+  expect director.load(8, [(3, 100), (3, 200)]) fails :listed_twice
+  expect director.load(8, [(3, 100), (4, 200)]) fails :already_requested
+  expect director.load(8, [(3, 100), (99, 200)]) fails :unknown_container
+
+  expect director.dues(2) == [10] and director.dues(1) == [200]
+  expect director.requested(:sea, 1) succeeds
+  expect director.load(7, [(1, 100), (2, 200)]) fails :already_requested
+  expect director.requested(:sea, 2) succeeds
+}
+
+test "a dropped container becomes ordinary, and keeps its latest due time" {
+  var director = due_at_ten([(0, [1]), (1, [2]), (2, [3])])
+  director.load(7, [(1, 100), (2, 200), (3, 300)])
+  director.load(7, each([], [(3, 50)]))
+  expect director.dues(0) == [100] and director.dues(1) == [200]
+  expect director.requested(:land, 2) succeeds
+  expect director.load(8, [(1, 100)]) succeeds
+}
+
+test "a container leaves its plan when it leaves the yard" {
+  var director = due_at_ten([(0, [1])])
+  director.load(7, [(1, 100)])
+  director.requested(:sea, 1)
+  expect director.next() == "sea: deliver 1 from 0 to sea"
+  if each(true, false) { director.carrying(:sea, 0) } else { director.finished(:sea) }
+
+  director.arrived(:land, box(1))
+  expect director.requested(:land, 1) succeeds
+}

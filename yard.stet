@@ -8,6 +8,7 @@ import ./rules {
   holds_just, holds_request, is_full, is_legal, is_possible_stock, is_quiet, is_requested,
   is_unrequested, keeps_turns, stocked_at,
 }
+import ./stowage { Stowage }
 import ./turns { first_request }
 
 pub data Container {
@@ -58,6 +59,7 @@ pub type Yard {
   pub readonly sea_queue: List<Arrival> = [],
   pub readonly land_queue: List<Arrival> = [],
   pub readonly tickets_issued: Size = 0,
+  pub readonly stowage: Stowage = Stowage.new(),
 }
   claim every slot: Slot { @stacks.has(slot) == @layout.has(slot) }
   // **Height limit.**
@@ -265,19 +267,67 @@ pub fn Yard.request(edit self, side: Side, id: Int) fails Problem {
   }
 
   (place, index) = @find(id) else fail :unknown_container
-  pickup = Pickup { side, ticket: @tickets_issued }
-  match place {
-    :stack(slot) => @stacks[slot].entries[index].request(pickup)
-    :transfer(:sea) => @sea_queue[index].entry.request(pickup)
-    :transfer(:land) => @land_queue[index].entry.request(pickup)
+  edit entry = match place {
+    :stack(slot) => @stacks[slot].entries[index]
+    :transfer(:sea) => @sea_queue[index].entry
+    :transfer(:land) => @land_queue[index].entry
   }
 
+  if entry.pickup is not none { fail :already_requested }
+  if side is :land and @stowage.bookings.has(id) { fail :planned_for_ship }
+  @stowage.request(id, @tickets_issued)
+  entry.pickup = Pickup { side, ticket: @tickets_issued }
   @tickets_issued += 1
 }
 
-fn Entry.request(edit self, pickup: Pickup) fails Problem {
-  if @pickup is not none { fail :already_requested }
-  @pickup = pickup
+// Replaces the unrequested part of a ship's plan, and gives the listed containers their due times.
+pub fn Yard.replan(edit self, ship: Int, containers: [Container]) fails Problem {
+  var dues = Map<Int, Int>()
+  for index, container in containers {
+    if dues.has(container.id) { fail :listed_twice }
+    if index > 0 and container.due <= containers[index - 1].due { fail :due_out_of_order }
+    dues[container.id] = container.due
+  }
+
+  entries = @find_all(dues)
+  for container in containers {
+    entry = entries.get(container.id) else fail :unknown_container
+    if entry.pickup is not none { fail :already_requested }
+    if @stowage.bookings.get(container.id) is some(booking) and booking.ship != ship {
+      fail :in_another_plan
+    }
+  }
+
+  @stowage.replan(ship, containers.map(container => container.id))
+  for _, edit stack in @stacks {
+    for edit entry in stack.entries { entry.reschedule(dues) }
+  }
+
+  for edit arrival in @sea_queue { arrival.entry.reschedule(dues) }
+  for edit arrival in @land_queue { arrival.entry.reschedule(dues) }
+}
+
+// Returns the containers whose ids are keys of `dues`, by id. It reads the block just once, however
+// long a plan is.
+fn Yard.find_all(self, dues: Map<Int, Int>) -> Map<Int, Entry> {
+  var found = Map<Int, Entry>()
+  for _, stack in @stacks {
+    for entry in stack.entries {
+      if dues.has(entry.container.id) { found[entry.container.id] = entry }
+    }
+  }
+
+  for side in Side.all {
+    for arrival in @queue(side) {
+      if dues.has(arrival.entry.container.id) { found[arrival.entry.container.id] = arrival.entry }
+    }
+  }
+
+  found
+}
+
+fn Entry.reschedule(edit self, dues: Map<Int, Int>) {
+  if dues.get(@container.id) is some(due) { @container.due = due }
 }
 
 pub fn Yard.finish(edit self, lift: Lift) {
@@ -304,7 +354,10 @@ pub fn Yard.finish(edit self, lift: Lift) {
     :transfer(:land) => _ = @land_queue.remove(0)
   }
 
-  if lift.to is :stack(slot) { @stacks[slot].entries.push(entry) }
+  match lift.to {
+    :stack(slot) => @stacks[slot].entries.push(entry)
+    :transfer(_) => @stowage.leave(lift.container_id)
+  }
 
   // Ids stay distinct, since each container that's now in the yard comes from a different spot.
   prove every place: Place {

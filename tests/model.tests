@@ -19,7 +19,10 @@ type Step =
   // With an id that has been used, whether or not its container has left.
   | arrive_again(Side, Pick)
   | request(Side, Pick)
-  | request_any(Side, Pick)  // For an id that may have left, or never have come.
+  | request_any(Side, Pick)            // For an id that may have left, or never have come.
+  | plan(Few, List<(Pick, Pick)>)      // A ship, and the containers and due times of a sound plan.
+  | plan_any(Few, List<(Pick, Pick)>)  // The same, with any ids and due times.
+  | request_next(Few)                  // For the first unrequested container in a ship's plan.
   | carry(Side, Pick)
   | finish(Side)
   | break_off(Side, Pick)
@@ -30,7 +33,8 @@ type Model {
   layout: Layout,
   piles: Map<Place, List<Container>>,  // Each pile's last container is the one that can be lifted.
   requests: Map<Int, Side> = Map(),
-  now: Int = 0,  // Counts the steps.
+  plans: Map<Int, List<Int>> = Map(),  // The ids that each ship is still to get, in order.
+  now: Int = 0,                        // Counts the steps.
   arrived_at: Map<Int, Int> = Map(),
   requested_at: Map<Int, Int> = Map(),
   positions: Map<Side, Int>,
@@ -105,6 +109,10 @@ fn Model.apply(edit self, step: Step) {
     :arrive_again(side, pick) => @arrive(side, Container { id: @some_id(pick), due: pick })
     :request(side, pick) => @request_held(side, pick)
     :request_any(side, pick) => @request(side, @some_id(pick))
+    :plan(ship, picks) => @plan(ship, @sound_plan(ship, picks))
+    :plan_any(ship, picks) =>
+      @plan(ship, picks.map(((pick, due)) => Container { id: @some_id(pick), due }))
+    :request_next(ship) => if @unrequested(ship).first() is some(id) { @request(:sea, id) }
     :carry(crane, pick) => @carry(crane, pick)
     :finish(crane) => @finish(crane)
     :break_off(crane, pick) => @break_off(crane, pick)
@@ -160,9 +168,76 @@ fn Model.request(edit self, side: Side, id: Int) {
     return
   }
 
+  if @ship_of(id) is not none and side is :land {
+    expect @director.requested(side, id) fails :planned_for_ship
+    return
+  }
+
+  if @ahead_of(id).any(earlier => not @requests.has(earlier)) {
+    expect @director.requested(side, id) fails :requested_too_soon
+    return
+  }
+
   @director.requested(side, id)
   @requests[id] = side
   @requested_at[id] = @now
+}
+
+fn Model.ship_of(self, id: Int) -> Int? { @plans.keys().first_where(ship => @plans[ship].has(id)) }
+
+// Returns the containers that come before this one in its plan.
+fn Model.ahead_of(self, id: Int) -> List<Int> {
+  @plans.values().flat_map(plan => copy plan[..plan.find(id) else 0])
+}
+
+fn Model.unrequested(self, ship: Int) -> List<Int> {
+  (@plans.get(ship) else return []).filter(id => not @requests.has(id))
+}
+
+fn Model.sound_plan(self, ship: Int, picks: [(Pick, Pick)]) -> List<Container> {
+  var free = @containers().filter(container => {
+    not @requests.has(container.id) and (@ship_of(container.id) else ship) == ship
+  })
+
+  var list = List<Container>()
+  for (pick, due) in picks.sorted_by(((_, due)) => due) {
+    if free.is_empty() or list.last()?.due == due { continue }
+    list.push(Container { id: free.remove(pick % free.size).id, due })
+  }
+
+  list
+}
+
+// Returns each thing that's wrong with a plan.
+fn Model.plan_faults(self, ship: Int, list: [Container]) -> List<Problem> {
+  var found = List<Problem>()
+  for index, item in list {
+    if not @holds(item.id) { found.push(:unknown_container) }
+    if @requests.has(item.id) { found.push(:already_requested) }
+    if (@ship_of(item.id) else ship) != ship { found.push(:in_another_plan) }
+    if list[..index].any(earlier => earlier.id == item.id) { found.push(:listed_twice) }
+    if list[..index].any(earlier => earlier.due >= item.due) { found.push(:due_out_of_order) }
+  }
+
+  found
+}
+
+fn Model.plan(edit self, ship: Int, list: [Container]) {
+  found = @plan_faults(ship, list)
+  @director.planned(ship, list) catch problem {
+    expect found.has(problem)
+    return
+  }
+
+  expect found.is_empty()
+  edit plan = @plans.get_or_insert(ship, [])
+  plan.retain(id => @requests.has(id))
+  plan.extend(list.map(item => item.id))
+  for _, edit pile in @piles {
+    for edit container in pile {
+      if list.first_where(item => item.id == container.id) is some(item) { container = item }
+    }
+  }
 }
 
 fn Model.somewhere_in_range(self, crane: Side, pick: Int) -> Int {
@@ -230,7 +305,10 @@ fn Model.move(edit self, crane: Side, lift: Lift) {
   expect container.id == lift.container_id
   match lift.to {
     :stack(_) => @piles[lift.to].push(container)
-    :transfer(side) => expect side == crane and @requests.swap_remove(container.id) == side
+    :transfer(side) => {
+      expect side == crane and @requests.swap_remove(container.id) == side
+      for _, edit plan in @plans { plan.retain(id => id != container.id) }
+    }
   }
 }
 
@@ -445,6 +523,7 @@ test "any reports keep the rules" (
 // arrivals and requests, so that it fills, empties and is swamped with requests.
 test "long runs keep the rules" {
   var rng = random.new(each(0..150))
+  has_plans = each(false, true)
   var model = random_model(edit rng)
   for _ in 0..6 {
     arrivals = rng.below(60)
@@ -468,6 +547,7 @@ test "long runs keep the rules" {
 
       if rng.below(8) == 0 { model.apply(:arrive_again(side, rng.below(100))) }
       if rng.below(16) == 0 { model.apply(:request_any(side, rng.below(100))) }
+      if has_plans and rng.below(3) == 0 { model.apply(random_ship_step(edit rng)) }
       if rng.below(4) > 0 { model.apply(:dispatch) }
     }
 
@@ -557,6 +637,21 @@ fn random_stock(edit rng: random.Rng, layout: Layout) -> List<Stock> {
   List.filled_by(size, id => {
     Stock { container: Container { id, due: rng.below(100) }, slot: slots[id] }
   })
+}
+
+fn random_ship_step(edit rng: random.Rng) -> Step {
+  ship = 1 + rng.below(3)
+  match rng.below(10) {
+    0..=2 => :plan(ship, random_picks(edit rng, 9))
+    3 => :plan_any(ship, random_picks(edit rng, 4))
+    else => :request_next(ship)
+  }
+}
+
+fn random_picks(edit rng: random.Rng, limit: Int) -> List<(Pick, Pick)> {
+  var picks = List<(Pick, Pick)>()
+  for _ in 0..rng.below(limit) { picks.push((rng.below(100), rng.below(100))) }
+  picks
 }
 
 fn random_side(edit rng: random.Rng) -> Side {

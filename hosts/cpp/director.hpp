@@ -61,6 +61,10 @@ class Director {
     check(twinyard_Director_requested(&handle_, side, container_id));
   }
 
+  void planned(int64_t ship, const std::vector<Container> &containers) {
+    check(twinyard_Director_planned(&handle_, ship, {containers.data(), containers.size()}));
+  }
+
   void carrying(Side crane, int64_t position) {
     check(twinyard_Director_carrying(&handle_, crane, position));
   }

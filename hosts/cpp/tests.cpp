@@ -90,6 +90,17 @@ static void tidying_is_recalled() {
   EXPECT(director.next_order().value().task.lift.purpose == twinyard_Purpose_store);
 }
 
+static void a_plan_sets_due_times_or_says_what_is_wrong() {
+  Director director(small, {{{.id = 1, .due = 10}, {0, 0}}, {{.id = 2, .due = 10}, {1, 0}}});
+  director.planned(7, {{.id = 1, .due = 100}, {.id = 2, .due = 200}});
+  EXPECT(director.stack({1, 0}).at(0).due == 200);
+  EXPECT(refusal([&] { director.planned(8, {{.id = 2, .due = 5}}); }) == twinyard_Problem_in_another_plan);
+  EXPECT(refusal([&] { director.requested(sea, 2); }) == twinyard_Problem_requested_too_soon);
+
+  director.planned(7, {});
+  EXPECT(!refusal([&] { director.requested(land, 2); }));
+}
+
 // The simulator throws if there's an accident, so this only has to check that the work got done.
 static void traffic_is_served(const Layout &layout, int per_ship) {
   for (unsigned seed = 0; seed < 6; seed++) {
@@ -106,6 +117,7 @@ int main() {
   a_refused_report_leaves_the_director_usable();
   a_container_crosses_by_a_handover();
   tidying_is_recalled();
+  a_plan_sets_due_times_or_says_what_is_wrong();
   traffic_is_served({.bays = 30, .rows = 7, .tiers = 5, .safety_gap = 2, .handover_bays = 2}, 50);
   traffic_is_served({.bays = 12, .rows = 3, .tiers = 6, .safety_gap = 5, .handover_bays = 1}, 10);
   traffic_is_served({.bays = 1, .rows = 10, .tiers = 10, .safety_gap = 1, .handover_bays = 1}, 4);

@@ -6,7 +6,7 @@ import ./track { Range }
 // Why a container is being moved.
 pub type Purpose =
   | store      // It has arrived, and goes into the block.
-  | dig        // It covers a requested container.
+  | dig        // It covers a requested container, and is unrequested or can't go out yet.
   | hand_over  // It's requested at the other end, and goes to a handover bay for the other crane.
   | deliver    // It's requested, and goes out to its ship or truck.
   | tidy       // It covers a container that's due sooner, and there's no real work to do.

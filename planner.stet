@@ -125,8 +125,14 @@ fn next_job(yard: Yard, crane: Side) -> Job? {
   // Otherwise two cranes could go on burying each other's containers forever.
   has_place = placement.has_harmless_place(yard)
   jobs
-    .filter(job => job.load.crane == crane and (has_place or job.purpose is :deliver))
+    .filter(job => job.load.crane == crane and is_ready(yard, job, has_place))
     .min_by(job => job.rank)
+}
+
+// Returns whether a job that isn't the oldest can start. The oldest never has to wait for its turn
+// in a ship's plan, since a ship requests its containers in that order.
+fn is_ready(yard: Yard, job: Job, has_place: Bool) -> Bool {
+  if job.purpose is :deliver { not yard.stowage.is_early(job.load.container.id) } else { has_place }
 }
 
 // Returns a job for each end that has an arrival, and for each stack that has a request.
@@ -150,7 +156,7 @@ fn arrival_job(yard: Yard, side: Side) -> Job? {
 }
 
 // Whatever is on top has to move first, so it takes the rank of the stack's oldest request. If it's
-// requested too, it goes on its own way out, and isn't just put aside.
+// requested too, it goes on its own way out, and is only put aside if its turn hasn't come.
 fn pickup_job(yard: Yard, slot: Slot, stack: Stack, can_hand_over: Bool) -> Job? {
   oldest = try stack.oldest_pickup()
   top = try stack.entries.last()
@@ -159,6 +165,9 @@ fn pickup_job(yard: Yard, slot: Slot, stack: Stack, can_hand_over: Bool) -> Job?
     none => (half else oldest.side, Purpose.dig)
     some(pickup) if half == pickup.side.other() and can_hand_over => {
       (pickup.side.other(), Purpose.hand_over)
+    }
+    some(pickup) if oldest.ticket < pickup.ticket and yard.stowage.is_early(top.container.id) => {
+      (half else oldest.side, Purpose.dig)
     }
     // Without a handover place, a crane fetches from the other half. Waiting for one could take
     // forever, since the handover bays of a crowded block are full of stored containers.

@@ -14,6 +14,11 @@ pub type Stowage {
 
 pub fn Stowage.new() -> Stowage { Stowage {} }
 
+// Returns whether a container is planned, and an earlier one in its plan has yet to leave.
+pub fn Stowage.is_early(self, id: Int) -> Bool {
+  @bookings.get(id) is some(booking) and @plans[booking.ship].first() != id
+}
+
 // Replaces the unrequested part of a ship's plan.
 pub fn Stowage.replan(edit self, ship: Int, ids: [Int]) {
   var plan = @plans.swap_remove(ship) else []
@@ -27,8 +32,10 @@ pub fn Stowage.replan(edit self, ship: Int, ids: [Int]) {
 
 // Takes a container that has left the yard out of its plan, if it's in one.
 pub fn Stowage.leave(edit self, id: Int) {
+  proved require not @is_early(id)
+
   Booking { ship, .. } = @bookings.swap_remove(id) else return
-  @plans[ship].retain(other => other != id)
+  _ = @plans[ship].remove(0)
   if @plans[ship].is_empty() { _ = @plans.swap_remove(ship) }
 }
 

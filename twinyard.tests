@@ -525,3 +525,106 @@ test "a container leaves its plan when it leaves the yard" {
   director.arrived(:land, box(1))
   expect director.requested(:land, 1) succeeds
 }
+
+test "a planned container that covers an earlier one is dug aside, and delivered in its turn" {
+  var director = due_at_ten([(1, [1, 2])])
+  var unplanned = copy director
+  director.load(7, [(1, 100), (2, 200)])
+  for id in [1, 2] {
+    director.requested(:sea, id)
+    unplanned.requested(:sea, id)
+  }
+
+  expect director.run()
+    == ["sea: dig 2 from 1 to 0", "sea: deliver 1 from 1 to sea", "sea: deliver 2 from 0 to sea"]
+  expect unplanned.run() == ["sea: deliver 2 from 1 to sea", "sea: deliver 1 from 1 to sea"]
+}
+
+fn Director.deliveries(edit self) -> List<Text> {
+  @run().filter(order => order.contains("deliver"))
+}
+
+test "requested containers keep their turns ahead of a new plan" {
+  var director = due_at_ten([(9, [1]), (0, [2]), (1, [3])])
+  director.load(7, [(1, 100), (2, 200), (3, 300)])
+  director.requested(:sea, 1)
+  director.load(7, [(3, each(400, 50))])
+  director.requested(:sea, 3)
+  director.requested(:land, 2)
+  expect director.next() == "land: hand_over 1 from 9 to 5"
+  director.finished(:land)
+  expect director.deliveries() == [
+    "sea: deliver 1 from 5 to sea",
+    "sea: deliver 3 from 1 to sea",
+    "land: deliver 2 from 4 to land",
+  ]
+}
+
+test "withdrawing a plan leaves its requested containers in order" {
+  var director = due_at_ten([(1, [1, 2])])
+  director.load(7, [(1, 100), (2, 200)])
+  for id in [1, 2] { director.requested(:sea, id) }
+  director.load(7, [])
+  expect director.deliveries() == ["sea: deliver 1 from 1 to sea", "sea: deliver 2 from 0 to sea"]
+}
+
+test "one ship's container doesn't wait for another ship's" {
+  var director = due_at_ten([(9, [1]), (0, [2])])
+  director.load(7, [(1, 100)])
+  director.load(8, [(2, 200)])
+  for id in [1, 2] { director.requested(:sea, id) }
+  expect director.next() == "land: hand_over 1 from 9 to 5"
+  expect director.next() == "sea: deliver 2 from 0 to sea"
+}
+
+test "a container waits where it is until the one before it has left" {
+  var director = due_at_ten([(9, [1]), (0, [2])])
+  director.load(7, [(1, 100), (2, 200)])
+  for id in [1, 2] { director.requested(:sea, id) }
+  expect director.next() == "land: hand_over 1 from 9 to 5"
+  expect director.next() == "sea: approach 3"
+  for crane in Side.all { director.finished(crane) }
+  expect director.run()
+    == ["land: give way to 7", "sea: deliver 1 from 5 to sea", "sea: deliver 2 from 0 to sea"]
+}
+
+test "newer work passes a container that's waiting for its turn, unless it's underneath" {
+  var director = due_at_ten([(9, [1]), (0, [3, 2]), (1, [4])])
+  director.load(7, [(1, 100), (2, 200)])
+  for id in [1, 2, 3, 4] { director.requested(:sea, id) }
+  expect director.next() == "land: hand_over 1 from 9 to 5"
+  expect director.next() == "sea: deliver 4 from 1 to sea"
+}
+
+test "a container is uncovered and handed over before its turn" {
+  var director = due_at_ten([(0, [1]), (9, [2, 3])])
+  director.load(7, [(1, 100), (2, 200)])
+  for id in [1, 2] { director.requested(:sea, id) }
+  expect director.next() == "sea: deliver 1 from 0 to sea"
+  expect director.next() == "land: dig 3 from 9 to 8"
+  director.finished(:land)
+  expect director.next() == "land: hand_over 2 from 9 to 5"
+}
+
+test "a planned container doesn't hold up an older request from a truck" {
+  var director = due_at_ten([(0, [5, 2])])
+  director.arrived(:land, Container { id: 1, due: 10 })
+  director.load(7, [(1, 100), (2, 200)])
+  director.requested(:land, 5)
+  for id in [1, 2] { director.requested(:sea, id) }
+  expect director.next() == "land: store 1 from land to 9"
+  expect director.next() == "sea: dig 2 from 0 to 1"
+  for crane in Side.all { director.finished(crane) }
+  expect director.deliveries() == [
+    "land: deliver 5 from 4 to land",
+    "sea: deliver 1 from 5 to sea",
+    "sea: deliver 2 from 1 to sea",
+  ]
+}
+
+test "a full block loads a ship whose containers are stacked in the worst order" {
+  var director = stocked(Layout { ..usual, bays: 2 }, [(0, [1, 3, 4]), (1, [2])])
+  director.load(7, [1, 2, 3, 4].map(id => (id, id)))
+  for id in 1..=4 { director.requested(:sea, id) }
+  expect director.deliveries().map(order => order.words().get(2) else "") == ["1", "2", "3", "4"]
+}

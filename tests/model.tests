@@ -307,6 +307,7 @@ fn Model.move(edit self, crane: Side, lift: Lift) {
     :stack(_) => @piles[lift.to].push(container)
     :transfer(side) => {
       expect side == crane and @requests.swap_remove(container.id) == side
+      expect @ship_of(container.id) is none or (side is :sea and @ahead_of(container.id).is_empty())
       for _, edit plan in @plans { plan.retain(id => id != container.id) }
     }
   }
@@ -354,12 +355,15 @@ fn Model.check_lift(self, lift: Lift) {
   expect not @buries_needlessly(lift)
   match lift.purpose {
     :store => expect lift.from is :transfer(_)
-    :dig => expect @holds_request(lift.from) and not @requests.has(lift.container_id)
+    :dig => {
+      expect @holds_request(lift.from)
+      expect not @requests.has(lift.container_id) or not @ahead_of(lift.container_id).is_empty()
+    }
     :hand_over => {
       expect @requests.has(lift.container_id) and not @holds_request(lift.to)
       expect lift.to is :stack(slot) and @is_handover(slot)
     }
-    :deliver => expect lift.to is :transfer(_)
+    :deliver => expect lift.to is :transfer(_) and @ahead_of(lift.container_id).is_empty()
     :tidy => expect not @has_work() and @is_improvement(lift.from, lift.to)
   }
 }
@@ -391,23 +395,26 @@ fn Model.next_lift(self, place: Place) -> (Side, Purpose) {
   if place is :transfer(side) { return (side, :store) }
 
   pile = @piles[place]
-  wanted_at = @requests.get(pile[pile.size - 1].id) else {
-    first = pile
-        .filter(container => @requests.has(container.id))
-        .min_by(container => @requested_at[container.id])
-      else panic("no work is waiting there")
-    return (@half(place) else @requests[first.id], :dig)
-  }
+  top = pile[pile.size - 1].id
+  first = pile
+      .filter(container => @requests.has(container.id))
+      .min_by(container => @requested_at[container.id])
+    else panic("no work is waiting there")
+  digger = @half(place) else @requests[first.id]
+  wanted_at = @requests.get(top) else return (digger, :dig)
 
   can_hand_over = @piles.keys().any(other => @half(other) is none and @is_harmless(other))
   if @half(place) is some(side) and side != wanted_at and can_hand_over {
     (side, :hand_over)
+  } else if first.id != top and not @ahead_of(top).is_empty() {
+    (digger, :dig)
   } else {
     (wanted_at, :deliver)
   }
 }
 
-// Older work is only passed over if its crane is busy, or if it's waiting for a harmless place.
+// Older work is only passed over if its crane is busy, or if it's waiting for a harmless place or
+// for its turn in a plan.
 fn Model.check_turn(self, crane: Side, lift: Lift) {
   expect @next_lift(lift.from) == (crane, lift.purpose)
 
@@ -416,8 +423,9 @@ fn Model.check_turn(self, crane: Side, lift: Lift) {
     if older == lift.from { break }
 
     (its_crane, purpose) = @next_lift(older)
+    is_early = @piles[older].last() is some(top) and not @ahead_of(top.id).is_empty()
     expect @orders.has(its_crane)
-      or (index > 0 and purpose is not :deliver and not @has_harmless_place())
+      or (index > 0 and if purpose is :deliver { is_early } else { not @has_harmless_place() })
   }
 
   expect lift.from == backlog[0] or @half(backlog[0]) != crane
@@ -581,6 +589,39 @@ test "a request is served while newer work keeps coming" {
   }
 
   expect not model.requests.has(wanted)
+}
+
+// Three ships request their whole plans at once, with a few trucks in between, and newer
+// work keeps coming.
+test "ships that request far ahead are loaded while newer work keeps coming" {
+  var rng = random.new(each(0..100))
+  var model = random_model(edit rng)
+  for _ in 0..30 { model.apply(:arrive(random_side(edit rng), rng.below(100))) }
+  for ship in 1..=3 { model.apply(:plan(ship, random_picks(edit rng, 12))) }
+  while any ship in 1..=3 { not model.unrequested(ship).is_empty() } {
+    model.apply(
+      if rng.below(6) == 0 {
+        :request(:land, rng.below(100))
+      } else {
+        :request_next(1 + rng.below(3))
+      }
+    )
+  }
+
+  // Each piece of older work takes no longer than the one request in the test above.
+  wanted = model.requests.keys()
+  var rounds_left = 5 * (model.layout.tiers + 1) * (wanted.size + 30)
+  while wanted.any(id => model.requests.has(id)) {
+    expect rounds_left > 0
+    rounds_left -= 1
+    model.apply(:arrive(random_side(edit rng), rng.below(100)))
+    model.apply(:request(random_side(edit rng), rng.below(100)))
+    model.apply(random_ship_step(edit rng))
+    model.apply(:dispatch)
+    model.apply(:finish(random_side(edit rng)))
+    model.apply(:dispatch)
+    for crane in Side.all { model.apply(:finish(crane)) }
+  }
 }
 
 // Returns each thing that's wrong with some stock.

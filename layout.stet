@@ -79,6 +79,12 @@ pub fn Layout.is_handover(self, slot: Slot) -> Bool {
   @half(slot.bay) is none
 }
 
+pub fn Layout.is_in_sea_half(self, slot: Slot) -> Bool {
+  require @is_valid()
+
+  @half(slot.bay) == :sea
+}
+
 // Returns the end that a bay is nearer to. A bay in the very middle goes to the sea.
 pub fn Layout.nearer_side(self, bay: Int) -> Side {
   require @is_valid()

@@ -13,6 +13,9 @@ const cost_of_clogging = 60  // A container that's left in a handover bay slows 
 // A container that needs somewhere to go.
 pub data Load { crane: Side, container: Container, from: Place }
 
+// The stacks that a container may be moved to in a quiet spell.
+pub type Area = sea_half | either_half
+
 // A stack is harmless if it has room, and holds no requested container.
 fn is_harmless(yard: Yard, stack: Stack) -> Bool { yard.has_room(stack) and not stack.is_wanted() }
 
@@ -55,19 +58,46 @@ pub fn tidy_place(yard: Yard, load: Load, covered_due: Int) -> Slot? {
     is_harmless_at(yard, slot) and yard.stacks[slot].soonest_due() > covered_due
   }
 
-  var latest_due = covered_due
+  area: Area = if is_staged(yard, load) { :sea_half } else { :either_half }
+  good_enough = min(load.container.due, try latest_due(yard, area))
+  if good_enough <= covered_due { return none }
+
+  place_with_none_sooner(yard, load, area, good_enough)
+}
+
+// Returns whether a container is planned and in the sea half, which is where tidying keeps it.
+pub fn is_staged(yard: Yard, load: Load) -> Bool {
+  load.from is :stack(slot)
+    and yard.layout.is_in_sea_half(slot)
+    and yard.stowage.has(load.container.id)
+}
+
+// Returns the latest that a container can be due, and still go on a stack in the area without
+// covering one that's due sooner. Returns none if the area has no room.
+pub fn latest_due(yard: Yard, area: Area) -> Int? {
+  var latest: Int? = none
   for slot, stack in yard.stacks {
-    if yard.has_room(stack) and not yard.layout.is_handover(slot) {
-      latest_due = max(latest_due, stack.soonest_due())
+    if yard.has_room(stack) and is_in_area(yard, area, slot) {
+      due = stack.soonest_due()
+      latest = max(latest else due, due)
     }
   }
 
-  good_enough = min(load.container.due, latest_due)
-  if good_enough <= covered_due { return none }
+  latest
+}
 
+// Returns a stack in the area that holds nothing due sooner than `due`.
+fn place_with_none_sooner(yard: Yard, load: Load, area: Area, due: Int) -> Slot? {
   best_harmless_place(yard, load, (slot, stack) => {
-    not yard.layout.is_handover(slot) and stack.soonest_due() >= good_enough
+    is_in_area(yard, area, slot) and stack.soonest_due() >= due
   })
+}
+
+fn is_in_area(yard: Yard, area: Area, slot: Slot) -> Bool {
+  match area {
+    :sea_half => yard.layout.is_in_sea_half(slot)
+    :either_half => not yard.layout.is_handover(slot)
+  }
 }
 
 // Returns the stack with room whose requests will be served last.

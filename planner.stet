@@ -187,19 +187,26 @@ fn next_tidy_job(yard: Yard, crane: Side) -> Job? {
   proved require is_quiet(yard)
   claim if result is some(job) { job.load.crane == crane and is_needed(yard, job) }
 
+  sea_due = if yard.stowage.is_empty() { none } else { placement.latest_due(yard, :sea_half) }
   yard.stacks
-    .filter_map((slot, stack) => tidy_job(yard, crane, slot, stack))
+    .filter_map((slot, stack) => tidy_job(yard, crane, slot, stack, sea_due))
     .min_by(job => job.rank)
 }
 
-fn tidy_job(yard: Yard, crane: Side, slot: Slot, stack: Stack) -> Job? {
+fn tidy_job(yard: Yard, crane: Side, slot: Slot, stack: Stack, sea_due: Int?) -> Job? {
   if yard.layout.nearer_side(slot.bay) != crane { return none }
 
   container = (try stack.entries.last()).container
   covered_due = stack.soonest_due()
   if container.due <= covered_due { return none }
 
-  Job { load: Load { crane, container, from: :stack(slot) }, purpose: :tidy, rank: covered_due }
+  // A staged container has fewer places than the others, so it mustn't hold them up if it has none.
+  load = Load { crane, container, from: :stack(slot) }
+  if placement.is_staged(yard, load) and not (sea_due is some(due) and due > covered_due) {
+    return none
+  }
+
+  Job { load, purpose: :tidy, rank: covered_due }
 }
 
 fn destination(yard: Yard, job: Job) -> Place? {

@@ -14,6 +14,10 @@ pub type Stowage {
 
 pub fn Stowage.new() -> Stowage { Stowage {} }
 
+pub fn Stowage.is_empty(self) -> Bool { @bookings.is_empty() }
+
+pub fn Stowage.has(self, id: Int) -> Bool { @bookings.has(id) }
+
 // Returns whether a container is planned, and an earlier one in its plan has yet to leave.
 pub fn Stowage.is_early(self, id: Int) -> Bool {
   @bookings.get(id) is some(booking) and @plans[booking.ship].first() != id

@@ -628,3 +628,32 @@ test "a full block loads a ship whose containers are stacked in the worst order"
   for id in 1..=4 { director.requested(:sea, id) }
   expect director.deliveries().map(order => order.words().get(2) else "") == ["1", "2", "3", "4"]
 }
+
+test "tidying leaves a planned container in the sea half, until its plan is withdrawn" {
+  var director = due_at_ten([(0, [11, 2]), (1, [12]), (2, [13]), (3, [14]), (9, [1])])
+  director.load(7, [(1, 100), (2, 200)])
+  expect director.next() == "nothing"
+
+  director.load(7, [])
+  expect director.run() == ["sea: tidy 2 from 0 to 6"]
+  expect director.dues(6) == [200] and director.ids(9) == [1]
+}
+
+test "a planned container is tidied to the best stack in the sea half, though others are clear" {
+  var director = stocked(usual, [(0, [10, 90]), (1, [20]), (2, [40]), (3, [30])])
+  director.load(7, [(90, 90)])
+  expect director.run() == ["sea: tidy 90 from 0 to 2"]
+}
+
+test "a planned container with no better place doesn't hold up other tidying" {
+  var director = stocked(usual, [(0, [10, 90]), (1, [5]), (2, [6]), (3, [40, 20, 80])])
+  director.load(7, [(90, 90)])
+  expect director.run() == ["sea: tidy 80 from 3 to 6", "sea: tidy 90 from 0 to 3"]
+}
+
+test "digging may take a planned container out of the sea half" {
+  var director = stocked(usual, [(0, [10, 90]), (1, [1]), (2, [2]), (3, [3])])
+  director.load(7, [(90, 90)])
+  for id in [10, 1, 2, 3] { director.requested(:sea, id) }
+  expect director.next() == "sea: dig 90 from 0 to 6"
+}

@@ -274,7 +274,7 @@ pub fn Yard.request(edit self, side: Side, id: Int) fails Problem {
   }
 
   if entry.pickup is not none { fail :already_requested }
-  if side is :land and @stowage.bookings.has(id) { fail :planned_for_ship }
+  if side is :land and @stowage.has(id) { fail :planned_for_ship }
   @stowage.request(id, @tickets_issued)
   entry.pickup = Pickup { side, ticket: @tickets_issued }
   @tickets_issued += 1

@@ -435,17 +435,25 @@ fn Model.check_turn(self, crane: Side, lift: Lift) {
   }
 }
 
-// A crane tidies on its own side of the middle, and uncovers the soonest container there.
+// A crane tidies on its own side of the middle, and uncovers the soonest container there. It
+// passes over a planned container that has no better place in the sea half.
 fn Model.check_tidying(self, crane: Side, lift: Lift) {
   expect @nearer_end(lift.from) == crane
   for place, pile in @piles {
     top = pile.last() else continue
+    if @is_staged(place) and not @piles.any((to, _) => @is_improvement(place, to)) { continue }
+
     if @nearer_end(place) == crane {
       expect pile.all(under => {
         under.due >= top.due or @piles[lift.from].any(other => other.due <= under.due)
       })
     }
   }
+}
+
+// Returns whether a stack is in the sea half, and has a planned container on top.
+fn Model.is_staged(self, place: Place) -> Bool {
+  @half(place) == :sea and @piles[place].last() is some(top) and @ship_of(top.id) is not none
 }
 
 fn Model.nearer_end(self, place: Place) -> Side {
@@ -466,6 +474,7 @@ fn Model.is_improvement(self, from: Place, to: Place) -> Bool {
   top = @piles[from].last() else return false
   from is :stack(_)
     and not @is_handover(slot)
+    and (@half(to) == :sea or not @is_staged(from))
     and @piles[to].size < @layout.tiers
     and @piles[from].any(
       under => under.due < top.due and @piles[to].all(other => under.due < other.due)

@@ -10,6 +10,10 @@ pub type Purpose =
   | hand_over  // It's requested at the other end, and goes to a handover bay for the other crane.
   | deliver    // It's requested, and goes out to its ship or truck.
   | tidy       // It covers a container that's due sooner, and there's no real work to do.
+  | stage      // It's in a ship's plan, and goes to the sea half while there's no real work to do.
+
+// Returns whether it's only done in a quiet spell.
+pub fn Purpose.is_preparation(self) -> Bool { self is :tidy | :stage }
 
 // Go to `from`, pick up the container there, carry it to `to` and set it down.
 pub data Lift { purpose: Purpose, container_id: Int, from: Place, to: Place }

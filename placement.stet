@@ -65,6 +65,11 @@ pub fn tidy_place(yard: Yard, load: Load, covered_due: Int) -> Slot? {
   place_with_none_sooner(yard, load, area, good_enough)
 }
 
+// Returns a stack in the sea half that holds nothing due sooner than the container.
+pub fn stage_place(yard: Yard, load: Load) -> Slot? {
+  place_with_none_sooner(yard, load, :sea_half, load.container.due)
+}
+
 // Returns whether a container is planned and in the sea half, which is where tidying keeps it.
 pub fn is_staged(yard: Yard, load: Load) -> Bool {
   load.from is :stack(slot)

@@ -14,6 +14,7 @@ import ./yard { Stack, Yard, room_to_dig, room_to_store }
 
 // When both cranes have a plan, the one with the lower rank goes first. Real work is ranked by
 // its ticket, and tidying by when the covered container is due. The two are never planned together.
+// Staging goes before any tidying, so its rank isn't used.
 pub data Plan { crane: Side, lift: Lift, rank: Int }
 
 // The next step of some work, before a destination has been chosen.
@@ -32,6 +33,7 @@ spec fn is_needed(yard: Yard, job: Job) -> Bool {
     :hand_over => holds_request(yard.stacks[slot]) and placement.has_handover_place(yard)
     :deliver => entry.pickup is some(pickup) and pickup.side == job.load.crane
     :tidy => is_quiet(yard) and yard.stacks[slot].soonest_due() == job.rank
+    :stage => is_quiet(yard)
   }
 }
 
@@ -83,7 +85,12 @@ pub fn plan(yard: Yard, crane: Side) -> Plan? {
   claim if result is some(plan) { keeps_clear(yard, crane, plan.lift.from) }
   claim if result is some(plan) and buries(yard, plan.lift) { has_none_older(yard, plan.lift.from) }
 
-  job = try if yard.has_work() { next_job(yard, crane) } else { next_tidy_job(yard, crane) }
+  job = try if yard.has_work() {
+    next_job(yard, crane)
+  } else {
+    next_stage_job(yard, crane) else next_tidy_job(yard, crane)
+  }
+
   to = try destination(yard, job)
   Job { load, purpose, rank } = job
   Plan { crane, lift: Lift { purpose, container_id: load.container.id, from: load.from, to }, rank }
@@ -181,6 +188,26 @@ fn pickup_job(yard: Yard, slot: Slot, stack: Stack, can_hand_over: Bool) -> Job?
   }
 }
 
+// Of the containers that can be staged, the one that's due latest goes first, so that they pile up
+// in loading order.
+fn next_stage_job(yard: Yard, crane: Side) -> Job? {
+  if crane is :sea or yard.stowage.is_empty() { return none }
+
+  sea_due = try placement.latest_due(yard, :sea_half)
+  yard.stacks
+    .filter_map((slot, stack) => stage_job(yard, slot, stack, sea_due))
+    .max_by(job => job.load.container.due)
+}
+
+fn stage_job(yard: Yard, slot: Slot, stack: Stack, sea_due: Int) -> Job? {
+  if yard.layout.is_in_sea_half(slot) { return none }
+
+  container = (try stack.entries.last()).container
+  if not yard.stowage.has(container.id) or container.due > sea_due { return none }
+
+  Job { load: Load { crane: :land, container, from: :stack(slot) }, purpose: :stage, rank: 0 }
+}
+
 // Returns the job that uncovers the soonest container on a crane's side. If that job has no better
 // place for its load, nor has any later one.
 fn next_tidy_job(yard: Yard, crane: Side) -> Job? {
@@ -227,5 +254,6 @@ fn destination(yard: Yard, job: Job) -> Place? {
     :hand_over => :stack(try placement.handover_place(yard, load))
     :deliver => :transfer(load.crane)
     :tidy => :stack(try placement.tidy_place(yard, load, covered_due: job.rank))
+    :stage => :stack(try placement.stage_place(yard, load))
   }
 }

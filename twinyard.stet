@@ -17,7 +17,7 @@ import ./turns { can_start, has_none_older, is_next_step, is_older, keeps_clear,
 import ./yard { Container, Stock, Yard }
 
 // Whether any real work was waiting when an order was given. In a quiet spell every order is for
-// tidying, including a trip to give way.
+// tidying or staging, including a trip to give way.
 type Spell = quiet | busy
 
 // What a crane is doing, as far as it has reported.
@@ -301,9 +301,9 @@ export fn Director.next_order(edit self) -> Order? {
   order
 }
 
-// Returns whether a crane should break off its order. That's when it's tidying, or giving way for
-// tidying, and real work has arrived, or when it would now bury a requested container and there's a
-// harmless place. A crane that has already picked up its container just finishes.
+// Returns whether a crane should break off its order. That's when it's tidying or staging, or
+// giving way for either, and real work has arrived, or when it would now bury a requested container
+// and there's a harmless place. A crane that has already picked up its container just finishes.
 export fn Director.is_recalled(self, crane: Side) -> Bool {
   claim result
     == (@activity(crane) is :ordered(task, spell)
@@ -375,7 +375,8 @@ fn Director.choose_order(self) -> Order? {
   // The other crane is in the way. If it's busy, the plans are compared again once it has finished.
   match @activity(crane.other()) {
     :idle => @give_way(crane.other(), range)
-    :ordered(:lift(_), _) | :carrying(_) if lift.purpose is not :tidy => @approach(crane, lift.from)
+    :ordered(:lift(_), _) | :carrying(_) if not lift.purpose.is_preparation() =>
+      @approach(crane, lift.from)
     else => none
   }
 }
@@ -431,7 +432,7 @@ fn Director.first_plan(self) -> Plan? {
 
   sea = @plan(:sea) else return @plan(:land)
   land = @plan(:land) else return sea
-  if land.rank < sea.rank { land } else { sea }
+  if land.lift.purpose is :stage or land.rank < sea.rank { land } else { sea }
 }
 
 fn Director.plan(self, crane: Side) -> Plan? {

@@ -335,10 +335,10 @@ fn Model.check(self, order: Order) {
     :approach(to) => stops.push(to)
     :lift(lift) => {
       @check_lift(lift)
-      if lift.purpose is :tidy {
-        @check_tidying(order.crane, lift)
-      } else {
-        @check_turn(order.crane, lift)
+      match lift.purpose {
+        :tidy => @check_tidying(order.crane, lift)
+        :stage => @check_staging(order.crane, lift)
+        else => @check_turn(order.crane, lift)
       }
 
       stops.extend([position(@layout, lift.from), position(@layout, lift.to)])
@@ -365,6 +365,7 @@ fn Model.check_lift(self, lift: Lift) {
     }
     :deliver => expect lift.to is :transfer(_) and @ahead_of(lift.container_id).is_empty()
     :tidy => expect not @has_work() and @is_improvement(lift.from, lift.to)
+    :stage => expect not @has_work() and @can_stage(lift.from, lift.to)
   }
 }
 
@@ -439,6 +440,7 @@ fn Model.check_turn(self, crane: Side, lift: Lift) {
 // passes over a planned container that has no better place in the sea half.
 fn Model.check_tidying(self, crane: Side, lift: Lift) {
   expect @nearer_end(lift.from) == crane
+  expect @stageable().is_empty() or (crane is :sea and @orders.has(:land))
   for place, pile in @piles {
     top = pile.last() else continue
     if @is_staged(place) and not @piles.any((to, _) => @is_improvement(place, to)) { continue }
@@ -451,6 +453,32 @@ fn Model.check_tidying(self, crane: Side, lift: Lift) {
   }
 }
 
+fn Model.check_staging(self, crane: Side, lift: Lift) {
+  expect crane is :land
+  expect @piles[lift.from].last()?.due == @stageable().map(container => container.due).max()
+
+  // All of the stacks that it could go on have the same drawbacks, so it's the nearest.
+  bays = @piles.keys().filter(to => @can_stage(lift.from, to)).map(to => position(@layout, to))
+  expect bays.max() == position(@layout, lift.to)
+}
+
+fn Model.can_stage(self, from: Place, to: Place) -> Bool {
+  top = @piles[from].last() else return false
+  from is :stack(_)
+    and @half(from) != :sea
+    and @half(to) == :sea
+    and @has_room(to)
+    and @piles[to].all(other => other.due >= top.due)
+    and @ship_of(top.id) is not none
+}
+
+// Returns the containers that can be staged.
+fn Model.stageable(self) -> List<Container> {
+  @piles.filter_map((from, pile) => {
+    if @piles.any((to, _) => @can_stage(from, to)) { pile.last() } else { none }
+  })
+}
+
 // Returns whether a stack is in the sea half, and has a planned container on top.
 fn Model.is_staged(self, place: Place) -> Bool {
   @half(place) == :sea and @piles[place].last() is some(top) and @ship_of(top.id) is not none
@@ -461,10 +489,12 @@ fn Model.nearer_end(self, place: Place) -> Side {
   if bay <= @layout.bays - 1 - bay { :sea } else { :land }
 }
 
-// A crane only gives way to one that's at rest, and never while it has the oldest work.
+// A crane only gives way to one that's at rest, and never while it has the oldest work, or has
+// staging to do.
 fn Model.check_giving_way(self, crane: Side) {
   expect @orders.is_empty()
   if @backlog().first() is some(oldest) { expect @next_lift(oldest).0 != crane }
+  expect @has_work() or crane is :sea or @stageable().is_empty()
 }
 
 // Returns whether moving a stack's top container helps to uncover one that's due sooner than it,
@@ -494,7 +524,7 @@ fn Model.buries_needlessly(self, lift: Lift) -> Bool {
   lift.to is :stack(_) and @holds_request(lift.to) and @has_harmless_place()
 }
 
-// With no more reports, the cranes have to get all of the work done, tidy the block, and then stop.
+// With no more reports, the cranes have to get all of the work done, stage and tidy, and then stop.
 fn Model.drain(edit self, edit rng: random.Rng) {
   // Each container may have to be stored, dug out from the bottom of a stack, handed over and
   // delivered, and the other crane may have to give way for each of those lifts.
@@ -502,11 +532,14 @@ fn Model.drain(edit self, edit rng: random.Rng) {
   @apply(:dispatch)
   while @has_work() { @finish_any(edit rng, edit orders_left) }
 
-  // Each time that a container is tidied, it goes onto one that's due later.
-  orders_left = 2 + 2 * @containers().size * @containers().size
+  // Each time that a container is tidied, it goes onto one that's due later. A planned one may be
+  // staged too, but just once.
+  planned = @plans.values().sum(plan => plan.size)
+  orders_left = 2 + 2 * (@containers().size * @containers().size + planned)
   while not @orders.is_empty() { @finish_any(edit rng, edit orders_left) }
 
   expect not @piles.any((from, _) => @piles.any((to, _) => @is_improvement(from, to)))
+  expect @stageable().is_empty()
 }
 
 fn Model.finish_any(edit self, edit rng: random.Rng, edit orders_left: Int) {
@@ -630,6 +663,29 @@ test "ships that request far ahead are loaded while newer work keeps coming" {
     model.apply(:finish(random_side(edit rng)))
     model.apply(:dispatch)
     for crane in Side.all { model.apply(:finish(crane)) }
+  }
+}
+
+// The long runs are seldom quiet while ships have plans. Here plans change, and lifts are broken
+// off, in the middle of staging and tidying.
+test "quiet spells keep the rules while plans change" {
+  var rng = random.new(each(0..150))
+  var model = random_model(edit rng)
+  for _ in 0..4 {
+    for _ in 0..40 {
+      side = random_side(edit rng)
+      model.apply(match rng.below(10) {
+        0..=2 => :plan(1 + rng.below(3), random_picks(edit rng, 12))
+        3 => :break_off(side, rng.below(100))
+        4 => :carry(side, rng.below(100))
+        else => :finish(side)
+      })
+
+      if rng.below(4) > 0 { model.apply(:dispatch) }
+    }
+
+    for _ in 0..rng.below(4) { model.apply(:request_next(1 + rng.below(3))) }
+    model.drain(edit rng)
   }
 }
 

@@ -15,7 +15,7 @@ inline constexpr int64_t seconds_per_tick = 2;  // A crane travels one bay in a 
 inline constexpr int ticks_per_hoist = 10;      // To pick a container up, or to set it down.
 
 struct Totals {
-  std::array<int64_t, 5> lifts{};  // Indexed by purpose.
+  std::array<int64_t, 6> lifts{};  // Indexed by purpose.
   int64_t give_ways = 0;
   int64_t recalls = 0;
   int64_t closest_approach = INT64_MAX;

@@ -44,6 +44,13 @@ class Simulator {
     has_news_ = true;
   }
 
+  // This simulator reports just one plan for each ship.
+  void plan(int64_t ship, const std::vector<Container> &containers) {
+    director_.planned(ship, containers);
+    for (size_t i = 1; i < containers.size(); i++) loaded_after_[containers[i].id] = containers[i - 1].id;
+    has_news_ = true;
+  }
+
   void tick() {
     if (has_news_) take_orders();
     now_ += seconds_per_tick;
@@ -148,6 +155,8 @@ class Simulator {
 
     auto request = requests_.extract(lift.container_id);
     demand(request && request.mapped().side == lift.to.transfer, "nobody there wants the container");
+    auto earlier = loaded_after_.extract(lift.container_id);
+    demand(!earlier || !requests_.contains(earlier.mapped()), "a ship was loaded out of order");
     totals_.pickup_seconds[lift.to.transfer].push_back(now_ - request.mapped().made_at);
   }
 
@@ -170,6 +179,7 @@ class Simulator {
   std::array<std::deque<int64_t>, 2> queues_;
   std::array<Crane, 2> cranes_;
   std::map<int64_t, Request> requests_;
+  std::map<int64_t, int64_t> loaded_after_;  // For a planned container, the one just before it.
   Totals totals_;
   int64_t now_ = 0;
   bool has_news_ = false;

@@ -105,9 +105,11 @@ static void a_plan_sets_due_times_or_says_what_is_wrong() {
 static void traffic_is_served(const Layout &layout, int per_ship) {
   for (unsigned seed = 0; seed < 6; seed++) {
     auto events = make_traffic(7, per_ship, seed);
-    Totals totals = play(layout, events, /*reports_progress=*/seed % 2 == 0);
-    EXPECT(totals.lifts[twinyard_Purpose_store] == std::ssize(events) / 2);
-    EXPECT(totals.lifts[twinyard_Purpose_deliver] == std::ssize(events) / 2);
+    for (const auto &traffic : {events, with_plans(events)}) {
+      Totals totals = play(layout, traffic, /*reports_progress=*/seed % 2 == 0);
+      EXPECT(totals.lifts[twinyard_Purpose_store] == std::ssize(events) / 2);
+      EXPECT(totals.lifts[twinyard_Purpose_deliver] == std::ssize(events) / 2);
+    }
   }
 }
 

@@ -214,26 +214,27 @@ fn next_tidy_job(yard: Yard, crane: Side) -> Job? {
   proved require is_quiet(yard)
   claim if result is some(job) { job.load.crane == crane and is_needed(yard, job) }
 
-  sea_due = if yard.stowage.is_empty() { none } else { placement.latest_due(yard, :sea_half) }
-  yard.stacks
-    .filter_map((slot, stack) => tidy_job(yard, crane, slot, stack, sea_due))
-    .min_by(job => job.rank)
+  var jobs = yard.stacks.filter_map((slot, stack) => tidy_job(yard, crane, slot, stack))
+
+  // A staged container has fewer places than the others, so it mustn't hold them up if it has none.
+  if not yard.stowage.is_empty() {
+    sea_due = placement.latest_due(yard, :sea_half)
+    jobs.retain(
+      job => not placement.is_staged(yard, job.load) or (sea_due is some(due) and due > job.rank)
+    )
+  }
+
+  jobs.min_by(job => job.rank)
 }
 
-fn tidy_job(yard: Yard, crane: Side, slot: Slot, stack: Stack, sea_due: Int?) -> Job? {
+fn tidy_job(yard: Yard, crane: Side, slot: Slot, stack: Stack) -> Job? {
   if yard.layout.nearer_side(slot.bay) != crane { return none }
 
   container = (try stack.entries.last()).container
   covered_due = stack.soonest_due()
   if container.due <= covered_due { return none }
 
-  // A staged container has fewer places than the others, so it mustn't hold them up if it has none.
-  load = Load { crane, container, from: :stack(slot) }
-  if placement.is_staged(yard, load) and not (sea_due is some(due) and due > covered_due) {
-    return none
-  }
-
-  Job { load, purpose: :tidy, rank: covered_due }
+  Job { load: Load { crane, container, from: :stack(slot) }, purpose: :tidy, rank: covered_due }
 }
 
 fn destination(yard: Yard, job: Job) -> Place? {

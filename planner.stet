@@ -8,9 +8,10 @@ import ./rules {
   is_quiet,
 }
 import ./turns {
-  can_start, has_none_older, is_next_step, keeps_clear, next_crane, next_purpose, waiting_since,
+  awaits_turn, can_start, has_none_older, is_next_step, keeps_clear, next_crane, next_purpose,
+  waiting_since,
 }
-import ./yard { Stack, Yard, room_to_dig, room_to_store }
+import ./yard { Stack, Yard, room_to_dig, room_to_store, waits_for_older_work }
 
 // When both cranes have a plan, the one with the lower rank goes first. Real work is ranked by
 // its ticket, and tidying by when the covered container is due. The two are never planned together.
@@ -71,7 +72,7 @@ pub fn plan(yard: Yard, crane: Side) -> Plan? {
   claim if result is some(plan) { plan.crane == crane and is_legal(yard, plan.lift) }
   claim if result is some(plan) { avoids_far_end(crane, plan.lift) }
   claim if result is some(plan) { not buries_needlessly(yard, plan.lift) }
-  claim if result is some(plan) { (plan.lift.purpose is :tidy) == is_quiet(yard) }
+  claim if result is some(plan) { (plan.lift.purpose is :tidy | :stage) == is_quiet(yard) }
   claim if has_oldest_job(yard, crane) { result is not none }
   claim if result is some(plan) and not is_quiet(yard) {
     is_next_step(yard, crane, plan.lift) and waiting_since(yard, plan.lift.from) == plan.rank
@@ -108,7 +109,7 @@ pub fn is_outdated(yard: Yard, lift: Lift) -> Bool {
 // Returns the oldest job that a crane can start.
 fn next_job(yard: Yard, crane: Side) -> Job? {
   claim if result is some(job) { job.load.crane == crane and is_needed(yard, job) }
-  claim if result is some(job) { is_next(yard, job) }
+  claim if result is some(job) { is_next(yard, job) and not awaits_turn(yard, job.load.from) }
   claim if has_oldest_job(yard, crane) {
     result is some(job) and has_none_older(yard, job.load.from)
   }
@@ -122,6 +123,10 @@ fn next_job(yard: Yard, crane: Side) -> Job? {
 
   jobs = waiting_jobs(yard)
   oldest = try jobs.min_by(job => job.rank)
+  proof if awaits_turn(yard, oldest.load.from) and exposed(yard, oldest.load.from) is some(entry) {
+    waits_for_older_work(yard, oldest.load.from, entry, oldest.rank)
+  }
+
   if oldest.load.crane == crane { return oldest }
 
   // The other crane is to fetch from this one's half, but the job comes back to this one if a
@@ -191,6 +196,9 @@ fn pickup_job(yard: Yard, slot: Slot, stack: Stack, can_hand_over: Bool) -> Job?
 // Of the containers that can be staged, the one that's due latest goes first, so that they pile up
 // in loading order.
 fn next_stage_job(yard: Yard, crane: Side) -> Job? {
+  proved require is_quiet(yard)
+  claim if result is some(job) { job.load.crane == crane and is_needed(yard, job) }
+
   if crane is :sea or yard.stowage.is_empty() { return none }
 
   sea_due = try placement.latest_due(yard, :sea_half)
@@ -239,7 +247,7 @@ fn tidy_job(yard: Yard, crane: Side, slot: Slot, stack: Stack) -> Job? {
 
 fn destination(yard: Yard, job: Job) -> Place? {
   proved require is_needed(yard, job)
-  claim result is not none or job.purpose is :tidy
+  claim result is not none or job.purpose is :tidy | :stage
 
   if job.purpose is :store {
     proof room_to_store(yard)

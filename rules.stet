@@ -2,6 +2,7 @@
 // slip can't change both.
 
 import ./layout { Layout, Place, Side, Slot }
+import ./loading { is_early, is_planned }
 import ./orders { Lift }
 import ./track { Range }
 import ./yard { Container, Entry, Stack, Stock, Yard }
@@ -16,14 +17,20 @@ pub spec fn exposed(yard: Yard, place: Place) -> Entry? {
 }
 
 // The lift takes a container that nothing covers, and puts it on another stack that's under the
-// height limit, or out at the end where it was requested.
+// height limit, or out at the end where it was requested. A planned container only goes out to the
+// sea end, and in its turn.
 pub spec fn is_legal(yard: Yard, lift: Lift) -> Bool {
   lift.from != lift.to
     and exposed(yard, lift.from) is some(entry)
     and entry.container.id == lift.container_id
     and match lift.to {
       :stack(slot) => has_room_at(yard, slot)
-      :transfer(side) => entry.pickup is some(pickup) and pickup.side == side
+      :transfer(side) => {
+        entry.pickup is some(pickup)
+          and pickup.side == side
+          and not is_early(yard.stowage, lift.container_id)
+          and (side is :sea or not is_planned(yard.stowage, lift.container_id))
+      }
     }
 }
 

@@ -1,6 +1,8 @@
 // Keeps the order in which each ship is to get its planned containers.
 
+import ./loading { is_early, is_planned, plan_of }
 import ./problem { Problem }
+import ./yard { Container }
 
 // What's known of a planned container. Once it has been requested, it has that request's ticket.
 pub data Booking { ship: Int, ticket: Int? = none }
@@ -11,32 +13,149 @@ pub type Stowage {
   // The same containers, by id.
   pub readonly bookings: Map<Int, Booking> = Map(),
 }
+  claim every ship, plan in @plans {
+    every id in plan { @bookings.get(id)?.ship == ship }
+  }
+  claim every id, booking in @bookings { @plans.get(booking.ship) is some(plan) and plan.has(id) }
+  claim every _, plan in @plans { is_in_order(plan, @bookings) }
+
+// No container comes twice, and those that have been requested were requested in this order.
+spec fn is_in_order(plan: [Int], bookings: Map<Int, Booking>) -> Bool {
+  every j in 0..plan.size {
+    every i in 0..j {
+      plan[i] != plan[j]
+        and if bookings.get(plan[j])?.ticket is some(later) {
+          bookings.get(plan[i])?.ticket is some(earlier) and earlier < later
+        }
+    }
+  }
+}
 
 pub fn Stowage.new() -> Stowage { Stowage {} }
 
 pub fn Stowage.is_empty(self) -> Bool { @bookings.is_empty() }
 
-pub fn Stowage.has(self, id: Int) -> Bool { @bookings.has(id) }
+pub fn Stowage.has(self, id: Int) -> Bool {
+  claim result == is_planned(self, id)
+
+  @bookings.has(id)
+}
 
 // Returns whether a container is planned, and an earlier one in its plan has yet to leave.
 pub fn Stowage.is_early(self, id: Int) -> Bool {
+  claim result == is_early(self, id)
+
   @bookings.get(id) is some(booking) and @plans[booking.ship].first() != id
 }
 
-// Replaces the unrequested part of a ship's plan.
-pub fn Stowage.replan(edit self, ship: Int, ids: [Int]) {
-  var plan = @plans.swap_remove(ship) else []
-  plan.retain(id => @bookings[id].ticket is not none)
-  plan.extend(ids)
+// Drops the unrequested part of a ship's plan.
+fn Stowage.withdraw(edit self, ship: Int) {
+  spec was = plan_of(old self, ship)
+  claim plan_of(self, ship).size <= was.size
+    and plan_of(self, ship) == was[..plan_of(self, ship).size]
+  claim every i, id in was {
+    (i < plan_of(self, ship).size) == ((old @bookings).get(id)?.ticket is not none)
+  }
+
+  claim every other: Int {
+    other == ship or @plans.get(other) == (old @plans).get(other)
+  }
+
+  claim every id: Int {
+    booking = (old @bookings).get(id)
+    @bookings.get(id)
+      == if booking?.ship == ship and booking?.ticket is none { none } else { booking }
+  }
+
+  plan = @plans.get(ship) else return
+  kept = plan.find_where(id => @bookings[id].ticket is none) else plan.size
+  prove every i, id in plan { (i < kept) == (@bookings.get(id)?.ticket is not none) }
 
   @bookings.retain((_, booking) => booking.ship != ship or booking.ticket is not none)
-  for id in ids { @bookings[id] = Booking { ship } }
-  if not plan.is_empty() { @plans[ship] = plan }
+  if kept == 0 { _ = @plans.swap_remove(ship) } else { @plans[ship].truncate(kept) }
+}
+
+// Adds a container to the end of a ship's plan.
+fn Stowage.add(edit self, ship: Int, id: Int) {
+  proved require not @bookings.has(id)
+  claim plan_of(self, ship) == plan_of(old self, ship) + [id]
+  claim every other: Int {
+    other == ship or @plans.get(other) == (old @plans).get(other)
+  }
+
+  claim every other: Int {
+    @bookings.get(other) == if other == id { Booking { ship } } else { (old @bookings).get(other) }
+  }
+
+  @plans.get_or_insert(ship, []).push(id)
+  @bookings[id] = Booking { ship }
+}
+
+// Replaces the unrequested part of a ship's plan.
+pub fn Stowage.replan(edit self, ship: Int, list: [Container]) {
+  proved require every j in 0..list.size {
+    every i in 0..j { list[i].id != list[j].id }
+  }
+
+  proved require every item in list {
+    if @bookings.get(item.id) is some(booking) { booking.ship == ship and booking.ticket is none }
+  }
+
+  spec was = plan_of(old self, ship)
+  claim 0 <= plan_of(self, ship).size - list.size <= was.size
+  claim plan_of(self, ship)
+    == was[..plan_of(self, ship).size - list.size] + list.map(item => item.id)
+  claim every i, id in was {
+    (i < plan_of(self, ship).size - list.size) == ((old @bookings).get(id)?.ticket is not none)
+  }
+
+  claim every other: Int {
+    other == ship or @plans.get(other) == (old @plans).get(other)
+  }
+
+  claim every id, booking in @bookings {
+    (old @bookings).get(id) == booking
+      or (booking.ticket is none and any item in list { item.id == id })
+  }
+
+  claim every id, booking in old @bookings {
+    booking.ticket is none or @bookings.get(id) == booking
+  }
+
+  @withdraw(ship)
+  spec rest = self
+  for index, item in list {
+    invariant plan_of(self, ship) == plan_of(rest, ship) + list[..index].map(item => item.id)
+    invariant every other: Int { other == ship or @plans.get(other) == rest.plans.get(other) }
+    invariant every id, booking in rest.bookings { @bookings.get(id) == booking }
+    invariant every id, booking in @bookings {
+      rest.bookings.has(id) or (booking.ticket is none and any i in 0..index { list[i].id == id })
+    }
+
+    @add(ship, item.id)
+  }
 }
 
 // Takes a container that has left the yard out of its plan, if it's in one.
 pub fn Stowage.leave(edit self, id: Int) {
-  proved require not @is_early(id)
+  proved require not is_early(self, id)
+  claim never panics
+  claim every ship: Int {
+    was = plan_of(old self, ship)
+    if was.has(id) { was == [id] + plan_of(self, ship) } else { plan_of(self, ship) == was }
+  }
+
+  claim every other: Int {
+    @bookings.get(other) == if other == id { none } else { (old @bookings).get(other) }
+  }
+
+  claim every other: Int {
+    if is_early(self, other) { is_early(old self, other) }
+  }
+
+  claim every other: Int {
+    if is_planned(self, other) { is_planned(old self, other) }
+  }
 
   Booking { ship, .. } = @bookings.swap_remove(id) else return
   _ = @plans[ship].remove(0)
@@ -45,6 +164,29 @@ pub fn Stowage.leave(edit self, id: Int) {
 
 // Notes a ship's request for a container, if that's planned.
 pub fn Stowage.request(edit self, id: Int, ticket: Int) fails Problem {
+  proved require @bookings.get(id)?.ticket is none
+  proved require every _, booking in @bookings {
+    if booking.ticket is some(other) { other < ticket }
+  }
+
+  claim succeeds == every _, plan in old @plans {
+    every j in 0..plan.size {
+      if plan[j] == id {
+        every i in 0..j { (old @bookings).get(plan[i])?.ticket is not none }
+      }
+    }
+  }
+
+  claim identical(@plans, old @plans)
+  claim if fails { identical(self, old self) }
+  claim if succeeds {
+    every other: Int {
+      was = (old @bookings).get(other)
+      @bookings.get(other)
+        == if other == id { was.map(booking => Booking { ..booking, ticket }) } else { was }
+    }
+  }
+
   Booking { ship, .. } = @bookings.get(id) else return
   next = @plans[ship].first_where(other => @bookings[other].ticket is none)
   if next != id { fail :requested_too_soon }

@@ -2,6 +2,7 @@
 // the code that they judge.
 
 import ./layout { Layout, Place, Side }
+import ./loading { is_early }
 import ./orders { Lift, Purpose }
 import ./rules { any_harmless, arrival_tickets, contents, exposed, is_harmless_at }
 import ./yard { Entry, Pickup, Yard }
@@ -54,7 +55,22 @@ pub spec fn next_purpose(yard: Yard, place: Place) -> Purpose {
   pickup = exposed(yard, place)?.pickup else return :dig
   is_in_far_half = half_of(yard.layout, place) is some(side) and side != pickup.side
   can_hand_over = any slot, _ in yard.stacks { is_handover_place(yard, :stack(slot)) }
-  if is_in_far_half and can_hand_over { :hand_over } else { :deliver }
+  if is_in_far_half and can_hand_over { return :hand_over }
+
+  covers_older = any entry in contents(yard, place) {
+    entry.pickup is some(other) and other.ticket < pickup.ticket
+  }
+
+  if has_early_top(yard, place) and covers_older { :dig } else { :deliver }
+}
+
+pub spec fn has_early_top(yard: Yard, place: Place) -> Bool {
+  exposed(yard, place) is some(entry) and is_early(yard.stowage, entry.container.id)
+}
+
+// The next lift from the place is a delivery, and has to wait for its turn in a ship's plan.
+pub spec fn awaits_turn(yard: Yard, place: Place) -> Bool {
+  next_purpose(yard, place) is :deliver and has_early_top(yard, place)
 }
 
 // Which crane makes that lift.
@@ -68,9 +84,10 @@ pub spec fn next_crane(yard: Yard, place: Place) -> Side? {
   }
 }
 
-// Work is waiting at the place, and doesn't have to wait for a harmless stack.
+// Work is waiting at the place, and doesn't have to wait for a harmless stack or for its turn.
 pub spec fn can_start(yard: Yard, place: Place) -> Bool {
   waiting_since(yard, place) is not none
+    and not awaits_turn(yard, place)
     and (is_oldest(yard, place) or any_harmless(yard) or next_purpose(yard, place) is :deliver)
 }
 

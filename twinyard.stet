@@ -4,13 +4,15 @@
 must only panic explicitly
 
 import ./layout { Layout, Place, Side, Slot }
-import ./orders { Order, Task }
+import ./loading { follows_plan, has_replanned, has_rescheduled, is_possible_plan, keeps_plans }
+import ./orders { Lift, Order, Task }
 import ./planner { Plan }
 import ./problem { Problem }
 import ./rules {
-  avoids_far_end, buries, buries_needlessly, contents, has_arrived, has_distinct_ids, has_moved,
-  has_only_marked, holds_id, holds_just, is_full, is_in_block, is_legal, is_possible_stock,
-  is_quiet, is_requested, is_unrequested, is_within, keeps_turns, position_of, reaches,
+  any_harmless, holds_request, avoids_far_end, buries, buries_needlessly, contents, has_arrived,
+  has_distinct_ids, has_moved, has_only_marked, holds_id, holds_just, is_full, is_in_block,
+  is_legal, is_possible_stock, is_quiet, is_requested, is_unrequested, is_within, keeps_turns,
+  position_of, reaches,
 }
 import ./track { Range, Track }
 import ./turns { can_start, has_none_older, is_next_step, is_older, keeps_clear, next_crane }
@@ -29,8 +31,8 @@ type Activity =
 pub type Director { yard: Yard, track: Track, sea: Activity = :idle, land: Activity = :idle }
   claim @track.layout == @yard.layout
   claim every method { @yard.layout == old @yard.layout }
-  // **Top container, height limit.** Whatever is reported while a lift is under way, it stays
-  // legal.
+  // **Top container, height limit, loading order.** Whatever is reported while a lift is under way,
+  // it stays legal.
   claim is_sound(@yard, @sea, @track.sea) and is_sound(@yard, @land, @track.land)
 
 // A crane can do what it's doing without leaving its range.
@@ -39,7 +41,7 @@ spec fn is_sound(yard: Yard, activity: Activity, range: Range) -> Bool {
     :idle => range.low == range.high
     :ordered(:lift(lift), spell) => {
       is_legal(yard, lift)
-        and (lift.purpose is :tidy) == (spell is :quiet)
+        and (lift.purpose is :tidy | :stage) == (spell is :quiet)
         and reaches(yard.layout, range, lift.from)
         and reaches(yard.layout, range, lift.to)
     }
@@ -49,9 +51,12 @@ spec fn is_sound(yard: Yard, activity: Activity, range: Range) -> Bool {
 }
 
 // **Nothing lost.** A lift moves its one container, once, and any other activity moves none.
+// **Loading order.** A planned container only leaves for its ship, from the front of its plan.
 spec fn is_recorded(activity: Activity, before: Yard, after: Yard) -> Bool {
   if activity is :ordered(:lift(lift), _) {
-    has_moved(before, after, lift) and keeps_turns(before, after, lift.from)
+    has_moved(before, after, lift)
+      and keeps_turns(before, after, lift.from)
+      and keeps_plans(before, after, lift)
   } else {
     identical(after, before)
   }
@@ -103,8 +108,8 @@ pub fn gets_to_work(take director: Director) -> Bool {
   director.next_order()?.task is some(:lift(_))
 }
 
-// **Tidying yields.** Whatever a crane is told to do in a quiet spell, it's recalled as soon as an
-// arrival or a request is reported.
+// **Tidying and staging yield.** Whatever a crane is told to do in a quiet spell, it's recalled as
+// soon as an arrival or a request is reported.
 pub fn yields_to_work(
   take director: Director,
   side: Side,
@@ -129,7 +134,9 @@ pub fn yields_to_work(
 export fn Director.new(layout: Layout, stock: [Stock]) -> Director fails Problem {
   claim succeeds == (layout.is_valid() and is_possible_stock(layout, stock))
   claim if succeeds {
-    result.yard.layout == layout and holds_just(result.yard, stock)
+    result.yard.layout == layout
+      and holds_just(result.yard, stock)
+      and result.yard.stowage.plans.is_empty()
   }
 
   claim if succeeds {
@@ -146,6 +153,7 @@ export fn Director.new(layout: Layout, stock: [Stock]) -> Director fails Problem
 export fn Director.arrived(edit self, side: Side, container: Container) fails Problem {
   claim fails == (holds_id(old @yard, container.id) or is_full(old @yard))
   claim if succeeds { has_arrived(old @yard, @yard, side, container) }
+  claim identical(@yard.stowage, old @yard.stowage)
   claim if fails { identical(self, old self) }
   claim every crane: Side { is_undisturbed(old self, self, crane) }
 
@@ -155,9 +163,11 @@ export fn Director.arrived(edit self, side: Side, container: Container) fails Pr
 // Reports that a ship or a truck wants a container at one end of the block. A planned container can
 // only be requested at the sea end, and after those that come before it in its plan.
 export fn Director.requested(edit self, side: Side, container_id: Int) fails Problem {
-  claim succeeds == is_unrequested(old @yard, container_id)
+  claim succeeds
+    == (is_unrequested(old @yard, container_id) and follows_plan(old @yard, side, container_id))
   claim if succeeds { is_requested(@yard, side, container_id) }
   claim if succeeds { has_only_marked(old @yard, @yard, container_id) }
+  claim identical(@yard.stowage.plans, old @yard.stowage.plans)
   claim if fails { identical(self, old self) }
   claim every crane: Side { is_undisturbed(old self, self, crane) }
 
@@ -168,7 +178,38 @@ export fn Director.requested(edit self, side: Side, container_id: Int) fails Pro
 // Those have to rise. It replaces the part of the ship's old plan that hasn't been requested, so an
 // empty list withdraws that part.
 export fn Director.planned(edit self, ship: Int, containers: [Container]) fails Problem {
+  claim succeeds == is_possible_plan(old @yard, ship, containers)
+  claim if succeeds { has_replanned(old @yard, @yard, ship, containers) }
+  claim if succeeds { has_rescheduled(old @yard, @yard, containers) }
+  claim if fails { identical(self, old self) }
+  claim every crane: Side { is_undisturbed(old self, self, crane) }
+
+  // **A plan isn't real work.**
+  claim is_quiet(@yard) == is_quiet(old @yard)
+  claim every crane: Side { @is_recalled(crane) == (old self).is_recalled(crane) }
+
   @yard.replan(ship, containers)
+  proof keeps_requests(old @yard, @yard, containers)
+}
+
+// New due times change neither what's waiting nor which places are harmless.
+proof fn keeps_requests(before: Yard, after: Yard, list: [Container]) {
+  require has_rescheduled(before, after, list) and after.layout == before.layout
+  claim every lift: Lift {
+    buries_needlessly(after, lift) == buries_needlessly(before, lift)
+  }
+
+  prove every slot, stack in after.stacks {
+    contents(after, :stack(slot)) == stack.entries
+      and contents(before, :stack(slot)) == before.stacks[slot].entries
+  }
+
+  prove every slot, stack in after.stacks {
+    holds_request(stack) == holds_request(before.stacks[slot])
+      and stack.entries.size == before.stacks[slot].entries.size
+  }
+
+  prove any_harmless(after) == any_harmless(before)
 }
 
 // Reports that a crane has picked up its container, is at `position`, and will go straight to where
@@ -263,15 +304,16 @@ export fn Director.next_order(edit self) -> Order? {
   claim if result?.task is some(:lift(lift)) { not buries_needlessly(@yard, lift) }
 
   // **Real work first.**
-  claim if result?.task is some(:lift(lift)) { (lift.purpose is :tidy) == is_quiet(@yard) }
+  claim if result?.task is some(:lift(lift)) { (lift.purpose is :tidy | :stage) == is_quiet(@yard) }
 
-  // **The right crane.** Any lift but tidying is the next step of some work that's waiting.
+  // **The right crane.** Any lift but tidying or staging is the next step of some work that's
+  // waiting.
   claim if result is some(Order { crane, task: :lift(lift), .. }) and not is_quiet(@yard) {
     is_next_step(@yard, crane, lift)
   }
 
   // **Oldest first.** Older work is only passed over if its crane is busy, or if it has to wait for
-  // a harmless place.
+  // a harmless place or for its turn in a ship's plan.
   claim if result?.task is some(:lift(lift)) {
     every place: Place {
       if is_older(@yard, place, lift.from) and can_start(@yard, place) {

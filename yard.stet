@@ -1,15 +1,19 @@
 // Keeps track of where every container is.
 
 import ./layout { Place, Side, Slot, ValidLayout }
+import ./loading {
+  follows_plan, has_replanned, has_rescheduled, is_early, is_free_for, is_possible_plan,
+  is_well_ordered, keeps_plans,
+}
 import ./orders { Lift }
 import ./problem { Problem }
 import ./rules {
-  contents, has_arrived, has_distinct_ids, has_moved, has_only_marked, has_room_at, holds_id,
-  holds_just, holds_request, is_full, is_legal, is_possible_stock, is_quiet, is_requested,
+  arrival_tickets, contents, has_arrived, has_distinct_ids, has_moved, has_only_marked, has_room_at,
+  holds_id, holds_just, holds_request, is_full, is_legal, is_possible_stock, is_quiet, is_requested,
   is_unrequested, keeps_turns, stocked_at,
 }
 import ./stowage { Stowage }
-import ./turns { first_request }
+import ./turns { first_request, waiting_since }
 
 pub data Container {
   id: Int,
@@ -70,11 +74,28 @@ pub type Yard {
   // **No duplicates.**
   claim has_distinct_ids(self)
   claim is_in_turn(@sea_queue, @tickets_issued) and is_in_turn(@land_queue, @tickets_issued)
+  // **Plans.** They only list containers that are in the yard, and agree with it on the requests.
+  claim every id, booking in @stowage.bookings {
+    holds_id(self, id) and if booking.ticket is some(ticket) { ticket < @tickets_issued }
+  }
+  claim every place: Place {
+    every entry in contents(self, place) { is_as_booked(@stowage, entry) }
+  }
 
-// A queue is in the order of its tickets, and the next ticket would come after them all.
+// If the container is planned, only a ship has asked for it, and its booking has that ticket.
+spec fn is_as_booked(stowage: Stowage, entry: Entry) -> Bool {
+  if stowage.bookings.get(entry.container.id) is some(booking) {
+    entry.pickup?.ticket == booking.ticket and entry.pickup?.side != :land
+  }
+}
+
+// A queue is in the order of its tickets, and the next ticket would come after them all. A
+// container is only requested after it has arrived.
 spec fn is_in_turn(queue: [Arrival], next_ticket: Int) -> Bool {
   every j, later in queue {
-    later.ticket < next_ticket and every i in 0..j { queue[i].ticket < later.ticket }
+    later.ticket < next_ticket
+      and every i in 0..j { queue[i].ticket < later.ticket }
+      and if later.entry.pickup is some(pickup) { later.ticket < pickup.ticket }
   }
 }
 
@@ -114,10 +135,51 @@ pub proof fn room_to_dig(yard: Yard, from: Slot) {
   }
 }
 
+// A booking has a ticket exactly when its ship has requested the container.
+proof fn bookings_match_requests(yard: Yard) {
+  claim every id, booking in yard.stowage.bookings {
+    (booking.ticket is not none) == is_requested(yard, :sea, id)
+      and (booking.ticket is none) == is_unrequested(yard, id)
+  }
+}
+
+// The work at a place is as old as any request for a container there.
+proof fn waits_since_request(yard: Yard, place: Place, entry: Entry, ticket: Int) {
+  require contents(yard, place).has(entry) and entry.pickup?.ticket == ticket
+  claim waiting_since(yard, place) is some(since) and since <= ticket
+
+  if place is :transfer(side) and contents(yard, place).find(entry) is some(index) {
+    prove arrival_tickets(yard, side)[index] < ticket
+  }
+}
+
+// A requested container only waits for its turn while there's work that's older than its request.
+pub proof fn waits_for_older_work(yard: Yard, place: Place, entry: Entry, ticket: Int) {
+  require contents(yard, place).has(entry) and entry.pickup?.ticket == ticket
+  require is_early(yard.stowage, entry.container.id)
+  claim any other: Place { waiting_since(yard, other) is some(since) and since < ticket }
+
+  booking = yard.stowage.bookings[entry.container.id]
+  first = yard.stowage.plans[booking.ship][0]
+  prove booking.ticket == ticket and first != entry.container.id
+  earlier = yard.stowage.bookings[first].ticket else ticket
+  prove earlier < ticket and holds_id(yard, first)
+  prove every other: Place {
+    every found in contents(yard, other) {
+      if found.container.id == first {
+        waiting_since(yard, other) is some(since) and since < ticket
+      }
+    }
+  } by {
+    waits_since_request(yard, other, found, earlier)
+  }
+}
+
 // Each stack's stock is listed from the ground up.
 pub fn Yard.new(layout: ValidLayout, stock: [Stock]) -> Yard fails Problem {
   claim succeeds == is_possible_stock(layout, stock)
   claim if succeeds { result.layout == layout and holds_just(result, stock) }
+  claim if succeeds { result.stowage.plans.is_empty() }
 
   var stacks = Map<Slot, Stack>(), ids = Set<Int>()
   for bay in 0..layout.bays {
@@ -237,6 +299,7 @@ fn Yard.find(self, id: Int) -> (Place, Int)? {
 pub fn Yard.arrive(edit self, side: Side, container: Container) fails Problem {
   claim fails == (holds_id(old self, container.id) or is_full(old self))
   claim if succeeds { has_arrived(old self, self, side, container) }
+  claim identical(@stowage, old @stowage)
   claim if fails { identical(self, old self) }
   claim @layout == old @layout
   claim every lift: Lift {
@@ -255,7 +318,8 @@ pub fn Yard.arrive(edit self, side: Side, container: Container) fails Problem {
 }
 
 pub fn Yard.request(edit self, side: Side, id: Int) fails Problem {
-  claim succeeds == is_unrequested(old self, id)
+  claim succeeds == (is_unrequested(old self, id) and follows_plan(old self, side, id))
+  claim identical(@stowage.plans, old @stowage.plans)
   claim if succeeds {
     is_requested(self, side, id) and has_only_marked(old self, self, id)
   }
@@ -266,6 +330,7 @@ pub fn Yard.request(edit self, side: Side, id: Int) fails Problem {
     if is_legal(old self, lift) { is_legal(self, lift) }
   }
 
+  proof bookings_match_requests(self)
   (place, index) = @find(id) else fail :unknown_container
   edit entry = match place {
     :stack(slot) => @stacks[slot].entries[index]
@@ -278,19 +343,41 @@ pub fn Yard.request(edit self, side: Side, id: Int) fails Problem {
   @stowage.request(id, @tickets_issued)
   entry.pickup = Pickup { side, ticket: @tickets_issued }
   @tickets_issued += 1
+  prove keeps_ids(old self, self)
+  prove every other: Int {
+    if holds_id(old self, other) { holds_id(self, other) }
+  }
 }
 
 // Replaces the unrequested part of a ship's plan, and gives the listed containers their due times.
 pub fn Yard.replan(edit self, ship: Int, containers: [Container]) fails Problem {
-  var dues = Map<Int, Int>()
-  for index, container in containers {
-    if dues.has(container.id) { fail :listed_twice }
-    if index > 0 and container.due <= containers[index - 1].due { fail :due_out_of_order }
-    dues[container.id] = container.due
+  claim succeeds == is_possible_plan(old self, ship, containers)
+  claim if succeeds { has_replanned(old self, self, ship, containers) }
+  claim if succeeds { has_rescheduled(old self, self, containers) }
+  claim if fails { identical(self, old self) }
+  claim @layout == old @layout
+  claim every lift: Lift {
+    if is_legal(old self, lift) { is_legal(self, lift) }
   }
 
+  proof bookings_match_requests(self)
+  dues = @check_plan(ship, containers)
+  @stowage.replan(ship, containers)
+  @reschedule(dues)
+}
+
+// Returns a plan's due times by id, unless there's something wrong with it.
+fn Yard.check_plan(self, ship: Int, containers: [Container]) -> Map<Int, Int> fails Problem {
+  claim succeeds == is_possible_plan(self, ship, containers)
+  claim if succeeds { lists_dues(containers, result) }
+
+  dues = dues_by_id(containers)
   entries = @find_all(dues)
-  for container in containers {
+  for index, container in containers {
+    invariant every i in 0..index {
+      is_unrequested(self, containers[i].id) and is_free_for(@stowage, ship, containers[i].id)
+    }
+
     entry = entries.get(container.id) else fail :unknown_container
     if entry.pickup is not none { fail :already_requested }
     if @stowage.bookings.get(container.id) is some(booking) and booking.ship != ship {
@@ -298,42 +385,171 @@ pub fn Yard.replan(edit self, ship: Int, containers: [Container]) fails Problem 
     }
   }
 
-  @stowage.replan(ship, containers.map(container => container.id))
-  for _, edit stack in @stacks {
-    for edit entry in stack.entries { entry.reschedule(dues) }
+  dues
+}
+
+// The map has each listed container's due time, and no others.
+spec fn lists_dues(list: [Container], dues: Map<Int, Int>) -> Bool {
+  every item in list { dues.get(item.id) == item.due } and every id, _ in dues {
+    any item in list { item.id == id }
+  }
+}
+
+fn dues_by_id(containers: [Container]) -> Map<Int, Int> fails Problem {
+  claim succeeds == is_well_ordered(containers)
+  claim if succeeds { lists_dues(containers, result) }
+
+  var dues = Map<Int, Int>()
+  for index, container in containers {
+    invariant every j in 0..index {
+      every i in 0..j {
+        containers[i].id != containers[j].id and containers[i].due < containers[j].due
+      }
+    }
+
+    invariant every i in 0..index { dues.get(containers[i].id) == containers[i].due }
+    invariant every id, _ in dues {
+      any i in 0..index { containers[i].id == id }
+    }
+
+    if dues.has(container.id) { fail :listed_twice }
+    if index > 0 and container.due <= containers[index - 1].due { fail :due_out_of_order }
+    dues[container.id] = container.due
   }
 
-  for edit arrival in @sea_queue { arrival.entry.reschedule(dues) }
-  for edit arrival in @land_queue { arrival.entry.reschedule(dues) }
+  dues
 }
 
 // Returns the containers whose ids are keys of `dues`, by id. It reads the block just once, however
 // long a plan is.
 fn Yard.find_all(self, dues: Map<Int, Int>) -> Map<Int, Entry> {
+  claim every id, entry in result {
+    entry.container.id == id and any place: Place { contents(self, place).has(entry) }
+  }
+
+  claim every place: Place {
+    every entry in contents(self, place) {
+      if dues.has(entry.container.id) { result.has(entry.container.id) }
+    }
+  }
+
   var found = Map<Int, Entry>()
-  for _, stack in @stacks {
-    for entry in stack.entries {
-      if dues.has(entry.container.id) { found[entry.container.id] = entry }
+  for slot, stack in @stacks {
+    invariant every id, entry in found {
+      entry.container.id == id and any place: Place { contents(self, place).has(entry) }
+    }
+
+    invariant every slot, stack in @stacks {
+      _rest.has(slot) or every entry in stack.entries {
+        if dues.has(entry.container.id) { found.has(entry.container.id) }
+      }
+    }
+
+    prove contents(self, :stack(slot)) == stack.entries
+    collect(edit found, stack.entries, dues)
+  }
+
+  prove every place: Place {
+    every entry in contents(self, place) {
+      if place is :stack(_) and dues.has(entry.container.id) { found.has(entry.container.id) }
     }
   }
 
-  for side in Side.all {
-    for arrival in @queue(side) {
-      if dues.has(arrival.entry.container.id) { found[arrival.entry.container.id] = arrival.entry }
-    }
-  }
-
+  prove contents(self, :transfer(:sea)) == @sea_queue.map(arrival => arrival.entry)
+  prove contents(self, :transfer(:land)) == @land_queue.map(arrival => arrival.entry)
+  collect(edit found, @sea_queue.map(arrival => arrival.entry), dues)
+  collect(edit found, @land_queue.map(arrival => arrival.entry), dues)
   found
 }
 
-fn Entry.reschedule(edit self, dues: Map<Int, Int>) {
-  if dues.get(@container.id) is some(due) { @container.due = due }
+fn collect(edit found: Map<Int, Entry>, entries: [Entry], dues: Map<Int, Int>) {
+  claim every id, entry in found {
+    (old found).get(id) == entry or (entry.container.id == id and entries.has(entry))
+  }
+
+  claim every id, _ in old found { found.has(id) }
+  claim every entry in entries {
+    if dues.has(entry.container.id) { found.has(entry.container.id) }
+  }
+
+  for entry in entries {
+    if dues.has(entry.container.id) { found[entry.container.id] = entry }
+  }
+}
+
+fn Yard.reschedule(edit self, dues: Map<Int, Int>) {
+  claim @layout == old @layout and @tickets_issued == old @tickets_issued
+  claim identical(@stowage, old @stowage)
+  claim every end: Side { arrival_tickets(self, end) == arrival_tickets(old self, end) }
+  claim every place: Place {
+    was = contents(old self, place)
+    now = contents(self, place)
+    now.size == was.size and every i, entry in was { now[i] == entry.rescheduled(dues) }
+  }
+
+  reschedule_stacks(edit @stacks, dues)
+  reschedule_queue(edit @sea_queue, dues)
+  reschedule_queue(edit @land_queue, dues)
+  prove every place: Place {
+    was = contents(old self, place)
+    now = contents(self, place)
+    now.size == was.size and every i, entry in was { now[i] == entry.rescheduled(dues) }
+  }
+
+  prove keeps_ids(old self, self)
+  prove every id: Int {
+    if holds_id(old self, id) { holds_id(self, id) }
+  }
+}
+
+spec fn keeps_ids(before: Yard, after: Yard) -> Bool {
+  every place: Place {
+    was = contents(before, place)
+    now = contents(after, place)
+    now.size == was.size and every i, entry in was { now[i].container.id == entry.container.id }
+  }
+}
+
+fn reschedule_stacks(edit stacks: Map<Slot, Stack>, dues: Map<Int, Int>) {
+  claim stacks.size == (old stacks).size and stacked(stacks) == stacked(old stacks)
+  claim every slot: Slot { stacks.has(slot) == (old stacks).has(slot) }
+  claim every slot, stack in stacks {
+    (old stacks).get(slot) is some(was)
+      and stack.entries.size == was.entries.size
+      and every i, entry in was.entries { stack.entries[i] == entry.rescheduled(dues) }
+  }
+
+  for _, edit stack in stacks { stack.reschedule(dues) }
+}
+
+fn Stack.reschedule(edit self, dues: Map<Int, Int>) {
+  claim @entries.size == (old @entries).size
+  claim every i, entry in old @entries { @entries[i] == entry.rescheduled(dues) }
+
+  for edit entry in @entries { entry = entry.rescheduled(dues) }
+}
+
+fn reschedule_queue(edit queue: List<Arrival>, dues: Map<Int, Int>) {
+  claim queue.size == (old queue).size
+  claim every i, was in old queue {
+    queue[i].ticket == was.ticket and queue[i].entry == was.entry.rescheduled(dues)
+  }
+
+  for edit arrival in queue { arrival.entry = arrival.entry.rescheduled(dues) }
+}
+
+fn Entry.rescheduled(self, dues: Map<Int, Int>) -> Entry {
+  Entry {
+    ..self,
+    container: Container { id: @container.id, due: dues.get(@container.id) else @container.due },
+  }
 }
 
 pub fn Yard.finish(edit self, lift: Lift) {
   proved require is_legal(self, lift)
   claim never panics
   claim has_moved(old self, self, lift) and keeps_turns(old self, self, lift.from)
+  claim keeps_plans(old self, self, lift)
   claim @layout == old @layout
 
   // A lift between two other places isn't affected.
@@ -370,5 +586,21 @@ pub fn Yard.finish(edit self, lift: Lift) {
         else => was.get(index) == now
       }
     }
+  }
+
+  // Every other container is still in the yard, and so is this one unless it was delivered.
+  prove every place: Place {
+    now = contents(self, place)
+    every index, was in contents(old self, place) {
+      was.container.id == lift.container_id
+        or now.get(if place is :transfer(_) and place == lift.from { index - 1 } else { index })
+          == was
+    }
+  }
+
+  prove if lift.to is :stack(_) { contents(self, lift.to).last() == entry }
+  prove if lift.to is :stack(_) { holds_id(self, lift.container_id) }
+  prove every id: Int {
+    if id != lift.container_id and holds_id(old self, id) { holds_id(self, id) }
   }
 }

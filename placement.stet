@@ -1,7 +1,8 @@
 // Chooses the stack that a container goes on.
 
 import ./layout { Place, Side, Slot }
-import ./rules { any_harmless, has_room_at, holds_request, is_harmless_at }
+import ./rules { any_harmless, has_room_at, holds_request, is_harmless_at, is_quiet }
+import ./staging { is_stage_place }
 import ./turns { is_handover_place }
 import ./yard { Container, Stack, Yard }
 
@@ -58,6 +59,9 @@ pub fn tidy_place(yard: Yard, load: Load, covered_due: Int) -> Slot? {
     is_harmless_at(yard, slot) and yard.stacks[slot].soonest_due() > covered_due
   }
 
+  claim if result is not none { covered_due < load.container.due }
+  claim if result is some(slot) and is_staged(yard, load) { yard.layout.is_in_sea_half(slot) }
+
   area: Area = if is_staged(yard, load) { :sea_half } else { :either_half }
   good_enough = min(load.container.due, try latest_due(yard, area))
   if good_enough <= covered_due { return none }
@@ -67,6 +71,12 @@ pub fn tidy_place(yard: Yard, load: Load, covered_due: Int) -> Slot? {
 
 // Returns a stack in the sea half that holds nothing due sooner than the container.
 pub fn stage_place(yard: Yard, load: Load) -> Slot? {
+  proved require is_quiet(yard)
+  claim if result is some(slot) { is_stage_place(yard, slot, load.container.due) }
+  claim if result is none {
+    every slot, _ in yard.stacks { not is_stage_place(yard, slot, load.container.due) }
+  }
+
   place_with_none_sooner(yard, load, :sea_half, load.container.due)
 }
 
@@ -80,6 +90,18 @@ pub fn is_staged(yard: Yard, load: Load) -> Bool {
 // Returns the latest that a container can be due, and still go on a stack in the area without
 // covering one that's due sooner. Returns none if the area has no room.
 pub fn latest_due(yard: Yard, area: Area) -> Int? {
+  claim every slot, stack in yard.stacks {
+    if has_room_at(yard, slot) and is_in_area(yard, area, slot) {
+      result is some(due) and stack.soonest_due() <= due
+    }
+  }
+
+  claim if result is some(due) {
+    any slot, stack in yard.stacks {
+      has_room_at(yard, slot) and is_in_area(yard, area, slot) and stack.soonest_due() == due
+    }
+  }
+
   var latest: Int? = none
   for slot, stack in yard.stacks {
     if yard.has_room(stack) and is_in_area(yard, area, slot) {

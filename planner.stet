@@ -7,6 +7,9 @@ import ./rules {
   any_harmless, avoids_far_end, buries, buries_needlessly, exposed, holds_request, is_legal,
   is_quiet,
 }
+import ./staging {
+  any_stageable, covers_later, has_none_later, is_next_staging, stageable, unstages,
+}
 import ./turns {
   awaits_turn, can_start, has_none_older, is_next_step, keeps_clear, next_crane, next_purpose,
   waiting_since,
@@ -34,7 +37,7 @@ spec fn is_needed(yard: Yard, job: Job) -> Bool {
     :hand_over => holds_request(yard.stacks[slot]) and placement.has_handover_place(yard)
     :deliver => entry.pickup is some(pickup) and pickup.side == job.load.crane
     :tidy => is_quiet(yard) and yard.stacks[slot].soonest_due() == job.rank
-    :stage => is_quiet(yard)
+    :stage => is_quiet(yard) and stageable(yard, slot) is not none
   }
 }
 
@@ -85,6 +88,11 @@ pub fn plan(yard: Yard, crane: Side) -> Plan? {
 
   claim if result is some(plan) { keeps_clear(yard, crane, plan.lift.from) }
   claim if result is some(plan) and buries(yard, plan.lift) { has_none_older(yard, plan.lift.from) }
+  claim (result?.lift.purpose == :stage)
+    == (crane is :land and is_quiet(yard) and any_stageable(yard))
+  claim if result is some(plan) and plan.lift.purpose is :stage { is_next_staging(yard, plan.lift) }
+  claim if result is some(plan) and is_quiet(yard) { not unstages(yard, plan.lift) }
+  claim if result is some(plan) and plan.lift.purpose is :tidy { covers_later(yard, plan.lift) }
 
   job = try if yard.has_work() {
     next_job(yard, crane)
@@ -198,6 +206,10 @@ fn pickup_job(yard: Yard, slot: Slot, stack: Stack, can_hand_over: Bool) -> Job?
 fn next_stage_job(yard: Yard, crane: Side) -> Job? {
   proved require is_quiet(yard)
   claim if result is some(job) { job.load.crane == crane and is_needed(yard, job) }
+  claim (result is not none) == (crane is :land and any_stageable(yard))
+  claim if result is some(job) {
+    job.purpose is :stage and has_none_later(yard, job.load.container.due)
+  }
 
   if crane is :sea or yard.stowage.is_empty() { return none }
 
@@ -221,6 +233,7 @@ fn stage_job(yard: Yard, slot: Slot, stack: Stack, sea_due: Int) -> Job? {
 fn next_tidy_job(yard: Yard, crane: Side) -> Job? {
   proved require is_quiet(yard)
   claim if result is some(job) { job.load.crane == crane and is_needed(yard, job) }
+  claim if result is some(job) { job.purpose is :tidy }
 
   var jobs = yard.stacks.filter_map((slot, stack) => tidy_job(yard, crane, slot, stack))
 
@@ -247,7 +260,7 @@ fn tidy_job(yard: Yard, crane: Side, slot: Slot, stack: Stack) -> Job? {
 
 fn destination(yard: Yard, job: Job) -> Place? {
   proved require is_needed(yard, job)
-  claim result is not none or job.purpose is :tidy | :stage
+  claim result is not none or job.purpose is :tidy
 
   if job.purpose is :store {
     proof room_to_store(yard)

@@ -14,6 +14,7 @@ import ./rules {
   is_legal, is_possible_stock, is_quiet, is_requested, is_unrequested, is_within, keeps_turns,
   position_of, reaches,
 }
+import ./staging { any_stageable, covers_later, is_next_staging, unstages }
 import ./track { Range, Track }
 import ./turns { can_start, has_none_older, is_next_step, is_older, keeps_clear, next_crane }
 import ./yard { Container, Stock, Yard }
@@ -331,6 +332,25 @@ export fn Director.next_order(edit self) -> Order? {
   // A crane that the oldest work may need starts nothing newer.
   claim if result is some(Order { crane, task: :lift(lift), .. }) {
     keeps_clear(@yard, crane, lift.from)
+  }
+
+  // **Staging.** The land crane stages the container that's due latest, and tidies only if there's
+  // none. With both cranes at rest, that's the next lift, or the sea crane gives way.
+  claim if result is some(Order { crane, task: :lift(lift), .. }) {
+    (lift.purpose is :stage) == (crane is :land and is_quiet(@yard) and any_stageable(@yard))
+      and (lift.purpose is not :stage or is_next_staging(@yard, lift))
+  }
+
+  claim if is_quiet(@yard) and any_stageable(@yard) and old @sea is :idle and old @land is :idle {
+    result is some(
+      Order { crane: :land, task: :lift(_), .. } | Order { crane: :sea, task: :give_way(_), .. }
+    )
+  }
+
+  // **Nothing is undone in a quiet spell.** A staged container stays in the sea half, and a tidied
+  // one goes onto containers that are due later.
+  claim if result?.task is some(:lift(lift)) and is_quiet(@yard) {
+    not unstages(@yard, lift) and (lift.purpose is :stage or covers_later(@yard, lift))
   }
 
   // **No standstill.** Both cranes are left idle only when there's no real work.

@@ -40,6 +40,13 @@ pub fn Stack.height(self) -> Int { @entries.size }
 // Returns when the first of its containers is due. For an empty stack that's the end of time, since
 // anything can go there without covering a container that's due sooner.
 pub fn Stack.soonest_due(self) -> Int {
+  claim every entry in @entries { result <= entry.container.due }
+  claim if @entries.is_empty() {
+    result == Int.max_value()
+  } else {
+    any entry in @entries { result == entry.container.due }
+  }
+
   @entries.min_by(entry => entry.container.due)?.container.due else Int.max_value()
 }
 

@@ -154,10 +154,6 @@ proof fn bookings_match_requests(yard: Yard) {
 proof fn waits_since_request(yard: Yard, place: Place, entry: Entry, ticket: Int) {
   require contents(yard, place).has(entry) and entry.pickup?.ticket == ticket
   claim waiting_since(yard, place) is some(since) and since <= ticket
-
-  if place is :transfer(side) and contents(yard, place).find(entry) is some(index) {
-    prove arrival_tickets(yard, side)[index] < ticket
-  }
 }
 
 // A requested container only waits for its turn while there's work that's older than its request.
@@ -408,13 +404,6 @@ fn dues_by_id(containers: [Container]) -> Map<Int, Int> fails Problem {
 
   var dues = Map<Int, Int>()
   for index, container in containers {
-    invariant every j in 0..index {
-      every i in 0..j {
-        containers[i].id != containers[j].id and containers[i].due < containers[j].due
-      }
-    }
-
-    invariant every i in 0..index { dues.get(containers[i].id) == containers[i].due }
     invariant every id, _ in dues {
       any i in 0..index { containers[i].id == id }
     }

@@ -9,10 +9,10 @@ import ./orders { Lift, Order, Task }
 import ./planner { Plan }
 import ./problem { Problem }
 import ./rules {
-  any_harmless, holds_request, avoids_far_end, buries, buries_needlessly, contents, has_arrived,
-  has_distinct_ids, has_moved, has_only_marked, holds_id, holds_just, is_full, is_in_block,
-  is_legal, is_possible_stock, is_quiet, is_requested, is_unrequested, is_within, keeps_turns,
-  position_of, reaches,
+  any_harmless, avoids_far_end, buries, buries_needlessly, contents, has_arrived, has_distinct_ids,
+  has_moved, has_only_marked, holds_id, holds_just, holds_request, is_full, is_in_block, is_legal,
+  is_possible_stock, is_quiet, is_requested, is_unrequested, is_within, keeps_turns, position_of,
+  reaches,
 }
 import ./staging { any_stageable, covers_later, is_next_staging, unstages }
 import ./track { Range, Track }

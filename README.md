@@ -1,12 +1,12 @@
 # Twin Yard Crane Director
-A library that directs two cranes on one track over a block of container stacks. One crane serves ships and the other serves trucks, and they can't pass each other. Your C++ simulator keeps the motion and the clock, and reports what happens. The library chooses stacking places, digs out wanted containers, arranges handovers in the middle of the block and decides which crane gives way. In quiet spells it uncovers the containers that are due soonest.
+A library that directs two cranes on one track over a block of container stacks. One crane serves ships and the other serves trucks, and they can't pass each other. Your C++ simulator keeps the motion and the clock, and reports what happens. The library chooses stacking places, digs out wanted containers, arranges handovers in the middle of the block and decides which crane gives way. In quiet spells it uncovers the containers that are due soonest. If you report a ship's plan, it brings that ship's containers to the sea half beforehand, and loads them in order.
 
 ## Build it, and run the demo
     stet release twinyard.stet --lib c -o dist/c
     c++ -std=c++20 -O2 -Idist/c hosts/cpp/demo.cpp dist/c/libtwinyard.a -pthread -o dist/demo
     dist/demo
 
-The demo runs two weeks of traffic through a small simulator, hosts/cpp/simulator.hpp, which also shows how to use every report. test/hosts.sh builds and runs the C++ tests.
+The demo runs two weeks of traffic through a small simulator, hosts/cpp/simulator.hpp, which also shows how to use every report. It runs the same traffic twice, and the second time reports each ship's plan eight hours before loading. That cuts a ship's usual wait for a container from 208 to 108 seconds, and a truck's from 170 to 164. test/hosts.sh builds and runs the C++ tests.
 
 ## Call it
 hosts/cpp/director.hpp wraps the generated header, dist/c/twinyard.h, which documents each call and type. Save this as example.cpp.
@@ -46,19 +46,20 @@ Positions are counted in bays, from 0 at the sea end. Each transfer point is one
 | Call | When |
 |-|-|
 | `arrived(side, container)` | A container is waiting at one end to be stacked. |
-| `requested(side, id)` | A ship or a truck wants a container. |
+| `requested(side, id)` | A ship or a truck wants a container. A planned one has to be requested at the sea end, and in its plan's order. |
+| `planned(ship, containers)` | Optional. A ship's plan is known or has changed. List its unrequested containers in loading order, with rising due times, or none to withdraw them. NOTES.md has the rules. |
 | `finished(crane)` | A crane has carried out its order. |
 | `next_order()` | After any report, until it gives none. An order is a lift, or a trip to give way or to approach the next lift. The crane has to stay in the order's range. |
-| `is_recalled(crane)` | Optional, after any report. It's true if a crane is tidying, or giving way for tidying, and real work has arrived. It's also true if a crane's lift would now bury a request needlessly. |
+| `is_recalled(crane)` | Optional, after any report. It's true if a crane is tidying or staging, or giving way for either, and real work has arrived. It's also true if a crane's lift would now bury a request needlessly. |
 | `broke_off(crane, position)` | Optional. A crane has given up its order before picking anything up. A recalled crane may also just finish. |
 | `carrying(crane, position)` | Optional, as a loaded crane moves. It frees the track behind that crane, and from then on `granted(crane)` is its range. Without it, a lift holds its whole range to the end, and handovers are slower. |
 
 A report that's impossible, or an arrival that the block has no room for, throws `Refused`. Passing a number that's no case of its type, such as a third `Side`, aborts the process, and so does running out of memory. Use a director from one thread at a time.
 
-Choosing an order reads the whole block, and so can an arrival or a request. The demo's two weeks, on 1,050 places, take a fraction of a second. On the largest block, of ten million places, each order takes 0.1 to 0.3 seconds.
+Choosing an order reads the whole block, and so can an arrival, a request or a plan. The demo's two weeks, on 1,050 places, take a fraction of a second. On the largest block, of ten million places, each order takes 0.1 to 0.3 seconds, and a plan that lists every container takes a few seconds.
 
 ## What's proved
-These hold for any layout, after any sequence of calls. The claims are in twinyard.stet, and their terms are in rules.stet and turns.stet.
+These hold for any layout, after any sequence of calls. The claims are in twinyard.stet, and their terms are in rules.stet, turns.stet, loading.stet and staging.stet.
 
 The cranes:
 - The two cranes' ranges always keep the safety gap. An order's range includes where the crane stands and everywhere that the order sends it.
@@ -68,18 +69,26 @@ The cranes:
 The containers:
 - A lift only takes a stack's top container, or the first in line at a transfer point. No stack goes over its height limit. Both stay true whatever is reported while the lift is under way.
 - No lift is ordered onto a requested container while any stack in the block has room and holds no requested container. If a later report makes that so of a lift that isn't yet being carried, it's recalled.
-- No container is lost or duplicated. The block starts with just the stock that was listed, an arrival adds its one container, a request marks its one container, and a lift moves its one container. No two ever have the same id, and `stack` returns what's there. A lift counts as made once it's reported as carried or finished.
+- No container is lost or duplicated. The block starts with just the stock that was listed, an arrival adds its one container, a request marks its one container, a plan only changes the due times that it lists, and a lift moves its one container. No two ever have the same id, and `stack` returns what's there. A lift counts as made once it's reported as carried or finished.
 - A container only leaves at the end where it was requested.
 
 The order of work:
-- Apart from tidying, each lift is made by the crane that NOTES.md gives it to. A requested container is handed over exactly when it's in the far half and a handover bay has a harmless place.
-- With both cranes at rest, a lift is for the oldest work. Otherwise older work is only passed over if its crane is busy, or if it's waiting for a harmless place. A stack counts as being as old as its oldest request.
+- Apart from tidying and staging, each lift is made by the crane that NOTES.md gives it to. A requested container is handed over exactly when it's in the far half and a handover bay has a harmless place.
+- With both cranes at rest, a lift is for the oldest work. Otherwise older work is only passed over if its crane is busy, or if it's waiting for a harmless place or for its turn in a plan. A stack counts as being as old as its oldest request.
 - Only a lift for the oldest work is ordered onto a requested container. A crane starts no newer lift while the oldest work falls to it, or is in its half.
-- Tidying is only ordered when no arrival or request is waiting. When one is, every order that was given in the quiet spell is recalled, unless its container is already being carried.
+- Tidying and staging are only ordered when no arrival or request is waiting. When one is, every order that was given in the quiet spell is recalled, unless its container is already being carried.
 - While work is waiting, `next_order` never leaves both cranes idle. With both at rest it orders a lift, or has one crane give way and then, if only that trip is reported, orders a lift.
 
+Ships' plans:
+- A planned container only leaves at the sea end, and only when it's the first that's left in its plan. That stays true whatever is reported while the lift is under way.
+- A new plan keeps the requested part of that ship's old one, and puts its list after that. Nothing else changes a plan, except that a container leaves it on leaving the yard.
+- A plan ends no quiet spell, and changes or recalls no order.
+- A requested container is only dug aside if its turn hasn't come and it covers an older request. The oldest work never has to wait for its turn.
+- Only the land crane stages. It takes the container that's due latest among those that can be staged, to a stack in the sea half that holds nothing due sooner. While one can be staged, it starts no tidying, and with both cranes at rest in a quiet spell the next order is to stage or for the sea crane to give way.
+- Tidying is never ordered to take a planned container out of the sea half. It only moves a container to where everything is due later than one that it was covering.
+
 Refusals:
-- Stock is refused exactly when it doesn't fit or repeats an id, an arrival when its id is in the yard or the block is full, and a request when its container is unknown or already requested. A crane's report is refused exactly when it doesn't suit that crane's order or range.
+- Stock is refused exactly when it doesn't fit or repeats an id, an arrival when its id is in the yard or the block is full, and a request when its container is unknown or already requested, or is planned and the request is at the land end or ahead of an earlier one. A plan is refused exactly when its due times don't strictly rise, or it lists a container that's unknown, already requested, in another ship's plan or listed twice. A crane's report is refused exactly when it doesn't suit that crane's order or range.
 - A refused report changes nothing. No index or sum in the library can go out of range, apart from its count of reports, which is checked at run time and stops at 2^56.
 
 ## Where the proofs stop
@@ -89,8 +98,8 @@ Refusals:
 
 ## What's only tested
 tests/model.tests holds each order to a plain model, under random stock and reports. twinyard.tests has examples, and hosts/cpp has the C++ tests.
-- That all work gets done in the end, and that newer work can't starve older work, if the cranes finish their orders.
-- Which containers are tidied and by which crane, and that tidying stops once NOTES.md allows it no more moves.
+- That all work gets done in the end, with plans or without, and that newer work can't starve older work, if the cranes finish their orders.
+- Which containers are tidied and by which crane, and that staging and tidying stop once NOTES.md allows them no more moves.
 - Which of the allowed places is chosen, and which request is buried when one has to be.
 - Which crane gives way and how far, when a crane goes to meet its next lift, and that an order's range is no wider than it needs.
 - Which reason a refusal gives, and the limits on a layout's numbers.

@@ -1,7 +1,7 @@
 # Notes
 
 ## Open questions about the spec
-None.
+- What should happen when a planned container is canceled while a later one in its plan is requested? The ticket would accept that, with the canceled one keeping its place and the later one its request. But the later one could then never come out (rule 6) except out of order (rule 9), and nor could a newer request under it. So for now it's refused, and a ship's requests are canceled from the last one back. To load the rest without a held container, cancel back to it, report a plan that leaves it out, and request the rest again, as new work. If one report should do that, the canceled container has to lose its place in the plan.
 
 ## Rules that always hold
 1. The track ranges granted to the two cranes keep the safety gap between them, and no order takes a crane outside its range.
@@ -14,6 +14,8 @@ None.
 8. The oldest work goes first, and ships don't outrank trucks. Older work is only passed over if its crane is busy, or if it's waiting for a harmless place or for its turn in a ship's plan.
 9. A ship gets its planned containers in its plan's order, whatever is reported meanwhile, and a truck never gets one.
 10. Left alone, staging and tidying come to an end.
+11. A canceled container stays in the yard until it's requested again.
+12. A cancellation moves nothing, and every other request keeps its end and its age.
 
 ## Other rules
 - Each crane can reach every bay, since each transfer point is one safety gap beyond the end of the block.
@@ -25,7 +27,7 @@ None.
 - A block takes `bays × rows × tiers − (tiers − 1)` containers, counting those that wait at its ends, so that any of them can be dug out. An arrival beyond that is refused.
 - Each end's arrivals are stacked in the order they came. A container can be requested while it's waiting, and is then stacked before it's fetched.
 - A requested container that covers another goes out first, even if it was requested later, unless its turn in a plan hasn't come. So deliveries aren't always in the order of their requests.
-- A request can't be canceled, and only a plan changes a due time. An id can be used again once its container has left, which includes being reported as carried to its ship or truck.
+- Only a plan changes a due time. An id can be used again once its container has left, which includes being reported as carried to its ship or truck.
 - A container is dug out by the crane whose half it's in. In a handover bay, it's dug out by the crane that will deliver it.
 - A container in the far half is handed over if a handover bay has a harmless place. Otherwise the crane that delivers it fetches it.
 - A crane starts no newer lift while the oldest work is in its half, even if the other crane is to fetch that container.
@@ -35,6 +37,14 @@ None.
 - Tidying moves a top container that's due later than one under it, starting with the soonest one covered on each crane's side. It only moves it to where everything is due later than that one, and never into a handover bay.
 - Tidying doesn't move a top container that's due soonest in its stack, even to get at one under it. With due times of 10, 90 and 10 from the ground up, the lower 10 stays covered.
 - Tidying has no horizon. If every bay is a handover bay, nothing is tidied.
+
+### Cancellations
+- A request at either end can be canceled, whether its container is stacked or still waiting. The container is then like any other unrequested one. It stays where it has got to, even in a handover bay, and keeps its due time, its turn to be stacked and any place in a plan.
+- Requesting it again makes a new request, behind all the work that's already waiting.
+- Orders that have been given stand, so a crane may finish a dig or a handover that's no longer needed. No crane is newly sent to meet a handover unless the container is requested at its end.
+- Recalls are judged on the yard as it now is, so a cancellation can end one, or start one by making a place harmless.
+- A cancellation isn't real work. If nothing else is waiting, a quiet spell begins.
+- It's refused if the container is unknown or unrequested, if a crane has the order to deliver it, or if a later one in its plan is requested. Once a delivery is reported as carried, the container has left, so it's unknown.
 
 ### Plans
 - A plan lists a ship's containers in loading order, each with a new due time that applies at once. They may be stacked or still waiting. Several ships can have plans.

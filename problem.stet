@@ -16,4 +16,7 @@ pub table Problem     | message: Str {
   in_another_plan     | "the plan lists a container that's in another ship's plan"
   planned_for_ship    | "that container is in a ship's plan, so it can't go to the land end"
   requested_too_soon  | "an earlier container in that one's plan hasn't been requested"
+  not_requested       | "that container isn't requested"
+  being_delivered     | "a crane has the order to deliver that container, so it's too late to cancel"
+  later_requested     | "a later container in that one's plan is still requested"
 }

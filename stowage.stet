@@ -192,3 +192,12 @@ pub fn Stowage.request(edit self, id: Int, ticket: Int) fails Problem {
   if next != id { fail :requested_too_soon }
   @bookings[id].ticket = ticket
 }
+
+// Takes back a ship's request for a container, if that's planned. Only a plan's last request can be
+// taken back, since a later one would be left waiting for a container that isn't going to leave.
+pub fn Stowage.cancel(edit self, id: Int) fails Problem {
+  Booking { ship, .. } = @bookings.get(id) else return
+  last = @plans[ship].last_where(other => @bookings[other].ticket is not none)
+  if last != id { fail :later_requested }
+  @bookings[id].ticket = none
+}

@@ -29,6 +29,10 @@ type Activity =
   | ordered(Task, Spell)
   | carrying(Int)  // It's on its way to this position. The yard already counts its lift as made.
 
+fn Activity.delivers(self, container_id: Int) -> Bool {
+  self is :ordered(:lift(lift), _) and lift.container_id == container_id and lift.to is :transfer(_)
+}
+
 pub type Director { yard: Yard, track: Track, sea: Activity = :idle, land: Activity = :idle }
   claim @track.layout == @yard.layout
   claim every method { @yard.layout == old @yard.layout }
@@ -173,6 +177,14 @@ export fn Director.requested(edit self, side: Side, container_id: Int) fails Pro
   claim every crane: Side { is_undisturbed(old self, self, crane) }
 
   @yard.request(side, container_id)
+}
+
+// Reports that the request for a container has been taken back. The container stays where it has
+// got to, and orders that have been given stand. It's too late once a crane has the order to
+// deliver it. A ship's requests for planned containers can only be canceled from the last one back.
+export fn Director.canceled(edit self, container_id: Int) fails Problem {
+  if @sea.delivers(container_id) or @land.delivers(container_id) { fail :being_delivered }
+  @yard.cancel(container_id)
 }
 
 // Reports a ship's plan, which lists its containers in loading order with their new due times.

@@ -741,3 +741,136 @@ test "nothing is staged if the sea half is full, or has no bays" {
   director.load(7, [(1, Int.min_value())])
   expect director.next() == "nothing"
 }
+
+test "a canceled container stays covered, and can be requested again at the other end" {
+  var director = due_at_ten([(0, [1, 2])])
+  director.requested(:sea, 1)
+  director.canceled(1)
+  expect director.next() == "nothing" and director.ids(0) == [1, 2]
+
+  director.requested(:land, 1)
+  expect director.run() == [
+    "sea: dig 2 from 0 to 1",
+    "sea: hand_over 1 from 0 to 4",
+    "sea: give way to 2",
+    "land: deliver 1 from 4 to land",
+  ]
+}
+
+test "a request that's canceled and made again goes behind the others" {
+  var director = due_at_ten([(8, [1]), (9, [2])])
+  for id in [1, 2] { director.requested(:land, id) }
+  director.canceled(1)
+  director.requested(:land, 1)
+  expect director.run() == ["land: deliver 2 from 9 to land", "land: deliver 1 from 8 to land"]
+}
+
+test "a canceled handover is finished, and its container stays in the handover bay" {
+  var director = due_at_ten([(0, [1])])
+  director.requested(:land, 1)
+  expect director.next() == "sea: hand_over 1 from 0 to 4"
+  if each(false, true) { director.carrying(:sea, 1) }
+
+  director.canceled(1)
+  expect not director.is_recalled(:sea)
+  director.finished(:sea)
+  expect director.next() == "nothing" and director.ids(4) == [1]
+}
+
+test "a cancellation is refused without a request, or while its delivery is ordered" {
+  var director = due_at_ten([(0, [1]), (1, [2])])
+  director.requested(:sea, 1)
+  expect director.canceled(99) fails :unknown_container
+  expect director.canceled(2) fails :not_requested
+  expect director.next() == "sea: deliver 1 from 0 to sea"
+  expect director.canceled(1) fails :being_delivered
+
+  director.broke_off(:sea, -2)
+  director.canceled(1)
+  expect director.canceled(1) fails :not_requested
+  expect director.next() == "nothing"
+}
+
+test "a container that's being carried out has left, and canceling its id means a new one" {
+  var director = due_at_ten([(9, [1])])
+  director.requested(:land, 1)
+  expect director.next() == "land: deliver 1 from 9 to land"
+  expect director.canceled(1) fails :being_delivered
+  director.carrying(:land, 10)
+  expect director.canceled(1) fails :unknown_container
+
+  director.arrived(:sea, box(1))
+  director.requested(:sea, 1)
+  expect director.canceled(1) succeeds
+}
+
+test "a container that's canceled while it's waiting is stacked, and stays" {
+  var director = due_at_ten([])
+  director.arrived(:land, Container { id: 5, due: 10 })
+  director.requested(:sea, 5)
+  director.canceled(5)
+  expect director.run() == ["land: store 5 from land to 9"]
+}
+
+test "a canceled container keeps its place in a plan, and its due time" {
+  var director = due_at_ten([(9, [1])])
+  director.load(7, [(1, 100)])
+  director.requested(:sea, 1)
+  director.canceled(1)
+  expect director.requested(:land, 1) fails :planned_for_ship
+  expect director.run() == ["land: stage 1 from 9 to 3"] and director.dues(3) == [100]
+
+  director.load(7, [])
+  director.requested(:land, 1)
+  expect director.deliveries() == ["land: deliver 1 from 4 to land"]
+}
+
+// If 1 could be canceled, 2 would wait for it forever, and so would the truck that wants 3.
+test "a cancellation is refused if it would strand a later request in its plan" {
+  var director = due_at_ten([(0, [1]), (1, [3, 2])])
+  director.load(7, [(1, 100), (2, 200)])
+  for id in [1, 2] { director.requested(:sea, id) }
+  director.requested(:land, 3)
+  expect director.canceled(1) fails :later_requested
+  expect director.deliveries() == [
+    "sea: deliver 1 from 0 to sea",
+    "sea: deliver 2 from 1 to sea",
+    "land: deliver 3 from 4 to land",
+  ]
+}
+
+test "a ship is loaded without a held container by canceling back to it, and planning again" {
+  var director = due_at_ten([(0, [1]), (1, [2]), (2, [3])])
+  director.load(7, [(1, 100), (2, 200), (3, 300)])
+  for id in [1, 2, 3] { director.requested(:sea, id) }
+  for id in [3, 2] { director.canceled(id) }
+  expect director.requested(:sea, 3) fails :requested_too_soon
+
+  director.load(7, [(3, 300)])
+  director.requested(:sea, 3)
+  expect director.run() == ["sea: deliver 1 from 0 to sea", "sea: deliver 3 from 2 to sea"]
+  expect director.ids(1) == [2]
+}
+
+test "tidying is no longer recalled once the only request is canceled" {
+  stock = [(1, 10, 0), (2, 20, 0), (3, 10, 9)].map(((id, due, bay)) => {
+    Stock { container: Container { id, due }, slot: Slot { bay, row: 0 } }
+  })
+
+  var director = Director.new(usual, stock)
+  expect director.next() == "sea: tidy 2 from 0 to 1"
+  director.requested(:land, 3)
+  expect director.is_recalled(:sea)
+  director.canceled(3)
+  expect not director.is_recalled(:sea)
+}
+
+test "a dig onto a request is recalled if a cancellation makes another place harmless" {
+  var director = stocked(Layout { ..usual, bays: 3 }, [(2, [1, 2]), (1, [3]), (0, [4])])
+  for id in [1, 3, 4] { director.requested(:land, id) }
+  expect director.next() == "land: dig 2 from 2 to 0"
+  director.canceled(3)
+  expect director.is_recalled(:land)
+  director.canceled(4)
+  expect not director.is_recalled(:land)
+}

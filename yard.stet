@@ -354,6 +354,19 @@ pub fn Yard.request(edit self, side: Side, id: Int) fails Problem {
   }
 }
 
+pub fn Yard.cancel(edit self, id: Int) fails Problem {
+  (place, index) = @find(id) else fail :unknown_container
+  edit entry = match place {
+    :stack(slot) => @stacks[slot].entries[index]
+    :transfer(:sea) => @sea_queue[index].entry
+    :transfer(:land) => @land_queue[index].entry
+  }
+
+  if entry.pickup is none { fail :not_requested }
+  @stowage.cancel(id)
+  entry.pickup = none
+}
+
 // Each spot holds the same container as before.
 spec fn keeps_ids(before: Yard, after: Yard) -> Bool {
   every place: Place {

@@ -468,10 +468,13 @@ fn Director.give_way(self, crane: Side, wanted: Range) -> Order {
   Order { crane, task: :give_way(refuge), range: @granted(crane).including(refuge) }
 }
 
-// Sends an idle crane toward a container that the other one is bringing for it.
+// Sends an idle crane toward a container that the other one is bringing for it. The request may
+// have been canceled since that was ordered.
 fn Director.meet_handover(self, crane: Side) -> Order? {
   :ordered(:lift(lift), _) = @activity(crane.other()) else return none
-  if @activity(crane) is :idle and lift.purpose is :hand_over {
+  if @activity(crane) is :idle
+      and lift.purpose is :hand_over
+      and @yard.top(lift.from)?.pickup?.side == crane {
     @approach(crane, lift.to)
   } else {
     none

@@ -874,3 +874,18 @@ test "a dig onto a request is recalled if a cancellation makes another place har
   director.canceled(4)
   expect not director.is_recalled(:land)
 }
+
+test "a crane only goes to meet a canceled handover if it's requested at that end again" {
+  var director = due_at_ten([(0, [1])])
+  director.requested(:land, 1)
+  expect director.next() == "sea: hand_over 1 from 0 to 4"
+  director.canceled(1)
+  expect director.next() == "nothing"
+
+  director.requested(:sea, 1)
+  expect director.next() == "nothing"
+
+  director.canceled(1)
+  director.requested(:land, 1)
+  expect director.next() == "land: approach 6"
+}

@@ -19,7 +19,9 @@ type Step =
   // With an id that has been used, whether or not its container has left.
   | arrive_again(Side, Pick)
   | request(Side, Pick)
-  | request_any(Side, Pick)            // For an id that may have left, or never have come.
+  | request_any(Side, Pick)  // For an id that may have left, or never have come.
+  | cancel(Pick)             // For a container that's requested.
+  | cancel_any(Pick)
   | plan(Few, List<(Pick, Pick)>)      // A ship, and the containers and due times of a sound plan.
   | plan_any(Few, List<(Pick, Pick)>)  // The same, with any ids and due times.
   | request_next(Few)                  // For the first unrequested container in a ship's plan.
@@ -109,6 +111,8 @@ fn Model.apply(edit self, step: Step) {
     :arrive_again(side, pick) => @arrive(side, Container { id: @some_id(pick), due: pick })
     :request(side, pick) => @request_held(side, pick)
     :request_any(side, pick) => @request(side, @some_id(pick))
+    :cancel(pick) => @cancel_among(@requests.keys(), pick)
+    :cancel_any(pick) => @cancel(@some_id(pick))
     :plan(ship, picks) => @plan(ship, @sound_plan(ship, picks))
     :plan_any(ship, picks) =>
       @plan(ship, picks.map(((pick, due)) => Container { id: @some_id(pick), due }))
@@ -181,6 +185,41 @@ fn Model.request(edit self, side: Side, id: Int) {
   @director.requested(side, id)
   @requests[id] = side
   @requested_at[id] = @now
+}
+
+fn Model.cancel_among(edit self, ids: [Int], pick: Int) {
+  if not ids.is_empty() { @cancel(ids[pick % ids.size]) }
+}
+
+fn Model.cancel(edit self, id: Int) {
+  if not @holds(id) {
+    expect @director.canceled(id) fails :unknown_container
+    return
+  }
+
+  if not @requests.has(id) {
+    expect @director.canceled(id) fails :not_requested
+    return
+  }
+
+  if Side.all.any(crane => @is_to_deliver(crane, id)) {
+    expect @director.canceled(id) fails :being_delivered
+    return
+  }
+
+  if @requests.keys().any(other => @ahead_of(other).has(id)) {
+    expect @director.canceled(id) fails :later_requested
+    return
+  }
+
+  @director.canceled(id)
+  _ = @requests.swap_remove(id)
+}
+
+// A loaded crane's container has left, so any that now has its id is another one.
+fn Model.is_to_deliver(self, crane: Side, id: Int) -> Bool {
+  some(:lift(lift)) = @orders.get(crane)?.task else return false
+  lift.purpose is :deliver and lift.container_id == id and not @loaded.has(crane)
 }
 
 fn Model.ship_of(self, id: Int) -> Int? { @plans.keys().first_where(ship => @plans[ship].has(id)) }
@@ -332,7 +371,10 @@ fn Model.check(self, order: Order) {
       @check_giving_way(order.crane)
       stops.push(to)
     }
-    :approach(to) => stops.push(to)
+    :approach(to) => {
+      expect @has_work()
+      stops.push(to)
+    }
     :lift(lift) => {
       @check_lift(lift)
       match lift.purpose {
@@ -574,6 +616,7 @@ test "any reports keep the rules" (
 test "long runs keep the rules" {
   var rng = random.new(each(0..150))
   has_plans = each(false, true)
+  has_cancellations = each(false, true)
   var model = random_model(edit rng)
   for _ in 0..6 {
     arrivals = rng.below(60)
@@ -598,6 +641,8 @@ test "long runs keep the rules" {
       if rng.below(8) == 0 { model.apply(:arrive_again(side, rng.below(100))) }
       if rng.below(16) == 0 { model.apply(:request_any(side, rng.below(100))) }
       if has_plans and rng.below(3) == 0 { model.apply(random_ship_step(edit rng)) }
+      if has_cancellations and rng.below(5) == 0 { model.apply(:cancel(rng.below(100))) }
+      if has_cancellations and rng.below(16) == 0 { model.apply(:cancel_any(rng.below(100))) }
       if rng.below(4) > 0 { model.apply(:dispatch) }
     }
 
@@ -611,6 +656,7 @@ test "long runs keep the rules" {
 // finishes an order in every round.
 test "a request is served while newer work keeps coming" {
   var rng = random.new(each(0..150))
+  has_cancellations = each(false, true)
   var model = random_model(edit rng)
   for _ in 0..100 { model.apply(:arrive(random_side(edit rng), rng.below(100))) }
   model.drain(edit rng)
@@ -627,6 +673,10 @@ test "a request is served while newer work keeps coming" {
     }
 
     model.apply(:dispatch)
+    if has_cancellations {
+      model.cancel_among(model.requests.keys().filter(id => id != wanted), rng.below(100))
+    }
+
     for crane in Side.all { model.apply(:finish(crane)) }
   }
 
@@ -685,6 +735,29 @@ test "quiet spells keep the rules while plans change" {
     }
 
     for _ in 0..rng.below(4) { model.apply(:request_next(1 + rng.below(3))) }
+    model.drain(edit rng)
+  }
+}
+
+// Most requests here are soon canceled, so quiet spells begin in the middle of digs and handovers.
+test "quiet spells keep the rules while requests come and go" {
+  var rng = random.new(each(0..150))
+  var model = random_model(edit rng)
+  for _ in 0..4 {
+    for _ in 0..60 {
+      side = random_side(edit rng)
+      model.apply(match rng.below(12) {
+        0..=1 => :request(side, rng.below(100))
+        2 => random_ship_step(edit rng)
+        3..=6 => :cancel(rng.below(100))
+        7 => :break_off(side, rng.below(100))
+        8 => :carry(side, rng.below(100))
+        else => :finish(side)
+      })
+
+      if rng.below(4) > 0 { model.apply(:dispatch) }
+    }
+
     model.drain(edit rng)
   }
 }

@@ -61,6 +61,8 @@ class Director {
     check(twinyard_Director_requested(&handle_, side, container_id));
   }
 
+  void canceled(int64_t container_id) { check(twinyard_Director_canceled(&handle_, container_id)); }
+
   void planned(int64_t ship, const std::vector<Container> &containers) {
     check(twinyard_Director_planned(&handle_, ship, {containers.data(), containers.size()}));
   }

@@ -1,5 +1,5 @@
 // Fills the largest block that a layout allows. It has a container dug out and sent across the
-// block, and then reports a plan that lists every container.
+// block, and then reports a plan that lists every container, and cancels a request in it.
 #include <cstdio>
 
 #include "director.hpp"
@@ -55,6 +55,9 @@ static bool stages_for_the_longest_plan() {
 
   Director director(layout, full_stock());
   director.planned(7, list);
+  for (int64_t id : {first, second}) director.requested(sea, id);
+  for (int64_t id : {second, first}) director.canceled(id);
+
   int lifts[6] = {};
   for (int64_t id : {first, second}) {
     director.requested(sea, id);

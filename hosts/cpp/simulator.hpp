@@ -44,6 +44,20 @@ class Simulator {
     has_news_ = true;
   }
 
+  // Returns false if it's too late, because the container is on its way out.
+  bool cancel(int64_t id) {
+    try {
+      director_.canceled(id);
+    } catch (const Refused &refused) {
+      bool has_left = refused.problem == twinyard_Problem_unknown_container;
+      if (has_left || refused.problem == twinyard_Problem_being_delivered) return false;
+      throw;
+    }
+    requests_.erase(id);
+    has_news_ = true;
+    return true;
+  }
+
   // This simulator reports just one plan for each ship.
   void plan(int64_t ship, const std::vector<Container> &containers) {
     director_.planned(ship, containers);

@@ -101,6 +101,47 @@ static void a_plan_sets_due_times_or_says_what_is_wrong() {
   EXPECT(!refusal([&] { director.requested(land, 2); }));
 }
 
+static void a_cancellation_says_what_is_wrong() {
+  Director director(small, {{{.id = 1, .due = 10}, {0, 0}}, {{.id = 2, .due = 10}, {1, 0}}});
+  director.planned(7, {{.id = 1, .due = 100}, {.id = 2, .due = 200}});
+  director.requested(sea, 1);
+  director.requested(sea, 2);
+  EXPECT(refusal([&] { director.canceled(1); }) == twinyard_Problem_later_requested);
+
+  director.canceled(2);
+  EXPECT(refusal([&] { director.canceled(2); }) == twinyard_Problem_not_requested);
+  EXPECT(director.next_order());
+  EXPECT(refusal([&] { director.canceled(1); }) == twinyard_Problem_being_delivered);
+}
+
+// The container has to be dug out and handed over. Each run cancels it a tick later than the last,
+// until that's too late.
+static void a_truck_is_turned_away_at_any_moment(bool reports_progress) {
+  for (int ticks = 0;; ticks++) {
+    Simulator simulator(small, reports_progress);
+    const auto &lifts = simulator.totals().lifts;
+    auto run = [&] { while (!simulator.is_idle()) simulator.tick(); };
+    simulator.arrive(sea, {.id = 1, .due = 20});
+    simulator.arrive(sea, {.id = 2, .due = 10});
+    run();
+
+    simulator.request(land, 1);
+    for (int i = 0; i < ticks; i++) simulator.tick();
+    if (!simulator.cancel(1)) {
+      EXPECT(lifts[twinyard_Purpose_dig] == 1 && lifts[twinyard_Purpose_hand_over] == 1);
+      run();
+      EXPECT(lifts[twinyard_Purpose_deliver] == 1);
+      return;
+    }
+
+    run();
+    EXPECT(lifts[twinyard_Purpose_deliver] == 0);
+    simulator.request(land, 1);
+    run();
+    EXPECT(lifts[twinyard_Purpose_deliver] == 1);
+  }
+}
+
 // The simulator throws if there's an accident, so this only has to check that the work got done.
 static void traffic_is_served(const Layout &layout, int per_ship) {
   for (unsigned seed = 0; seed < 6; seed++) {
@@ -120,6 +161,8 @@ int main() {
   a_container_crosses_by_a_handover();
   tidying_is_recalled();
   a_plan_sets_due_times_or_says_what_is_wrong();
+  a_cancellation_says_what_is_wrong();
+  for (bool reports_progress : {false, true}) a_truck_is_turned_away_at_any_moment(reports_progress);
   traffic_is_served({.bays = 30, .rows = 7, .tiers = 5, .safety_gap = 2, .handover_bays = 2}, 50);
   traffic_is_served({.bays = 12, .rows = 3, .tiers = 6, .safety_gap = 5, .handover_bays = 1}, 10);
   traffic_is_served({.bays = 1, .rows = 10, .tiers = 10, .safety_gap = 1, .handover_bays = 1}, 4);

@@ -197,7 +197,8 @@ pub fn Stowage.request(edit self, id: Int, ticket: Int) fails Problem {
 // taken back, since a later one would be left waiting for a container that isn't going to leave.
 pub fn Stowage.cancel(edit self, id: Int) fails Problem {
   Booking { ship, .. } = @bookings.get(id) else return
-  last = @plans[ship].last_where(other => @bookings[other].ticket is not none)
-  if last != id { fail :later_requested }
+  plan = @plans[ship]
+  requested = plan.find_where(other => @bookings[other].ticket is none) else plan.size
+  if plan[..requested].last() != id { fail :later_requested }
   @bookings[id].ticket = none
 }

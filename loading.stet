@@ -34,6 +34,18 @@ pub spec fn follows_plan(yard: Yard, side: Side, id: Int) -> Bool {
   }
 }
 
+// The container is requested, and none that comes after it in a plan is.
+pub spec fn is_cancelable(yard: Yard, id: Int) -> Bool {
+  (is_requested(yard, :sea, id) or is_requested(yard, :land, id))
+    and every _, plan in yard.stowage.plans {
+      every j in 0..plan.size {
+        every i in 0..j {
+          if plan[i] == id { is_unrequested(yard, plan[j]) }
+        }
+      }
+    }
+}
+
 // Each container is listed once, and is due after those before it.
 pub spec fn is_well_ordered(list: [Container]) -> Bool {
   every j in 0..list.size {

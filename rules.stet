@@ -152,6 +152,23 @@ pub spec fn has_only_marked(before: Yard, after: Yard, id: Int) -> Bool {
     and every end: Side { arrival_tickets(after, end) == arrival_tickets(before, end) }
 }
 
+// This container has no request, and nothing else has changed.
+pub spec fn has_only_unmarked(before: Yard, after: Yard, id: Int) -> Bool {
+  after.tickets_issued == before.tickets_issued
+    and every place: Place {
+      was = contents(before, place)
+      now = contents(after, place)
+      now.size == was.size and every i, entry in was {
+        if entry.container.id == id {
+          now[i].container == entry.container and now[i].pickup is none
+        } else {
+          now[i] == entry
+        }
+      }
+    }
+    and every end: Side { arrival_tickets(after, end) == arrival_tickets(before, end) }
+}
+
 // The lift's container has left its place and, unless it was delivered, is on top of its new stack.
 // Nothing else has changed.
 pub spec fn has_moved(before: Yard, after: Yard, lift: Lift) -> Bool {

@@ -196,6 +196,25 @@ pub fn Stowage.request(edit self, id: Int, ticket: Int) fails Problem {
 // Takes back a ship's request for a container, if that's planned. Only a plan's last request can be
 // taken back, since a later one would be left waiting for a container that isn't going to leave.
 pub fn Stowage.cancel(edit self, id: Int) fails Problem {
+  proved require if @bookings.get(id) is some(booking) { booking.ticket is not none }
+  claim succeeds == every _, plan in old @plans {
+    every j in 0..plan.size {
+      every i in 0..j {
+        if plan[i] == id { (old @bookings).get(plan[j])?.ticket is none }
+      }
+    }
+  }
+
+  claim identical(@plans, old @plans)
+  claim if fails { identical(self, old self) }
+  claim if succeeds {
+    every other: Int {
+      was = (old @bookings).get(other)
+      @bookings.get(other)
+        == if other == id { was.map(booking => Booking { ..booking, ticket: none }) } else { was }
+    }
+  }
+
   Booking { ship, .. } = @bookings.get(id) else return
   plan = @plans[ship]
   requested = plan.find_where(other => @bookings[other].ticket is none) else plan.size

@@ -4,15 +4,17 @@
 must only panic explicitly
 
 import ./layout { Layout, Place, Side, Slot }
-import ./loading { follows_plan, has_replanned, has_rescheduled, is_possible_plan, keeps_plans }
+import ./loading {
+  follows_plan, has_replanned, has_rescheduled, is_cancelable, is_possible_plan, keeps_plans,
+}
 import ./orders { Lift, Order, Task }
 import ./planner { Plan }
 import ./problem { Problem }
 import ./rules {
   any_harmless, avoids_far_end, buries, buries_needlessly, contents, has_arrived, has_distinct_ids,
-  has_moved, has_only_marked, holds_id, holds_just, holds_request, is_full, is_in_block, is_legal,
-  is_possible_stock, is_quiet, is_requested, is_unrequested, is_within, keeps_turns, position_of,
-  reaches,
+  has_moved, has_only_marked, has_only_unmarked, holds_id, holds_just, holds_request, is_full,
+  is_in_block, is_legal, is_possible_stock, is_quiet, is_requested, is_unrequested, is_within,
+  keeps_turns, position_of, reaches,
 }
 import ./staging { any_stageable, covers_later, is_next_staging, unstages }
 import ./track { Range, Track }
@@ -39,6 +41,12 @@ pub type Director { yard: Yard, track: Track, sea: Activity = :idle, land: Activ
   // **Top container, height limit, loading order.** Whatever is reported while a lift is under way,
   // it stays legal.
   claim is_sound(@yard, @sea, @track.sea) and is_sound(@yard, @land, @track.land)
+  // **A canceled container stays,** like any other that's unrequested, until it's requested.
+  claim every pub method except [requested] {
+    every id: Int {
+      if is_unrequested(old @yard, id) { is_unrequested(@yard, id) }
+    }
+  }
 
 // A crane can do what it's doing without leaving its range.
 spec fn is_sound(yard: Yard, activity: Activity, range: Range) -> Bool {
@@ -85,6 +93,14 @@ spec fn rests_at(director: Director, crane: Side, position: Int) -> Bool {
 // The crane has the same order and the same range.
 spec fn is_undisturbed(before: Director, after: Director, crane: Side) -> Bool {
   after.activity(crane) == before.activity(crane) and after.granted(crane) == before.granted(crane)
+}
+
+// A crane has the order to take this container out of the yard.
+spec fn is_ordered_out(director: Director, id: Int) -> Bool {
+  any crane: Side {
+    director.activity(crane) is :ordered(:lift(Lift { container_id, to: :transfer(_), .. }), _)
+      and container_id == id
+  }
 }
 
 // **Safety gap.** This holds of every director, so it holds after any calls.
@@ -183,6 +199,15 @@ export fn Director.requested(edit self, side: Side, container_id: Int) fails Pro
 // got to, and orders that have been given stand. It's too late once a crane has the order to
 // deliver it. A ship's requests for planned containers can only be canceled from the last one back.
 export fn Director.canceled(edit self, container_id: Int) fails Problem {
+  claim succeeds
+    == (is_cancelable(old @yard, container_id) and not is_ordered_out(old self, container_id))
+
+  // **A cancellation moves nothing,** and every other request keeps its end and its age.
+  claim if succeeds { has_only_unmarked(old @yard, @yard, container_id) }
+  claim identical(@yard.stowage.plans, old @yard.stowage.plans)
+  claim if fails { identical(self, old self) }
+  claim every crane: Side { is_undisturbed(old self, self, crane) }
+
   if @sea.delivers(container_id) or @land.delivers(container_id) { fail :being_delivered }
   @yard.cancel(container_id)
 }
@@ -364,6 +389,9 @@ export fn Director.next_order(edit self) -> Order? {
   claim if result?.task is some(:lift(lift)) and is_quiet(@yard) {
     not unstages(@yard, lift) and (lift.purpose is :stage or covers_later(@yard, lift))
   }
+
+  // Nobody goes to meet a handover once all the work has been canceled.
+  claim if result?.task is some(:approach(_)) { not is_quiet(@yard) }
 
   // **No standstill.** Both cranes are left idle only when there's no real work.
   claim if result is none and @sea is :idle and @land is :idle { is_quiet(@yard) }

@@ -4,15 +4,15 @@ part replanning
 
 import ./layout { Place, Side, Slot, ValidLayout }
 import ./loading {
-  follows_plan, has_replanned, has_rescheduled, is_early, is_free_for, is_possible_plan,
-  is_well_ordered, keeps_plans,
+  follows_plan, has_replanned, has_rescheduled, is_cancelable, is_early, is_free_for,
+  is_possible_plan, is_well_ordered, keeps_plans,
 }
 import ./orders { Lift }
 import ./problem { Problem }
 import ./rules {
-  arrival_tickets, contents, has_arrived, has_distinct_ids, has_moved, has_only_marked, has_room_at,
-  holds_id, holds_just, holds_request, is_full, is_legal, is_possible_stock, is_quiet, is_requested,
-  is_unrequested, keeps_turns, stocked_at,
+  arrival_tickets, contents, has_arrived, has_distinct_ids, has_moved, has_only_marked,
+  has_only_unmarked, has_room_at, holds_id, holds_just, holds_request, is_full, is_legal,
+  is_possible_stock, is_quiet, is_requested, is_unrequested, keeps_turns, stocked_at,
 }
 import ./stowage { Stowage }
 import ./turns { first_request, waiting_since }
@@ -355,6 +355,20 @@ pub fn Yard.request(edit self, side: Side, id: Int) fails Problem {
 }
 
 pub fn Yard.cancel(edit self, id: Int) fails Problem {
+  claim succeeds == is_cancelable(old self, id)
+  claim identical(@stowage.plans, old @stowage.plans)
+  claim if succeeds { has_only_unmarked(old self, self, id) }
+  claim if fails { identical(self, old self) }
+  claim @layout == old @layout
+
+  // Only this container's delivery is affected.
+  claim every lift: Lift {
+    if is_legal(old self, lift) and (lift.container_id != id or lift.to is :stack(_)) {
+      is_legal(self, lift)
+    }
+  }
+
+  proof bookings_match_requests(self)
   (place, index) = @find(id) else fail :unknown_container
   edit entry = match place {
     :stack(slot) => @stacks[slot].entries[index]
@@ -365,6 +379,10 @@ pub fn Yard.cancel(edit self, id: Int) fails Problem {
   if entry.pickup is none { fail :not_requested }
   @stowage.cancel(id)
   entry.pickup = none
+  prove keeps_ids(old self, self)
+  prove every other: Int {
+    if holds_id(old self, other) { holds_id(self, other) }
+  }
 }
 
 // Each spot holds the same container as before.

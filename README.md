@@ -47,6 +47,7 @@ Positions are counted in bays, from 0 at the sea end. Each transfer point is one
 |-|-|
 | `arrived(side, container)` | A container is waiting at one end to be stacked. |
 | `requested(side, id)` | A ship or a truck wants a container. A planned one has to be requested at the sea end, and in its plan's order. |
+| `canceled(id)` | A request has been taken back. The container stays where it has got to, and orders that have been given stand. It's too late once a crane has the order to deliver it. A ship's planned requests have to be canceled from the last one back. |
 | `planned(ship, containers)` | Optional. A ship's plan is known or has changed. List its unrequested containers in loading order, with rising due times, or none to withdraw them. NOTES.md has the rules. |
 | `finished(crane)` | A crane has carried out its order. |
 | `next_order()` | After any report, until it gives none. An order is a lift, or a trip to give way or to approach the next lift. The crane has to stay in the order's range. |
@@ -56,7 +57,7 @@ Positions are counted in bays, from 0 at the sea end. Each transfer point is one
 
 A report that's impossible, or an arrival that the block has no room for, throws `Refused`. Passing a number that's no case of its type, such as a third `Side`, aborts the process, and so does running out of memory. Use a director from one thread at a time.
 
-Choosing an order reads the whole block, and so can an arrival, a request or a plan. The demo's two weeks, on 1,050 places, take a fraction of a second. On the largest block, of ten million places, each order takes 0.1 to 0.3 seconds, and a plan that lists every container takes a few seconds.
+Choosing an order reads the whole block, and so can an arrival, a request, a cancellation or a plan. The demo's two weeks, on 1,050 places, take a fraction of a second. On the largest block, of ten million places, each order takes 0.1 to 0.3 seconds, and a plan that lists every container takes a few seconds.
 
 ## What's proved
 These hold for any layout, after any sequence of calls. The claims are in twinyard.stet, and their terms are in rules.stet, turns.stet, loading.stet and staging.stet.
@@ -69,7 +70,7 @@ The cranes:
 The containers:
 - A lift only takes a stack's top container, or the first in line at a transfer point. No stack goes over its height limit. Both stay true whatever is reported while the lift is under way.
 - No lift is ordered onto a requested container while any stack in the block has room and holds no requested container. If a later report makes that so of a lift that isn't yet being carried, it's recalled.
-- No container is lost or duplicated. The block starts with just the stock that was listed, an arrival adds its one container, a request marks its one container, a plan only changes the due times that it lists, and a lift moves its one container. No two ever have the same id, and `stack` returns what's there. A lift counts as made once it's reported as carried or finished.
+- No container is lost or duplicated. The block starts with just the stock that was listed, an arrival adds its one container, a request marks its one container, a cancellation unmarks it, a plan only changes the due times that it lists, and a lift moves its one container. No two ever have the same id, and `stack` returns what's there. A lift counts as made once it's reported as carried or finished.
 - A container only leaves at the end where it was requested.
 
 The order of work:
@@ -87,8 +88,13 @@ Ships' plans:
 - Only the land crane stages. It takes the container that's due latest among those that can be staged, to a stack in the sea half that holds nothing due sooner. While one can be staged, it starts no tidying, and with both cranes at rest in a quiet spell the next order is to stage or for the sea crane to give way.
 - Tidying is never ordered to take a planned container out of the sea half. It only moves a container to where everything is due later than one that it was covering.
 
+Cancellations:
+- A canceled container stays in the yard, unrequested, until it's requested again. That request is then the newest work.
+- A cancellation moves nothing, and changes no due time, plan or order. Every other request keeps its end and its age, and every arrival its turn.
+- Once no work is waiting, no crane is sent to meet a handover.
+
 Refusals:
-- Stock is refused exactly when it doesn't fit or repeats an id, an arrival when its id is in the yard or the block is full, and a request when its container is unknown or already requested, or is planned and the request is at the land end or ahead of an earlier one. A plan is refused exactly when its due times don't strictly rise, or it lists a container that's unknown, already requested, in another ship's plan or listed twice. A crane's report is refused exactly when it doesn't suit that crane's order or range.
+- Stock is refused exactly when it doesn't fit or repeats an id, an arrival when its id is in the yard or the block is full, and a request when its container is unknown or already requested, or is planned and the request is at the land end or ahead of an earlier one. A plan is refused exactly when its due times don't strictly rise, or it lists a container that's unknown, already requested, in another ship's plan or listed twice. A cancellation is refused exactly when its container is unknown or unrequested, a crane has the order to deliver it, or a later one in its plan is requested. A crane's report is refused exactly when it doesn't suit that crane's order or range.
 - A refused report changes nothing. No index or sum in the library can go out of range, apart from its count of reports, which is checked at run time and stops at 2^56.
 
 ## Where the proofs stop
@@ -98,7 +104,7 @@ Refusals:
 
 ## What's only tested
 tests/model.tests holds each order to a plain model, under random stock and reports. twinyard.tests has examples, and hosts/cpp has the C++ tests.
-- That all work gets done in the end, with plans or without, and that newer work can't starve older work, if the cranes finish their orders.
+- That all work gets done in the end, with or without plans and cancellations, and that newer work can't starve older work, if the cranes finish their orders.
 - Which containers are tidied and by which crane, and that staging and tidying stop once NOTES.md allows them no more moves.
 - Which of the allowed places is chosen, and which request is buried when one has to be.
 - Which crane gives way and how far, when a crane goes to meet its next lift, and that an order's range is no wider than it needs.

@@ -62,6 +62,8 @@ Choosing an order reads the whole block, and so can an arrival, a request, a can
 ## What's proved
 These hold for any layout, after any sequence of calls. The claims are in twinyard.stet, and their terms are in rules.stet, turns.stet, loading.stet and staging.stet.
 
+*Work* is an arrival or a request that's waiting, and a *quiet spell* is a time with none. A stack is *harmless* if it has room and holds no requested container. The handover bays divide the block into a *sea half* and a *land half*. In a quiet spell, *tidying* uncovers containers that are due soon, and *staging* brings planned ones to the sea half.
+
 The cranes:
 - The two cranes' ranges always keep the safety gap. An order's range includes where the crane stands and everywhere that the order sends it.
 - A crane starts at its own transfer point. After `finished` it stands where its order ended, and after `broke_off` where it was reported. After `carrying`, its range is just the track from there to where it sets the container down.
@@ -69,42 +71,57 @@ The cranes:
 
 The containers:
 - A lift only takes a stack's top container, or the first in line at a transfer point. No stack goes over its height limit. Both stay true whatever is reported while the lift is under way.
-- No lift is ordered onto a requested container while any stack in the block has room and holds no requested container. If a later report makes that so of a lift that isn't yet being carried, it's recalled.
-- No container is lost or duplicated. The block starts with just the stock that was listed, an arrival adds its one container, a request marks its one container, a cancellation unmarks it, a plan only changes the due times that it lists, and a lift moves its one container. No two ever have the same id, and `stack` returns what's there. A lift counts as made once it's reported as carried or finished.
+- No lift is ordered onto a stack that holds a requested container while any stack is harmless. If a lift comes to break that rule after it was ordered, it's recalled, unless it has been reported as carried.
+- No container is lost or duplicated, no two in the yard have the same id, and `stack` returns what's there.
+- The block starts with just the stock that was listed. An arrival adds one container, a request marks one, a cancellation unmarks one, and a plan only changes the due times that it lists. A lift moves its one container, as soon as it's reported as carried or finished.
 - A container only leaves at the end where it was requested.
 
 The order of work:
-- Apart from tidying and staging, each lift is made by the crane that NOTES.md gives it to. A requested container is handed over exactly when it's in the far half and a handover bay has a harmless place.
-- With both cranes at rest, a lift is for the oldest work. Otherwise older work is only passed over if its crane is busy, or if it's waiting for a harmless place or for its turn in a plan. A stack counts as being as old as its oldest request.
-- Only a lift for the oldest work is ordered onto a requested container. A crane starts no newer lift while the oldest work falls to it, or is in its half.
-- Tidying and staging are only ordered when no arrival or request is waiting. When one is, every order that was given in the quiet spell is recalled, unless its container is already being carried.
-- While work is waiting, `next_order` never leaves both cranes idle. With both at rest it orders a lift, or has one crane give way and then, if only that trip is reported, orders a lift.
+- Apart from tidying and staging, each lift goes to the crane that NOTES.md gives it to.
+- A lift that's ordered for a requested container on top of a stack is a handover exactly when it's in the other crane's half and a handover bay has a harmless stack.
+- With both cranes at rest, a lift is for the oldest work. Otherwise older work is only passed over if its crane is busy, or if it's waiting for a harmless stack or for its turn in a plan. A stack counts as being as old as its oldest request, so a newer request on top of that one goes with it.
+- Only a lift for the oldest work is ordered onto a stack that holds a requested container.
+- A crane starts no newer lift while the oldest work needs that crane next, or is in its half.
+- Tidying and staging are only ordered in a quiet spell. While work is waiting, every order that was given in a quiet spell is recalled, unless it has been reported as carried.
+- While work is waiting, `next_order` never leaves both cranes idle. With both at rest it orders a lift, or has one crane give way. If nothing is then reported but the end of that trip, the next order is a lift.
 
 Ships' plans:
-- A planned container only leaves at the sea end, and only when it's the first that's left in its plan. That stays true whatever is reported while the lift is under way.
+- A planned container only leaves at the sea end, and only in its turn, which is when all those before it in its plan have left. That stays true whatever is reported while the lift is under way.
 - A new plan keeps the requested part of that ship's old one, and puts its list after that. Nothing else changes a plan, except that a container leaves it on leaving the yard.
 - A plan ends no quiet spell, and changes or recalls no order.
-- A requested container is only dug aside if its turn hasn't come and it covers an older request. The oldest work never has to wait for its turn.
-- Only the land crane stages. It takes the container that's due latest among those that can be staged, to a stack in the sea half that holds nothing due sooner. While one can be staged, it starts no tidying, and with both cranes at rest in a quiet spell the next order is to stage or for the sea crane to give way.
-- Tidying is never ordered to take a planned container out of the sea half. It only moves a container to where everything is due later than one that it was covering.
+- A requested container is only ordered to be dug aside if its turn hasn't come and it covers an older request. The oldest work never has to wait for its turn.
+
+Staging and tidying:
+- A planned container can be staged if it tops a stack outside the sea half, and a stack in that half has room and holds nothing due sooner. Only the land crane stages, and it takes the one that's due latest to such a stack.
+- While one can be staged, the land crane starts no tidying. With both cranes at rest in a quiet spell, the next order is then to stage, or for the sea crane to give way.
+- Tidying is never ordered to take a planned container out of the sea half.
+- Tidying only sends a container to a stack where everything is due later than some container that it now covers.
 
 Cancellations:
 - A canceled container stays in the yard, unrequested, until it's requested again. That request is then the newest work.
 - A cancellation moves nothing, and changes no due time, plan or order. Every other request keeps its end and its age, and every arrival its turn.
-- Once no work is waiting, no crane is sent to meet a handover.
+- In a quiet spell, no crane is sent to meet a handover.
 
-Refusals:
-- Stock is refused exactly when it doesn't fit or repeats an id, an arrival when its id is in the yard or the block is full, and a request when its container is unknown or already requested, or is planned and the request is at the land end or ahead of an earlier one. A plan is refused exactly when its due times don't strictly rise, or it lists a container that's unknown, already requested, in another ship's plan or listed twice. A cancellation is refused exactly when its container is unknown or unrequested, a crane has the order to deliver it, or a later one in its plan is requested. A crane's report is refused exactly when it doesn't suit that crane's order or range.
-- A refused report changes nothing. No index or sum in the library can go out of range, apart from its count of reports, which is checked at run time and stops at 2^56.
+Each of these is refused exactly in the cases given:
+- Stock, if it repeats an id, is outside the block, makes a stack too high or is more than the block takes. A block keeps `tiers − 1` places free for digging.
+- An arrival, if its id is in the yard or the block takes no more. Containers that wait at the ends count too.
+- A request, if its container is unknown or already requested. For a planned container, also if it's at the land end or an earlier one in the plan is unrequested.
+- A plan, if its due times don't strictly rise, or it lists a container that's unknown, already requested, in another ship's plan or listed twice.
+- A cancellation, if its container is unknown or unrequested, a crane has the order to deliver it, or a later one in its plan is requested.
+- A crane's report, if it doesn't suit that crane's order or range.
+
+A refused report changes nothing. No index or sum in the library can go out of range, apart from its count of arrivals and requests, which is checked at run time and stops at 2^56.
 
 ## Where the proofs stop
 - They're about the yard as it was reported. The library can't see the cranes, so everything relies on true reports, and on cranes that stay in their ranges.
+- Which lift is chosen, and where it goes, is judged when it's ordered. A later report doesn't change the order, and a recall only means that `is_recalled` is true. So a crane may still bury a container that has since been requested, dig one aside, or tidy by due times that a plan has since changed.
 - They're about one or two orders at a time, so they don't say that the work ever ends. Nor can it, if the simulator keeps breaking orders off, even if each of them was recalled.
 - They suppose that memory doesn't run out, and don't cover the C++ code.
 
 ## What's only tested
 tests/model.tests holds each order to a plain model, under random stock and reports. twinyard.tests has examples, and hosts/cpp has the C++ tests.
 - That all work gets done in the end, with or without plans and cancellations, and that newer work can't starve older work, if the cranes finish their orders.
+- That the two cranes work at the same time. The proofs would let one stand idle whenever the other is busy.
 - Which containers are tidied and by which crane, and that staging and tidying stop once NOTES.md allows them no more moves.
 - Which of the allowed places is chosen, and which request is buried when one has to be.
 - Which crane gives way and how far, when a crane goes to meet its next lift, and that an order's range is no wider than it needs.

@@ -456,13 +456,13 @@ test "of two stacks in a bay, the one whose due time is closer is used" {
   expect director.stack(Slot { bay: 0, row: 1 }).map(container => container.id) == [2, 3]
 }
 
-// Like `stocked`, for tests of ships' plans. The block is the usual one, and all is due at 10.
-fn due_at_ten(stacks: [(Int, List<Int>)]) -> Director {
+// Like `stocked`, but all is due at 10.
+fn due_at_ten(stacks: [(Int, List<Int>)], layout: Layout = usual) -> Director {
   stock = stacks.flat_map(((bay, ids)) => {
     ids.map(id => Stock { container: Container { id, due: 10 }, slot: Slot { bay, row: 0 } })
   })
 
-  Director.new(usual, stock)
+  Director.new(layout, stock)
 }
 
 // Reports a plan, given as each container's id and due time.
@@ -888,4 +888,74 @@ test "a crane only goes to meet a canceled handover if it's requested at that en
   director.canceled(1)
   director.requested(:land, 1)
   expect director.next() == "land: approach 6"
+}
+
+// A simulator that takes all the orders after each report, and skips a report that's refused.
+type Shift {
+  director: Director,
+  arrivals: Map<Side, Int> = Map(),  // At each end, the arrival that's still to be requested.
+  next_id: Int = 100,
+}
+
+type Report = request(Side, Int) | cancel(Int) | finish(Side) | new_work(Side)
+
+fn Shift.play(edit self, reports: [Report]) {
+  for report in reports {
+    @make(report) catch _ {}
+    while @director.next_order() is not none {}
+  }
+}
+
+fn Shift.make(edit self, report: Report) {
+  match report {
+    :request(side, id) => @director.requested(side, id)
+    :cancel(id) => @director.canceled(id)
+    :finish(crane) => @director.finished(crane)
+    :new_work(side) => {
+      if @arrivals.swap_remove(side) is some(id) { return @director.requested(side, id) }
+
+      @director.arrived(side, Container { id: @next_id, due: 10 })
+      @arrivals[side] = @next_id
+      @next_id += 1
+    }
+  }
+}
+
+// Returns whether container 1 has left after the opening reports and ten rounds.
+fn serves_in_ten_rounds(take director: Director, opening: [Report], round: [Report]) -> Bool {
+  var shift = Shift { director }
+  shift.play(opening)
+  for _ in 0..10 { shift.play(round) }
+  every bay in 0..shift.director.yard.layout.bays { not shift.director.ids(bay).has(1) }
+}
+
+test "a truck is served while what covers its container is requested and canceled" {
+  expect serves_in_ten_rounds(
+    due_at_ten([(4, [1, 2])]),
+    [:new_work(:sea), :new_work(:land), :request(:land, 1)],
+    [
+      :request(:sea, 2),
+      :finish(:land),
+      :new_work(:land),
+      :cancel(2),
+      :finish(:sea),
+      :new_work(:sea),
+    ],
+  )
+}
+
+test "a ship is served while cancellations change which crane has to give way" {
+  expect serves_in_ten_rounds(
+    due_at_ten([(1, [1, 2])], Layout { ..usual, bays: 3, handover_bays: 1 }),
+    [:new_work(:land), :request(:sea, 1)],
+    [:finish(:sea), :request(:land, 2), :finish(:land), :new_work(:land), :cancel(2)],
+  )
+}
+
+test "a ship is served while what covers its container is requested there and canceled" {
+  expect serves_in_ten_rounds(
+    due_at_ten([(1, [1, 2])], tiny),
+    [:new_work(:sea), :request(:sea, 1)],
+    [:finish(:land), :request(:sea, 2), :finish(:sea), :new_work(:sea), :cancel(2)],
+  )
 }

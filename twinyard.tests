@@ -1,3 +1,6 @@
+import graph
+import ./yard { Entry }
+
 // Bays 0 to 3 are the sea half, 4 and 5 are for handovers, and 6 to 9 are the land half.
 const usual = Layout { bays: 10, rows: 1, tiers: 3, safety_gap: 2, handover_bays: 2 }
 const tiny = Layout { bays: 2, rows: 1, tiers: 2, safety_gap: 1, handover_bays: 1 }
@@ -958,4 +961,161 @@ test "a ship is served while what covers its container is requested there and ca
     [:new_work(:sea), :request(:sea, 1)],
     [:finish(:land), :request(:sea, 2), :finish(:sea), :new_work(:sea), :cancel(2)],
   )
+}
+
+// The rest of this file searches every sequence of calls on a tiny block, for one that starves the
+// oldest work. All is due at 10, so there are only so many states.
+
+type Call =
+  | arrive(Side)
+  | request(Side, Int)
+  | plan_and_request(Int)
+  | cancel(Int)
+  | carry(Side)
+  | finish(Side)
+  | take_order
+
+// How much work may be waiting, and whether the simulator reports plans and loaded cranes.
+data Traffic { most_work: Int, makes_optional_reports: Bool }
+
+fn Director.entries(self) -> List<Entry> {
+  @yard.stacks.values().flat_map(stack => stack.entries)
+    + Side.all.flat_map(side => @yard.queue(side).map(arrival => arrival.entry))
+}
+
+// Returns the tickets of all the work that's waiting, oldest first.
+fn Director.tickets(self) -> List<Int> {
+  arrivals = Side.all.flat_map(side => @yard.queue(side).map(arrival => arrival.ticket))
+  (arrivals + @entries().filter_map(entry => entry.pickup?.ticket)).sorted()
+}
+
+fn Director.calls(self, traffic: Traffic) -> List<Call> {
+  takes_work = @tickets().size < traffic.most_work
+  var calls: List<Call> = [:take_order, :finish(:sea), :finish(:land)]
+  if takes_work { calls.extend([:arrive(:sea), :arrive(:land)]) }
+  if traffic.makes_optional_reports { calls.extend([:carry(:sea), :carry(:land)]) }
+  for entry in @entries() {
+    id = entry.container.id
+    if entry.pickup is not none {
+      calls.push(:cancel(id))
+    } else if takes_work {
+      calls.extend([:request(:sea, id), :request(:land, id)])
+      if traffic.makes_optional_reports { calls.push(:plan_and_request(id)) }
+    }
+  }
+
+  calls
+}
+
+// Returns the director after a call, or none if that's refused or gives no order.
+fn Director.after(self, call: Call) -> Director? {
+  var next = copy self
+  {
+    match call {
+      :arrive(side) => next.arrived(side, Container { id: @yard.tickets_issued, due: 10 })
+      :request(side, id) => next.requested(side, id)
+      :plan_and_request(id) => {
+        next.load(7, [(id, 10)])
+        next.requested(:sea, id)
+      }
+      :cancel(id) => next.canceled(id)
+      :carry(crane) => next.carrying(crane, @granted(crane).low)
+      :finish(crane) => next.finished(crane)
+      :take_order => _ = try next.next_order()
+    }
+  } catch _ {
+    return none
+  }
+
+  next
+}
+
+// Describes all that later orders depend on. It leaves out ids, and gives a ticket as its place in
+// line, so that a state is recognized when it comes around again.
+fn Director.sketch(self) -> Text {
+  tickets = @tickets()
+  var sketch = ""
+  for _, stack in @yard.stacks {
+    for entry in stack.entries { sketch.add(@sketch_entry(entry, tickets)) }
+    sketch.add("/")
+  }
+
+  for side in Side.all {
+    for arrival in @yard.queue(side) {
+      sketch.add(
+        "{tickets.count(it => it < arrival.ticket)}{@sketch_entry(arrival.entry, tickets)}"
+      )
+    }
+
+    activity = match @activity(side) {
+      :ordered(:lift(lift), spell) =>
+        Activity.ordered(:lift(Lift { ..lift, container_id: 0 }), spell)
+      else => @activity(side)
+    }
+
+    sketch.add(" {activity} {@granted(side)}/")
+  }
+
+  sketch
+}
+
+fn Director.sketch_entry(self, entry: Entry, tickets: [Int]) -> Text {
+  turn = @yard.stowage.plans.get(7)?.find(entry.container.id).map(index => "#{index}") else ""
+  pickup = entry.pickup else return "[{turn}]"
+  "[{turn}{pickup.side} {tickets.count(it => it < pickup.ticket)}]"
+}
+
+// Returns a state in a cycle of calls that never serves the oldest work, although orders are given
+// and both cranes come to rest.
+fn find_starvation(layout: Layout, traffic: Traffic) -> Text? {
+  var numbers = Map<Text, Int>(), unexplored = Deque<Director>()
+  unexplored.push_back(Director.new(layout, []))
+  numbers[unexplored[0].sketch()] = 0
+
+  // These only have the calls after which the same work is still the oldest.
+  var delays = graph.Graph.new(), orders = List<(Int, Int)>()
+  var idle_cranes = List<List<Side>>()
+  while unexplored.pop_front() is some(director) {
+    oldest = director.tickets().first()
+    for call in director.calls(traffic) {
+      next = director.after(call) else continue
+      known = numbers.size
+      number = numbers.get_or_insert(next.sketch(), known)
+      if oldest is not none and next.tickets().first() == oldest {
+        delays.add(number)
+        if call is :take_order { orders.push((delays.node_count, number)) }
+      }
+
+      if number == known { unexplored.push_back(next) }
+    }
+
+    delays.end_node()
+    idle_cranes.push(Side.all.filter(crane => director.activity(crane) is :idle))
+  }
+
+  // One cycle can visit all the states that have the same label.
+  labels = delays.strongly_connected_components().labels
+  var rests = Set<(u32, Side)>()
+  for number, cranes in idle_cranes {
+    for crane in cranes { rests.add((labels[number], crane)) }
+  }
+
+  (number, _) = try orders.first_where(((from, to)) => {
+    labels[from] == labels[to] and Side.all.all(crane => rests.has((labels[from], crane)))
+  })
+
+  numbers.keys()[number]
+}
+
+test "no sequence of reports starves the oldest work, if the cranes finish their orders" {
+  set_time_limit(120s)
+  (layout, traffic) = each(
+    (tiny, Traffic { most_work: 3, makes_optional_reports: true }),
+    (
+      Layout { ..tiny, bays: 3, safety_gap: 2 },
+      Traffic { most_work: 2, makes_optional_reports: false },
+    ),
+  )
+
+  expect find_starvation(layout, traffic) == none
 }

@@ -22,6 +22,9 @@ type Step =
   | request_any(Side, Pick)  // For an id that may have left, or never have come.
   | cancel(Pick)             // For a container that's requested.
   | cancel_any(Pick)
+  | request_id(Side, Int)
+  | cancel_id(Int)
+  | pass_through(Side)                 // A container arrives, and is requested at the same end.
   | plan(Few, List<(Pick, Pick)>)      // A ship, and the containers and due times of a sound plan.
   | plan_any(Few, List<(Pick, Pick)>)  // The same, with any ids and due times.
   | request_next(Few)                  // For the first unrequested container in a ship's plan.
@@ -113,6 +116,14 @@ fn Model.apply(edit self, step: Step) {
     :request_any(side, pick) => @request(side, @some_id(pick))
     :cancel(pick) => @cancel_among(@requests.keys(), pick)
     :cancel_any(pick) => @cancel(@some_id(pick))
+    :request_id(side, id) => @request(side, id)
+    :cancel_id(id) => @cancel(id)
+    :pass_through(side) => {
+      id = @next_id
+      @arrive(side, Container { id, due: 10 })
+      @now += 1
+      @request(side, id)
+    }
     :plan(ship, picks) => @plan(ship, @sound_plan(ship, picks))
     :plan_any(ship, picks) =>
       @plan(ship, picks.map(((pick, due)) => Container { id: @some_id(pick), due }))
@@ -134,6 +145,11 @@ fn Model.apply(edit self, step: Step) {
       expect @director.stack(slot) == pile and pile.size <= @layout.tiers
     }
   }
+}
+
+fn Model.report(edit self, step: Step) {
+  @apply(step)
+  @apply(:dispatch)
 }
 
 // Returns any id that has been used, or the next one. Low picks are the most recent.
@@ -681,6 +697,35 @@ test "a request is served while newer work keeps coming" {
   }
 
   expect not model.requests.has(wanted)
+}
+
+// Random reports seldom fall in the same way twice, but starvation needs them to. So here one
+// random round is repeated. In it each crane finishes, newer work comes, and requests come and go.
+test "a request is served whatever round of reports is repeated" {
+  var rng = random.new(each(0..600))
+  var model = random_model(edit rng)
+  pile = rng.choice(model.piles.values().filter(pile => pile.size >= 2)) else return
+  wanted = pile[0].id
+  others = model.containers().filter(container => container.id != wanted)
+
+  var round = Side.all.flat_map(side => [Step.finish(side), Step.pass_through(side)])
+  for among in [copy pile[1..], others] {
+    id = among[rng.below(among.size)].id
+    round.extend([:request_id(random_side(edit rng), id), :cancel_id(id)])
+  }
+
+  rng.shuffle(edit round)
+  for side in Side.all { model.report(:pass_through(side)) }
+  model.report(:request_id(random_side(edit rng), wanted))
+
+  // There's a lift for each tier, a handover and four older lifts. Each can take the five rounds
+  // of the test above, and three more if it's passed to the other crane.
+  var rounds_left = 8 * (model.layout.tiers + 5)
+  while model.requests.has(wanted) {
+    expect rounds_left > 0
+    rounds_left -= 1
+    for step in round { model.report(step) }
+  }
 }
 
 // Three ships request their whole plans at once, with a few trucks in between, and newer

@@ -9,7 +9,7 @@
 3. No stack goes over its height limit.
 4. Digging never buries another requested container when a harmless place is available.
 5. No container is lost or duplicated, and one leaves only at the end where it was requested.
-6. Every arrival is stacked and every requested container comes out. The cranes never wait for each other forever. This needs cranes that go on finishing orders, and don't break them all off. A crane that's slow to break off can be recalled from the same lift again and again, since newer work can take the harmless place meanwhile.
+6. Every arrival is stacked and every requested container comes out. The oldest work gets done whatever else is requested, canceled or arrives meanwhile, and the cranes never wait for each other forever. This needs cranes that go on finishing orders, and don't break them all off. A crane that breaks off can be recalled from the same lift again and again, since newer work can take the harmless place meanwhile, or requests can be canceled and made again.
 7. Tidying and staging never start while real work is waiting, and are recalled when some arrives. So is a trip that makes room for either.
 8. The oldest work goes first, and ships don't outrank trucks. Older work is only passed over if its crane is busy, or if it's waiting for a harmless place or for its turn in a ship's plan.
 9. A ship gets its planned containers in its plan's order, whatever is reported meanwhile, and a truck never gets one.
@@ -42,6 +42,7 @@
 - A request at either end can be canceled, whether its container is stacked or still waiting. The container is then like any other unrequested one. It stays where it has got to, even in a handover bay, and keeps its due time, its turn to be stacked and any place in a plan.
 - Requesting it again makes a new request, behind all the work that's already waiting.
 - Orders that have been given stand, so a crane may finish a dig or a handover that's no longer needed. No crane is newly sent to meet a handover unless the container is requested at its end.
+- If a cancellation passes the oldest work's next lift to the other crane, the next lift that's ordered is for that work, whichever crane it falls to by then. A free crane starts nothing newer meanwhile, though it may give way or approach. That wait also ends if the work is done or canceled.
 - Recalls are judged on the yard as it now is, so a cancellation can end one, or start one by making a place harmless.
 - A cancellation isn't real work. If nothing else is waiting, a quiet spell begins.
 - It's refused if the container is unknown or unrequested, if a crane has the order to deliver it, or if a later one in its plan is requested. Once a delivery is reported as carried, the container has left, so it's unknown.

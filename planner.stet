@@ -71,7 +71,14 @@ pub proof fn work_has_a_plan(yard: Yard) {
   claim is_quiet(yard) or has_oldest_job(yard, :sea) or has_oldest_job(yard, :land)
 }
 
-pub fn plan(yard: Yard, crane: Side) -> Plan? {
+// Returns the ticket of the oldest work, and the crane that its next lift falls to.
+pub fn oldest_work(yard: Yard) -> (Int, Side)? {
+  oldest = try waiting_jobs(yard).min_by(job => job.rank)
+  (oldest.rank, oldest.load.crane)
+}
+
+// While the oldest work has the ticket `reassigned`, there's no plan for any other.
+pub fn plan(yard: Yard, crane: Side, reassigned: Int? = none) -> Plan? {
   claim if result is some(plan) { plan.crane == crane and is_legal(yard, plan.lift) }
   claim if result is some(plan) { avoids_far_end(crane, plan.lift) }
   claim if result is some(plan) { not buries_needlessly(yard, plan.lift) }
@@ -95,7 +102,7 @@ pub fn plan(yard: Yard, crane: Side) -> Plan? {
   claim if result is some(plan) and plan.lift.purpose is :tidy { covers_later(yard, plan.lift) }
 
   job = try if yard.has_work() {
-    next_job(yard, crane)
+    next_job(yard, crane, reassigned)
   } else {
     next_stage_job(yard, crane) else next_tidy_job(yard, crane)
   }
@@ -115,7 +122,7 @@ pub fn is_outdated(yard: Yard, lift: Lift) -> Bool {
 }
 
 // Returns the oldest job that a crane can start.
-fn next_job(yard: Yard, crane: Side) -> Job? {
+fn next_job(yard: Yard, crane: Side, reassigned: Int?) -> Job? {
   claim if result is some(job) { job.load.crane == crane and is_needed(yard, job) }
   claim if result is some(job) { is_next(yard, job) and not awaits_turn(yard, job.load.from) }
   claim if has_oldest_job(yard, crane) {
@@ -136,6 +143,7 @@ fn next_job(yard: Yard, crane: Side) -> Job? {
   }
 
   if oldest.load.crane == crane { return oldest }
+  if oldest.rank == reassigned { return none }
 
   // The other crane is to fetch from this one's half, but the job comes back to this one if a
   // handover place opens. If both took newer work meanwhile, it could always be the busy one's.

@@ -35,7 +35,16 @@ fn Activity.delivers(self, container_id: Int) -> Bool {
   self is :ordered(:lift(lift), _) and lift.container_id == container_id and lift.to is :transfer(_)
 }
 
-pub type Director { yard: Yard, track: Track, sea: Activity = :idle, land: Activity = :idle }
+pub type Director {
+  yard: Yard,
+  track: Track,
+  sea: Activity = :idle,
+  land: Activity = :idle,
+  // The ticket of the oldest work, from when a cancellation passes it to the other crane until the
+  // next lift is ordered. Newer work waits meanwhile. Otherwise requests and cancellations could
+  // pass the oldest back and forth forever, always to a crane that's busy or blocked.
+  reassigned: Int? = none,
+}
   claim @track.layout == @yard.layout
   claim every method { @yard.layout == old @yard.layout }
   // **Top container, height limit, loading order.** Whatever is reported while a lift is under way,
@@ -209,7 +218,12 @@ export fn Director.canceled(edit self, container_id: Int) fails Problem {
   claim every crane: Side { is_undisturbed(old self, self, crane) }
 
   if @sea.delivers(container_id) or @land.delivers(container_id) { fail :being_delivered }
+
+  before = planner.oldest_work(@yard)
   @yard.cancel(container_id)
+  if before is some((ticket, crane)) and planner.oldest_work(@yard) == (ticket, crane.other()) {
+    @reassigned = ticket
+  }
 }
 
 // Reports a ship's plan, which lists its containers in loading order with their new due times.
@@ -400,6 +414,7 @@ export fn Director.next_order(edit self) -> Order? {
   order = try @choose_order()
   spell: Spell = if @yard.has_work() { :busy } else { :quiet }
   @assign(order.crane, :ordered(order.task, spell), order.range)
+  if order.task is :lift(_) { @reassigned = none }
   order
 }
 
@@ -541,5 +556,5 @@ fn Director.first_plan(self) -> Plan? {
 }
 
 fn Director.plan(self, crane: Side) -> Plan? {
-  if @activity(crane) is :idle { planner.plan(@yard, crane) } else { none }
+  if @activity(crane) is :idle { planner.plan(@yard, crane, @reassigned) } else { none }
 }

@@ -963,6 +963,43 @@ test "a ship is served while what covers its container is requested there and ca
   )
 }
 
+// Container 2 covers the oldest request. The sea crane is busy, and would deliver 2.
+fn with_two_requested_over_one() -> Director {
+  var director = due_at_ten([(4, [1, 2]), (8, [3]), (9, [4])])
+  director.arrived(:sea, Container { id: 5, due: 10 })
+  expect director.next() == "sea: store 5 from sea to 0"
+  director.carrying(:sea, 0)
+  director.requested(:land, 1)
+  director.requested(:sea, 2)
+  for id in [3, 4] { director.requested(:land, id) }
+  director
+}
+
+test "once a cancellation passes the oldest work on, newer work waits for its next lift" {
+  var director = with_two_requested_over_one()
+  director.canceled(2)
+  director.requested(:sea, 2)
+  expect director.next() == "nothing"
+
+  director.finished(:sea)
+  expect director.next() == "sea: deliver 2 from 4 to sea"
+  expect director.next() == "land: deliver 3 from 8 to land"
+}
+
+test "newer work stops waiting if the oldest is canceled too" {
+  var director = with_two_requested_over_one()
+  director.canceled(2)
+  director.requested(:sea, 2)
+  director.canceled(1)
+  expect director.next() == "land: deliver 3 from 8 to land"
+}
+
+test "a cancellation that leaves the oldest work with its crane holds nothing up" {
+  var director = with_two_requested_over_one()
+  director.canceled(4)
+  expect director.next() == "land: deliver 3 from 8 to land"
+}
+
 // The rest of this file searches every sequence of calls on a tiny block, for one that starves the
 // oldest work. All is due at 10, so there are only so many states.
 
@@ -1035,6 +1072,7 @@ fn Director.after(self, call: Call) -> Director? {
 fn Director.sketch(self) -> Text {
   tickets = @tickets()
   var sketch = ""
+  if @reassigned is some(ticket) and tickets.has(ticket) { sketch.add("reassigned ") }
   for _, stack in @yard.stacks {
     for entry in stack.entries { sketch.add(@sketch_entry(entry, tickets)) }
     sketch.add("/")

@@ -46,6 +46,9 @@ type Model {
   orders: Map<Side, Order> = Map(),
   loaded: Set<Side> = Set(),   // The cranes that have reported that they're carrying.
   tidying: Set<Side> = Set(),  // The cranes whose last order was given with no work waiting.
+  // When the oldest work was reported, if a cancellation has changed its crane since the last lift
+  // was ordered.
+  passed_on: Int? = none,
   next_id: Int,
 }
 
@@ -228,8 +231,18 @@ fn Model.cancel(edit self, id: Int) {
     return
   }
 
+  before = @oldest_work()
   @director.canceled(id)
   _ = @requests.swap_remove(id)
+  if before is some((since, crane)) and @oldest_work() == (since, crane.other()) {
+    @passed_on = since
+  }
+}
+
+// Returns when the oldest work was reported, and who makes its next lift.
+fn Model.oldest_work(self) -> (Int, Side)? {
+  place = try @backlog().first()
+  (try @waiting_since(place), @next_lift(place).0)
 }
 
 // A loaded crane's container has left, so any that now has its id is another one.
@@ -372,6 +385,7 @@ fn Model.dispatch(edit self) {
   while @director.next_order() is some(order) {
     @check(order)
     @orders[order.crane] = order
+    if order.task is :lift(_) { @passed_on = none }
     if @has_work() { _ = @tidying.swap_remove(order.crane) } else { @tidying.add(order.crane) }
   }
 
@@ -488,6 +502,7 @@ fn Model.check_turn(self, crane: Side, lift: Lift) {
   }
 
   expect lift.from == backlog[0] or @half(backlog[0]) != crane
+  expect lift.from == backlog[0] or @waiting_since(backlog[0]) != @passed_on
   if lift.to is :stack(_) and @holds_request(lift.to) {
     expect lift.from == backlog[0]
     expect lift.to == backlog.last_where(place => place != lift.from and @has_room(place))

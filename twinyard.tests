@@ -893,6 +893,64 @@ test "a crane only goes to meet a canceled handover if it's requested at that en
   expect director.next() == "land: approach 6"
 }
 
+// The ship wants 1 and 3, and the only room for 2 is on top of 3.
+fn digging_onto_a_request() -> Director {
+  var director = due_at_ten([(0, [1, 2]), (1, [3]), (2, [4, 5])], Layout { ..tiny, bays: 3 })
+  for id in [1, 3] { director.requested(:sea, id) }
+  expect director.next() == "sea: dig 2 from 0 to 1"
+  director
+}
+
+test "a dig onto a request is recalled once it would uncover none" {
+  var director = digging_onto_a_request()
+  expect not director.is_recalled(:sea)
+  director.canceled(1)
+  expect director.is_recalled(:sea)
+
+  director.broke_off(:sea, -1)
+  expect director.run() == ["sea: deliver 3 from 1 to sea"] and director.ids(0) == [1, 2]
+}
+
+test "a new request under a dig ends its recall, and a loaded crane isn't recalled" {
+  var director = digging_onto_a_request()
+  director.canceled(1)
+  director.requested(:sea, 1)
+  expect not director.is_recalled(:sea)
+
+  director.carrying(:sea, 0)
+  director.canceled(1)
+  expect not director.is_recalled(:sea)
+  director.finished(:sea)
+  expect director.run() == ["sea: dig 2 from 1 to 0", "sea: deliver 3 from 1 to sea"]
+}
+
+test "a request for the container that's being dug doesn't end its recall" {
+  var director = digging_onto_a_request()
+  director.canceled(1)
+  director.requested(each(Side.all), 2)
+  expect director.is_recalled(:sea)
+}
+
+test "a dig onto a request stands while anything under it is requested" {
+  layout = Layout { ..tiny, bays: 3, tiers: 3 }
+  var director = due_at_ten([(0, [1, 2, 6]), (1, [3]), (2, [4, 5, 7])], layout)
+  for id in [1, 2, 3] { director.requested(:sea, id) }
+  expect director.next() == "sea: dig 6 from 0 to 1"
+  director.canceled(1)
+  expect not director.is_recalled(:sea)
+  director.canceled(2)
+  expect director.is_recalled(:sea)
+}
+
+test "a dig that's no longer needed stands if it buries no request" {
+  var director = due_at_ten([(0, [1, 2]), (9, [3])])
+  director.requested(:sea, 1)
+  expect director.next() == "sea: dig 2 from 0 to 1"
+  director.requested(:land, 3)
+  director.canceled(1)
+  expect not director.is_recalled(:sea)
+}
+
 // A simulator that takes all the orders after each report, and skips a report that's refused.
 type Shift {
   director: Director,

@@ -83,6 +83,15 @@ pub spec fn buries_needlessly(yard: Yard, lift: Lift) -> Bool {
   buries(yard, lift) and any_harmless(yard)
 }
 
+// The lift is a dig that covers a requested container, and has none under its own.
+pub spec fn digs_for_nothing(yard: Yard, lift: Lift) -> Bool {
+  pile = contents(yard, lift.from)
+  lift.purpose is :dig
+    and lift.from is :stack(_)
+    and buries(yard, lift)
+    and every i in 0..pile.size - 1 { pile[i].pickup is none }
+}
+
 // Nothing is waiting at either end, and nothing in the stacks has been requested.
 pub spec fn is_quiet(yard: Yard) -> Bool {
   yard.sea_queue.size == 0

@@ -11,10 +11,10 @@ import ./orders { Lift, Order, Task }
 import ./planner { Plan }
 import ./problem { Problem }
 import ./rules {
-  any_harmless, avoids_far_end, buries, buries_needlessly, contents, has_arrived, has_distinct_ids,
-  has_moved, has_only_marked, has_only_unmarked, holds_id, holds_just, holds_request, is_full,
-  is_in_block, is_legal, is_possible_stock, is_quiet, is_requested, is_unrequested, is_within,
-  keeps_turns, position_of, reaches,
+  any_harmless, avoids_far_end, buries, buries_needlessly, contents, digs_for_nothing, has_arrived,
+  has_distinct_ids, has_moved, has_only_marked, has_only_unmarked, holds_id, holds_just,
+  holds_request, is_full, is_in_block, is_legal, is_possible_stock, is_quiet, is_requested,
+  is_unrequested, is_within, keeps_turns, position_of, reaches,
 }
 import ./staging { any_stageable, covers_later, is_next_staging, unstages }
 import ./track { Range, Track }
@@ -425,7 +425,8 @@ export fn Director.is_recalled(self, crane: Side) -> Bool {
   claim result
     == (@activity(crane) is :ordered(task, spell)
       and ((spell is :quiet and not is_quiet(@yard))
-        or (task is :lift(lift) and buries_needlessly(@yard, lift))))
+        or (task is :lift(lift)
+          and (buries_needlessly(@yard, lift) or digs_for_nothing(@yard, lift)))))
 
   match @activity(crane) {
     :ordered(_, :quiet) => @yard.has_work()

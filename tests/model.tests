@@ -107,7 +107,8 @@ fn Model.range(self, crane: Side) -> Range {
 fn Model.should_yield(self, crane: Side) -> Bool {
   task = @orders.get(crane)?.task else return false
   if @loaded.has(crane) { return false }
-  (@tidying.has(crane) and @has_work()) or (task is :lift(lift) and @buries_needlessly(lift))
+  (@tidying.has(crane) and @has_work())
+    or (task is :lift(lift) and (@buries_needlessly(lift) or @digs_for_nothing(lift)))
 }
 
 fn Model.apply(edit self, step: Step) {
@@ -424,7 +425,7 @@ fn Model.check(self, order: Order) {
 
 fn Model.check_lift(self, lift: Lift) {
   expect lift.from != lift.to and @piles[lift.from].last()?.id == lift.container_id
-  expect not @buries_needlessly(lift)
+  expect not @buries_needlessly(lift) and not @digs_for_nothing(lift)
   match lift.purpose {
     :store => expect lift.from is :transfer(_)
     :dig => {
@@ -595,6 +596,12 @@ fn Model.is_handover(self, slot: Slot) -> Bool { @half(:stack(slot)) is none }
 
 fn Model.buries_needlessly(self, lift: Lift) -> Bool {
   lift.to is :stack(_) and @holds_request(lift.to) and @has_harmless_place()
+}
+
+fn Model.digs_for_nothing(self, lift: Lift) -> Bool {
+  lift.purpose is :dig
+    and @holds_request(lift.to)
+    and @piles[lift.from].all(other => other.id == lift.container_id or not @requests.has(other.id))
 }
 
 // With no more reports, the cranes have to get all of the work done, stage and tidy, and then stop.

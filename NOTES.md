@@ -16,6 +16,7 @@
 10. Left alone, staging and tidying come to an end.
 11. A canceled container stays in the yard until it's requested again.
 12. A cancellation moves nothing, and every other request keeps its end and its age.
+13. A crane that isn't yet loaded is recalled from a dig that would bury a request and uncover none.
 
 ## Other rules
 - Each crane can reach every bay, since each transfer point is one safety gap beyond the end of the block.
@@ -41,9 +42,9 @@
 ### Cancellations
 - A request at either end can be canceled, whether its container is stacked or still waiting. The container is then like any other unrequested one. It stays where it has got to, even in a handover bay, and keeps its due time, its turn to be stacked and any place in a plan.
 - Requesting it again makes a new request, behind all the work that's already waiting.
-- Orders that have been given stand, so a crane may finish a dig or a handover that's no longer needed. No crane is newly sent to meet a handover unless the container is requested at its end.
+- Orders that have been given stand, so a crane may finish a dig or a handover that's no longer needed, unless rule 4 or 13 recalls it. No crane is newly sent to meet a handover unless the container is requested at its end.
 - If a cancellation passes the oldest work's next lift to the other crane, the next lift that's ordered is for that work, whichever crane it falls to by then. A free crane starts nothing newer meanwhile, though it may give way or approach. That wait also ends if the work is done or canceled.
-- Recalls are judged on the yard as it now is, so a cancellation can end one, or start one by making a place harmless.
+- Recalls are judged on the yard as it now is, so a cancellation can end one, or start one by making a place harmless or a dig unneeded. A new request under the dug container ends a recall by rule 13, and a request for that container itself doesn't.
 - A cancellation isn't real work. If nothing else is waiting, a quiet spell begins.
 - It's refused if the container is unknown or unrequested, if a crane has the order to deliver it, or if a later one in its plan is requested. Once a delivery is reported as carried, the container has left, so it's unknown.
 

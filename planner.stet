@@ -4,8 +4,8 @@ import ./layout { Place, Side, Slot }
 import ./orders { Lift, Purpose }
 import ./placement { Load }
 import ./rules {
-  any_harmless, avoids_far_end, buries, buries_needlessly, exposed, holds_request, is_legal,
-  is_quiet,
+  any_harmless, avoids_far_end, buries, buries_needlessly, digs_for_nothing, exposed, holds_request,
+  is_legal, is_quiet,
 }
 import ./staging {
   any_stageable, covers_later, has_none_later, is_next_staging, stageable, unstages,
@@ -112,13 +112,21 @@ pub fn plan(yard: Yard, crane: Side, reassigned: Int? = none) -> Plan? {
   Plan { crane, lift: Lift { purpose, container_id: load.container.id, from: load.from, to }, rank }
 }
 
-// Returns whether a lift has come to bury a request needlessly, since it was planned.
+// Returns whether a lift has come to bury a request needlessly, since it was planned. Either
+// there's a harmless place now, or it's a dig that would no longer uncover a request.
 pub fn is_outdated(yard: Yard, lift: Lift) -> Bool {
   proved require is_legal(yard, lift)
-  claim result == buries_needlessly(yard, lift)
+  claim result == (buries_needlessly(yard, lift) or digs_for_nothing(yard, lift))
 
   :stack(slot) = lift.to else return false
-  yard.stacks[slot].is_wanted() and placement.has_harmless_place(yard)
+  yard.stacks[slot].is_wanted()
+    and (is_unneeded_dig(yard, lift) or placement.has_harmless_place(yard))
+}
+
+fn is_unneeded_dig(yard: Yard, lift: Lift) -> Bool {
+  proved require is_legal(yard, lift)
+
+  lift.purpose is :dig and lift.from is :stack(slot) and not yard.stacks[slot].covers_request()
 }
 
 // Returns the oldest job that a crane can start.

@@ -251,6 +251,12 @@ proof fn keeps_requests(before: Yard, after: Yard, list: [Container]) {
     buries_needlessly(after, lift) == buries_needlessly(before, lift)
   }
 
+  claim every lift: Lift {
+    digs_for_nothing(after, lift) == digs_for_nothing(before, lift)
+  }
+
+  claim is_quiet(after) == is_quiet(before)
+
   prove every slot, stack in after.stacks {
     contents(after, :stack(slot)) == stack.entries
       and contents(before, :stack(slot)) == before.stacks[slot].entries
@@ -355,6 +361,9 @@ export fn Director.next_order(edit self) -> Order? {
   // **No needless burying.** This covers every lift, and not just digging.
   claim if result?.task is some(:lift(lift)) { not buries_needlessly(@yard, lift) }
 
+  // No order is recalled as soon as it's given.
+  claim if result is some(order) { not @is_recalled(order.crane) }
+
   // **Real work first.**
   claim if result?.task is some(:lift(lift)) { (lift.purpose is :tidy | :stage) == is_quiet(@yard) }
 
@@ -419,8 +428,9 @@ export fn Director.next_order(edit self) -> Order? {
 }
 
 // Returns whether a crane should break off its order. That's when it's tidying or staging, or
-// giving way for either, and real work has arrived, or when it would now bury a requested container
-// and there's a harmless place. A crane that has already picked up its container just finishes.
+// giving way for either, and real work has arrived. It's also when it would now bury a requested
+// container, and either there's a harmless place, or it's digging and would uncover no request. A
+// crane that has already picked up its container just finishes.
 export fn Director.is_recalled(self, crane: Side) -> Bool {
   claim result
     == (@activity(crane) is :ordered(task, spell)

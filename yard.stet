@@ -58,6 +58,11 @@ pub fn Stack.is_wanted(self) -> Bool {
   @entries.any(entry => entry.pickup is not none)
 }
 
+// Returns whether any container under the top one is requested.
+pub fn Stack.covers_request(self) -> Bool {
+  @entries.find_where(entry => entry.pickup is not none) is some(lowest) and lowest < @height() - 1
+}
+
 pub fn Stack.oldest_pickup(self) -> Pickup? {
   claim (result is not none) == holds_request(self)
   claim result == first_request(@entries)

@@ -11,8 +11,8 @@ import ./staging {
   any_stageable, covers_later, has_none_later, is_next_staging, stageable, unstages,
 }
 import ./turns {
-  awaits_turn, can_start, has_none_older, is_next_step, keeps_clear, next_crane, next_purpose,
-  waiting_since,
+  awaits_turn, can_start, has_none_older, is_next_step, is_oldest, is_oldest_with, keeps_clear,
+  next_crane, next_purpose, waiting_since,
 }
 import ./yard { Stack, Yard, room_to_dig, room_to_store, waits_for_older_work }
 
@@ -73,6 +73,14 @@ pub proof fn work_has_a_plan(yard: Yard) {
 
 // Returns the ticket of the oldest work, and the crane that its next lift falls to.
 pub fn oldest_work(yard: Yard) -> (Int, Side)? {
+  claim every place: Place {
+    if is_oldest(yard, place) {
+      result is some((ticket, crane))
+        and waiting_since(yard, place) == ticket
+        and next_crane(yard, place) == crane
+    }
+  }
+
   oldest = try waiting_jobs(yard).min_by(job => job.rank)
   (oldest.rank, oldest.load.crane)
 }
@@ -94,6 +102,12 @@ pub fn plan(yard: Yard, crane: Side, reassigned: Int? = none) -> Plan? {
   }
 
   claim if result is some(plan) { keeps_clear(yard, crane, plan.lift.from) }
+  claim if result is some(plan) {
+    every place: Place {
+      not is_oldest_with(yard, place, reassigned) or plan.lift.from == place
+    }
+  }
+
   claim if result is some(plan) and buries(yard, plan.lift) { has_none_older(yard, plan.lift.from) }
   claim (result?.lift.purpose == :stage)
     == (crane is :land and is_quiet(yard) and any_stageable(yard))
@@ -138,6 +152,12 @@ fn next_job(yard: Yard, crane: Side, reassigned: Int?) -> Job? {
   }
 
   claim if result is some(job) { keeps_clear(yard, crane, job.load.from) }
+  claim if result is some(job) {
+    every place: Place {
+      not is_oldest_with(yard, place, reassigned) or job.load.from == place
+    }
+  }
+
   claim if result is some(job) {
     has_oldest_job(yard, crane) or any_harmless(yard) or job.purpose is :deliver
   }

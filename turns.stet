@@ -84,6 +84,18 @@ pub spec fn next_crane(yard: Yard, place: Place) -> Side? {
   }
 }
 
+// The oldest work is at this place, and has this ticket.
+pub spec fn is_oldest_with(yard: Yard, place: Place, ticket: Int?) -> Bool {
+  is_oldest(yard, place) and waiting_since(yard, place) == ticket
+}
+
+// The same work is still the oldest, at this place, but its next lift falls to the other crane.
+pub spec fn changes_crane(before: Yard, after: Yard, place: Place) -> Bool {
+  is_oldest(before, place)
+    and is_oldest_with(after, place, waiting_since(before, place))
+    and next_crane(after, place) != next_crane(before, place)
+}
+
 // Work is waiting at the place, and doesn't have to wait for a harmless stack or for its turn.
 pub spec fn can_start(yard: Yard, place: Place) -> Bool {
   waiting_since(yard, place) is not none

@@ -18,7 +18,10 @@ import ./rules {
 }
 import ./staging { any_stageable, covers_later, is_next_staging, unstages }
 import ./track { Range, Track }
-import ./turns { can_start, has_none_older, is_next_step, is_older, keeps_clear, next_crane }
+import ./turns {
+  can_start, changes_crane, has_none_older, is_next_step, is_older, is_oldest_with, keeps_clear,
+  next_crane,
+}
 import ./yard { Container, Stock, Yard }
 
 // Whether any real work was waiting when an order was given. In a quiet spell every order is for
@@ -184,6 +187,7 @@ export fn Director.arrived(edit self, side: Side, container: Container) fails Pr
   claim fails == (holds_id(old @yard, container.id) or is_full(old @yard))
   claim if succeeds { has_arrived(old @yard, @yard, side, container) }
   claim identical(@yard.stowage, old @yard.stowage)
+  claim @reassigned == old @reassigned
   claim if fails { identical(self, old self) }
   claim every crane: Side { is_undisturbed(old self, self, crane) }
 
@@ -198,6 +202,7 @@ export fn Director.requested(edit self, side: Side, container_id: Int) fails Pro
   claim if succeeds { is_requested(@yard, side, container_id) }
   claim if succeeds { has_only_marked(old @yard, @yard, container_id) }
   claim identical(@yard.stowage.plans, old @yard.stowage.plans)
+  claim @reassigned == old @reassigned
   claim if fails { identical(self, old self) }
   claim every crane: Side { is_undisturbed(old self, self, crane) }
 
@@ -217,6 +222,14 @@ export fn Director.canceled(edit self, container_id: Int) fails Problem {
   claim if fails { identical(self, old self) }
   claim every crane: Side { is_undisturbed(old self, self, crane) }
 
+  // **No passing back and forth.** If the oldest work changes cranes, it's to have the next lift.
+  // Another cancellation doesn't take that away.
+  claim every place: Place {
+    if changes_crane(old @yard, @yard, place) or is_oldest_with(@yard, place, old @reassigned) {
+      is_oldest_with(@yard, place, @reassigned)
+    }
+  }
+
   if @sea.delivers(container_id) or @land.delivers(container_id) { fail :being_delivered }
 
   before = planner.oldest_work(@yard)
@@ -233,6 +246,7 @@ export fn Director.planned(edit self, ship: Int, containers: [Container]) fails 
   claim succeeds == is_possible_plan(old @yard, ship, containers)
   claim if succeeds { has_replanned(old @yard, @yard, ship, containers) }
   claim if succeeds { has_rescheduled(old @yard, @yard, containers) }
+  claim @reassigned == old @reassigned
   claim if fails { identical(self, old self) }
   claim every crane: Side { is_undisturbed(old self, self, crane) }
 
@@ -288,6 +302,7 @@ export fn Director.carrying(edit self, crane: Side, position: Int) fails Problem
   }
 
   claim if succeeds { is_recorded((old self).activity(crane), old @yard, @yard) }
+  claim @reassigned == old @reassigned
   claim if fails { identical(self, old self) }
   claim is_undisturbed(old self, self, crane.other())
 
@@ -308,6 +323,7 @@ export fn Director.finished(edit self, crane: Side) fails Problem {
   claim fails == ((old self).activity(crane) is :idle)
   claim rests_at(self, crane, goal_of(old self, crane))
   claim if succeeds { is_recorded((old self).activity(crane), old @yard, @yard) }
+  claim @reassigned == old @reassigned
   claim if fails { identical(self, old self) }
   claim is_undisturbed(old self, self, crane.other())
 
@@ -330,6 +346,7 @@ export fn Director.broke_off(edit self, crane: Side, position: Int) fails Proble
       and is_within((old self).granted(crane), position))
   claim if succeeds { rests_at(self, crane, position) }
   claim identical(@yard, old @yard)
+  claim @reassigned == old @reassigned
   claim if fails { identical(self, old self) }
   claim is_undisturbed(old self, self, crane.other())
 
@@ -392,6 +409,16 @@ export fn Director.next_order(edit self) -> Order? {
   // A crane that the oldest work may need starts nothing newer.
   claim if result is some(Order { crane, task: :lift(lift), .. }) {
     keeps_clear(@yard, crane, lift.from)
+  }
+
+  // **No passing back and forth.** Once a cancellation has passed the oldest work to the other
+  // crane, the next lift is for that work.
+  claim if result?.task is some(:lift(lift)) {
+    every place: Place {
+      not is_oldest_with(@yard, place, old @reassigned) or lift.from == place
+    }
+  } else {
+    @reassigned == old @reassigned
   }
 
   // **Staging.** The land crane stages the container that's due latest, and tidies only if there's

@@ -8,7 +8,6 @@ pub fn Yard.replan(edit self, ship: Int, containers: [Container]) fails Problem 
   claim if succeeds { has_replanned(old self, self, ship, containers) }
   claim if succeeds { has_rescheduled(old self, self, containers) }
   claim if fails { identical(self, old self) }
-  claim @layout == old @layout
   claim every lift: Lift {
     if is_legal(old self, lift) { is_legal(self, lift) }
   }

@@ -137,6 +137,13 @@ pub spec fn is_unrequested(yard: Yard, id: Int) -> Bool {
   }
 }
 
+// **A canceled container stays.** Each one that was unrequested is still in the yard, unrequested.
+pub spec fn keeps_unrequested(before: Yard, after: Yard) -> Bool {
+  every id: Int {
+    if is_unrequested(before, id) { is_unrequested(after, id) }
+  }
+}
+
 // The container is now marked as wanted at that end.
 pub spec fn is_requested(yard: Yard, side: Side, id: Int) -> Bool {
   any place: Place {

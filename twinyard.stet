@@ -14,7 +14,7 @@ import ./rules {
   any_harmless, avoids_far_end, buries, buries_needlessly, contents, digs_for_nothing, has_arrived,
   has_distinct_ids, has_moved, has_only_marked, has_only_unmarked, holds_id, holds_just,
   holds_request, is_full, is_in_block, is_legal, is_possible_stock, is_quiet, is_requested,
-  is_unrequested, is_within, keeps_turns, position_of, reaches,
+  is_unrequested, is_within, keeps_turns, keeps_unrequested, position_of, reaches,
 }
 import ./staging { any_stageable, covers_later, is_next_staging, unstages }
 import ./track { Range, Track }
@@ -49,16 +49,9 @@ pub type Director {
   reassigned: Int? = none,
 }
   claim @track.layout == @yard.layout
-  claim every method { @yard.layout == old @yard.layout }
   // **Top container, height limit, loading order.** Whatever is reported while a lift is under way,
   // it stays legal.
   claim is_sound(@yard, @sea, @track.sea) and is_sound(@yard, @land, @track.land)
-  // **A canceled container stays,** like any other that's unrequested, until it's requested.
-  claim every pub method except [requested] {
-    every id: Int {
-      if is_unrequested(old @yard, id) { is_unrequested(@yard, id) }
-    }
-  }
 
 // A crane can do what it's doing without leaving its range.
 spec fn is_sound(yard: Yard, activity: Activity, range: Range) -> Bool {
@@ -188,6 +181,8 @@ export fn Director.arrived(edit self, side: Side, container: Container) fails Pr
   claim if succeeds { has_arrived(old @yard, @yard, side, container) }
   claim identical(@yard.stowage, old @yard.stowage)
   claim @reassigned == old @reassigned
+  claim @yard.layout == old @yard.layout
+  claim keeps_unrequested(old @yard, @yard)
   claim if fails { identical(self, old self) }
   claim every crane: Side { is_undisturbed(old self, self, crane) }
 
@@ -203,6 +198,7 @@ export fn Director.requested(edit self, side: Side, container_id: Int) fails Pro
   claim if succeeds { has_only_marked(old @yard, @yard, container_id) }
   claim identical(@yard.stowage.plans, old @yard.stowage.plans)
   claim @reassigned == old @reassigned
+  claim @yard.layout == old @yard.layout
   claim if fails { identical(self, old self) }
   claim every crane: Side { is_undisturbed(old self, self, crane) }
 
@@ -219,6 +215,8 @@ export fn Director.canceled(edit self, container_id: Int) fails Problem {
   // **A cancellation moves nothing,** and every other request keeps its end and its age.
   claim if succeeds { has_only_unmarked(old @yard, @yard, container_id) }
   claim identical(@yard.stowage.plans, old @yard.stowage.plans)
+  claim @yard.layout == old @yard.layout
+  claim keeps_unrequested(old @yard, @yard)
   claim if fails { identical(self, old self) }
   claim every crane: Side { is_undisturbed(old self, self, crane) }
 
@@ -247,6 +245,8 @@ export fn Director.planned(edit self, ship: Int, containers: [Container]) fails 
   claim if succeeds { has_replanned(old @yard, @yard, ship, containers) }
   claim if succeeds { has_rescheduled(old @yard, @yard, containers) }
   claim @reassigned == old @reassigned
+  claim @yard.layout == old @yard.layout
+  claim keeps_unrequested(old @yard, @yard)
   claim if fails { identical(self, old self) }
   claim every crane: Side { is_undisturbed(old self, self, crane) }
 
@@ -303,6 +303,8 @@ export fn Director.carrying(edit self, crane: Side, position: Int) fails Problem
 
   claim if succeeds { is_recorded((old self).activity(crane), old @yard, @yard) }
   claim @reassigned == old @reassigned
+  claim @yard.layout == old @yard.layout
+  claim keeps_unrequested(old @yard, @yard)
   claim if fails { identical(self, old self) }
   claim is_undisturbed(old self, self, crane.other())
 
@@ -324,6 +326,8 @@ export fn Director.finished(edit self, crane: Side) fails Problem {
   claim rests_at(self, crane, goal_of(old self, crane))
   claim if succeeds { is_recorded((old self).activity(crane), old @yard, @yard) }
   claim @reassigned == old @reassigned
+  claim @yard.layout == old @yard.layout
+  claim keeps_unrequested(old @yard, @yard)
   claim if fails { identical(self, old self) }
   claim is_undisturbed(old self, self, crane.other())
 

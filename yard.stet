@@ -12,7 +12,8 @@ import ./problem { Problem }
 import ./rules {
   arrival_tickets, contents, has_arrived, has_distinct_ids, has_moved, has_only_marked,
   has_only_unmarked, has_room_at, holds_id, holds_just, holds_request, is_full, is_legal,
-  is_possible_stock, is_quiet, is_requested, is_unrequested, keeps_turns, stocked_at,
+  is_possible_stock, is_quiet, is_requested, is_unrequested, keeps_turns, keeps_unrequested,
+  stocked_at,
 }
 import ./stowage { Stowage }
 import ./turns { first_request, waiting_since }
@@ -95,6 +96,9 @@ pub type Yard {
   claim every place: Place {
     every entry in contents(self, place) { is_as_booked(@stowage, entry) }
   }
+  claim every method { @layout == old @layout }
+  // **A canceled container stays,** like any other that's unrequested, until it's requested.
+  claim every pub method except [request] { keeps_unrequested(old self, self) }
 
 // If the container is planned, only a ship has asked for it, and its booking has that ticket.
 spec fn is_as_booked(stowage: Stowage, entry: Entry) -> Bool {
@@ -311,7 +315,6 @@ pub fn Yard.arrive(edit self, side: Side, container: Container) fails Problem {
   claim if succeeds { has_arrived(old self, self, side, container) }
   claim identical(@stowage, old @stowage)
   claim if fails { identical(self, old self) }
-  claim @layout == old @layout
   claim every lift: Lift {
     if is_legal(old self, lift) { is_legal(self, lift) }
   }
@@ -335,7 +338,6 @@ pub fn Yard.request(edit self, side: Side, id: Int) fails Problem {
   }
 
   claim if fails { identical(self, old self) }
-  claim @layout == old @layout
   claim every lift: Lift {
     if is_legal(old self, lift) { is_legal(self, lift) }
   }
@@ -364,7 +366,6 @@ pub fn Yard.cancel(edit self, id: Int) fails Problem {
   claim identical(@stowage.plans, old @stowage.plans)
   claim if succeeds { has_only_unmarked(old self, self, id) }
   claim if fails { identical(self, old self) }
-  claim @layout == old @layout
 
   // Only this container's delivery is affected.
   claim every lift: Lift {
@@ -404,7 +405,6 @@ pub fn Yard.finish(edit self, lift: Lift) {
   claim never panics
   claim has_moved(old self, self, lift) and keeps_turns(old self, self, lift.from)
   claim keeps_plans(old self, self, lift)
-  claim @layout == old @layout
 
   // A lift between two other places isn't affected.
   claim every other: Lift {

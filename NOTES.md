@@ -1,7 +1,7 @@
 # Notes
 
 ## Open questions about the spec
-- What should happen when a planned container is canceled while a later one in its plan is requested? The ticket would accept that, with the canceled one keeping its place and the later one its request. But the later one could then never come out (rule 6) except out of order (rule 9), and nor could a newer request under it. So for now it's refused, and a ship's requests are canceled from the last one back. To load the rest without a held container, cancel back to it, report a plan that leaves it out, and request the rest again, as new work. If one report should do that, the canceled container has to lose its place in the plan.
+- Should rule 13 cover handovers too? If a handover's destination comes to hold a request, and no place is harmless, the crane isn't recalled even when the handover has been canceled. It then buries that request for nothing. The ticket only recalls digs, so for now such a handover stands.
 
 ## Rules that always hold
 1. The track ranges granted to the two cranes keep the safety gap between them, and no order takes a crane outside its range.
@@ -42,11 +42,13 @@
 ### Cancellations
 - A request at either end can be canceled, whether its container is stacked or still waiting. The container is then like any other unrequested one. It stays where it has got to, even in a handover bay, and keeps its due time, its turn to be stacked and any place in a plan.
 - Requesting it again makes a new request, behind all the work that's already waiting.
-- Orders that have been given stand, so a crane may finish a dig or a handover that's no longer needed, unless rule 4 or 13 recalls it. No crane is newly sent to meet a handover unless the container is requested at its end.
+- Orders that have been given stand, so a crane may finish a dig or a handover that's no longer needed, unless rule 4 or 13 recalls it. New work alone doesn't recall one. No crane is newly sent to meet a handover unless the container is requested at its end.
 - If a cancellation passes the oldest work's next lift to the other crane, the next lift that's ordered is for that work, whichever crane it falls to by then. A free crane starts nothing newer meanwhile, though it may give way or approach. That wait also ends if the work is done or canceled.
 - Recalls are judged on the yard as it now is, so a cancellation can end one, or start one by making a place harmless or a dig unneeded. A new request under the dug container ends a recall by rule 13, and a request for that container itself doesn't.
 - A cancellation isn't real work. If nothing else is waiting, a quiet spell begins.
 - It's refused if the container is unknown or unrequested, if a crane has the order to deliver it, or if a later one in its plan is requested. Once a delivery is reported as carried, the container has left, so it's unknown.
+- So a ship's requests are canceled from the last one back. Otherwise a later one could never come out (rule 6), except out of order (rule 9).
+- A canceled container that's still in a plan can be staged. Those after it can't be requested until it's requested again, or a new plan leaves it out.
 
 ### Plans
 - A plan lists a ship's containers in loading order, each with a new due time that applies at once. They may be stacked or still waiting. Several ships can have plans.

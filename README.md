@@ -47,20 +47,36 @@ Positions are counted in bays, from 0 at the sea end. Each transfer point is one
 |-|-|
 | `arrived(side, container)` | A container is waiting at one end to be stacked. |
 | `requested(side, id)` | A ship or a truck wants a container. A planned one has to be requested at the sea end, and in its plan's order. |
-| `canceled(id)` | A request has been taken back. The container stays where it has got to, and orders that have been given stand. It's too late once a crane has the order to deliver it. A ship's planned requests have to be canceled from the last one back. |
+| `canceled(id)` | A request has been taken back. The container stays where it has got to, and orders that have been given stand. It's too late once a crane has the order to deliver it. A ship's planned requests have to be canceled from the last one back. If it passes the oldest work to the other crane, newer work waits until that has had its next lift ordered. |
 | `planned(ship, containers)` | Optional. A ship's plan is known or has changed. List its unrequested containers in loading order, with rising due times, or none to withdraw them. NOTES.md has the rules. |
 | `finished(crane)` | A crane has carried out its order. |
 | `next_order()` | After any report, until it gives none. An order is a lift, or a trip to give way or to approach the next lift. The crane has to stay in the order's range. |
-| `is_recalled(crane)` | Optional, after any report. It's true if a crane is tidying or staging, or giving way for either, and real work has arrived. It's also true if a crane's lift would now bury a request needlessly. |
+| `is_recalled(crane)` | Optional, after any report. It's true if a crane is tidying or staging, or giving way for either, and real work has arrived. It's also true if a crane's lift would now bury a request, and either there's a harmless place, or it's a dig that would uncover no request. |
 | `broke_off(crane, position)` | Optional. A crane has given up its order before picking anything up. A recalled crane may also just finish. |
 | `carrying(crane, position)` | Optional, as a loaded crane moves. It frees the track behind that crane, and from then on `granted(crane)` is its range. Without it, a lift holds its whole range to the end, and handovers are slower. |
 
 A report that's impossible, or an arrival that the block has no room for, throws `Refused`. Passing a number that's no case of its type, such as a third `Side`, aborts the process, and so does running out of memory. Use a director from one thread at a time.
 
-Choosing an order reads the whole block, and so can an arrival, a request, a cancellation or a plan. The demo's two weeks, on 1,050 places, take a fraction of a second. On the largest block, of ten million places, each order takes 0.1 to 0.3 seconds, and a plan that lists every container takes a few seconds.
+Choosing an order or canceling a request reads the whole block, and so can an arrival, a request or a plan. The demo's two weeks, on 1,050 places, take a fraction of a second. On the largest block, of ten million places, each order or cancellation takes 0.1 to 0.3 seconds, and a plan that lists every container takes a few seconds.
+
+### Load a ship without a held container
+A canceled container keeps its place in its plan. So cancel back to it, report a plan that leaves it out, and request the rest again. Say that ship 7's plan is 1, 2 and 3, all three are requested, and customs holds 2.
+
+```cpp
+director.canceled(3);  // Canceling 2 first would be refused.
+director.canceled(2);
+director.planned(7, {{.id = 3, .due = 300}});  // 1 is still requested, and keeps its turn.
+director.requested(sea, 3);
+```
+
+The ship gets 1 and then 3, and 2 stays in the yard. The renewed requests count as new work, so they go behind all that's already waiting.
+
+### Limits
+- Staging doesn't keep room in the sea half for the next ship. If the plans list more than that half can hold, a later ship's containers can fill it, which may slow loading.
+- Nothing clears canceled containers out of the handover bays. Once those are full, there are no handovers, and a crane fetches from the far half itself.
 
 ## What's proved
-These hold for any layout, after any sequence of calls. The claims are in twinyard.stet, and their terms are in rules.stet, turns.stet, loading.stet and staging.stet.
+These hold for any layout, after any sequence of calls. The claims are in twinyard.stet, and their terms are in rules.stet, turns.stet, loading.stet and staging.stet. A released twinyard.h lists each call's claims as proved. `stet build` proves nothing, so its header lists them all as not proved.
 
 *Work* is an arrival or a request that's waiting, and a *quiet spell* is a time with none. A stack is *harmless* if it has room and holds no requested container. The handover bays divide the block into a *sea half* and a *land half*. In a quiet spell, *tidying* uncovers containers that are due soon, and *staging* brings planned ones to the sea half.
 
@@ -72,6 +88,7 @@ The cranes:
 The containers:
 - A lift only takes a stack's top container, or the first in line at a transfer point. No stack goes over its height limit. Both stay true whatever is reported while the lift is under way.
 - No lift is ordered onto a stack that holds a requested container while any stack is harmless. If a lift comes to break that rule after it was ordered, it's recalled, unless it has been reported as carried.
+- A dig is also recalled while its destination holds a requested container and nothing under its own container is requested, unless it has been reported as carried. No order is recalled as soon as it's given.
 - No container is lost or duplicated, no two in the yard have the same id, and `stack` returns what's there.
 - The block starts with just the stock that was listed. An arrival adds one container, a request marks one, a cancellation unmarks one, and a plan only changes the due times that it lists. A lift moves its one container, as soon as it's reported as carried or finished.
 - A container only leaves at the end where it was requested.
@@ -100,6 +117,7 @@ Staging and tidying:
 Cancellations:
 - A canceled container stays in the yard, unrequested, until it's requested again. That request is then the newest work.
 - A cancellation moves nothing, and changes no due time, plan or order. Every other request keeps its end and its age, and every arrival its turn.
+- If a cancellation passes the oldest work to the other crane, then no lift is ordered for anything else while that's still the oldest, until it has had one. That holds whatever is reported meanwhile.
 - In a quiet spell, no crane is sent to meet a handover.
 
 Each of these is refused exactly in the cases given:
@@ -115,13 +133,13 @@ A refused report changes nothing. No index or sum in the library can go out of r
 ## Where the proofs stop
 - They're about the yard as it was reported. The library can't see the cranes, so everything relies on true reports, and on cranes that stay in their ranges.
 - Which lift is chosen, and where it goes, is judged when it's ordered. A later report doesn't change the order, and a recall only means that `is_recalled` is true. So a crane may still bury a container that has since been requested, dig one aside, or tidy by due times that a plan has since changed.
-- They're about one or two orders at a time, so they don't say that the work ever ends. Nor can it, if the simulator keeps breaking orders off, even if each of them was recalled.
+- They're about one or two orders at a time, so they don't say that the work ever ends. Nor can it, if the simulator keeps breaking orders off, even if each of them was recalled, by cancellations or otherwise.
 - They suppose that memory doesn't run out, and don't cover the C++ code.
 
 ## What's only tested
 tests/model.tests holds each order to a plain model, under random stock and reports. twinyard.tests has examples, and hosts/cpp has the C++ tests.
-- That all work gets done in the end, with or without plans and cancellations, and that newer work can't starve older work, if the cranes finish their orders.
-- That the two cranes work at the same time. The proofs would let one stand idle whenever the other is busy.
+- That all work gets done in the end, with or without plans and cancellations, and that no run of arrivals, requests and cancellations can starve the oldest work, if the cranes finish their orders. On two tiny blocks, with up to three pieces of work waiting, every sequence of those and the cranes' reports is searched. On larger ones, random rounds of reports are repeated.
+- That the two cranes work at the same time, and that other cancellations hold neither up. The proofs would let one stand idle whenever the other is busy.
 - Which containers are tidied and by which crane, and that staging and tidying stop once NOTES.md allows them no more moves.
 - Which of the allowed places is chosen, and which request is buried when one has to be.
 - Which crane gives way and how far, when a crane goes to meet its next lift, and that an order's range is no wider than it needs.

@@ -1,4 +1,5 @@
 # Reviews
+Each review describes the program as it then was. The starvation bug, case 3's burying and the header's labels have since been fixed. The owner has kept the other cases as they are, and NOTES.md and README.md give them as rules.
 
 ## 2027-01-09, at d1e847c
 No bug found.

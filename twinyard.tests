@@ -846,6 +846,7 @@ test "a ship is loaded without a held container by canceling back to it, and pla
   var director = due_at_ten([(0, [1]), (1, [2]), (2, [3])])
   director.load(7, [(1, 100), (2, 200), (3, 300)])
   for id in [1, 2, 3] { director.requested(:sea, id) }
+  expect director.canceled(2) fails :later_requested
   for id in [3, 2] { director.canceled(id) }
   expect director.requested(:sea, 3) fails :requested_too_soon
 
@@ -948,6 +949,16 @@ test "a dig that's no longer needed stands if it buries no request" {
   expect director.next() == "sea: dig 2 from 0 to 1"
   director.requested(:land, 3)
   director.canceled(1)
+  expect not director.is_recalled(:sea)
+}
+
+// This is the open question in NOTES.md.
+test "a canceled handover onto a request stands if there's no harmless place" {
+  var director = due_at_ten([(0, [1, 2]), (1, [3]), (2, [4, 5])], Layout { ..tiny, bays: 3 })
+  director.requested(:land, 2)
+  expect director.next() == "sea: hand_over 2 from 0 to 1"
+  director.requested(:sea, 3)
+  director.canceled(2)
   expect not director.is_recalled(:sea)
 }
 

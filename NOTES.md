@@ -1,29 +1,27 @@
 # Notes
 
-## Open questions about the spec
-- Should rule 13 cover handovers too? If a handover's destination comes to hold a request, and no place is harmless, the crane isn't recalled even when the handover has been canceled. It then buries that request for nothing. The ticket only recalls digs, so for now such a handover stands.
-
 ## Rules that always hold
 1. The track ranges granted to the two cranes keep the safety gap between them, and no order takes a crane outside its range.
 2. Only a stack's top container is lifted.
 3. No stack goes over its height limit.
-4. Digging never buries another requested container when a harmless place is available.
+4. No lift of any kind is ordered onto a requested container while a harmless place is available. A crane crosses the whole block, or waits for the other one, to use it.
 5. No container is lost or duplicated, and one leaves only at the end where it was requested.
-6. Every arrival is stacked and every requested container comes out. The oldest work gets done whatever else is requested, canceled or arrives meanwhile, and the cranes never wait for each other forever. This needs cranes that go on finishing orders, and don't break them all off. A crane that breaks off can be recalled from the same lift again and again, since newer work can take the harmless place meanwhile, or requests can be canceled and made again.
-7. Tidying and staging never start while real work is waiting, and are recalled when some arrives. So is a trip that makes room for either.
-8. The oldest work goes first, and ships don't outrank trucks. Older work is only passed over if its crane is busy, or if it's waiting for a harmless place or for its turn in a ship's plan.
+6. Every arrival is stacked and every requested container comes out. The oldest work gets done whatever else is requested, canceled or arrives meanwhile, and the cranes never wait for each other forever. This needs cranes that go on finishing orders, and don't break them all off.
+7. The oldest work goes first, and ships don't outrank trucks. Older work is only passed over if its crane is busy, or if it's waiting for a harmless place or for its turn in a ship's plan.
+8. Tidying and staging only start in a quiet spell. Left alone, they come to an end.
 9. A ship gets its planned containers in its plan's order, whatever is reported meanwhile, and a truck never gets one.
-10. Left alone, staging and tidying come to an end.
-11. A canceled container stays in the yard until it's requested again.
-12. A cancellation moves nothing, and every other request keeps its end and its age.
-13. A crane that isn't yet loaded is recalled from a dig that would bury a request and uncover none.
+10. A cancellation moves nothing, and every other request keeps its end and its age. Its container stays in the yard until it's requested again.
+11. An order that has been given never changes, and a loaded crane finishes its lift. A crane that isn't yet loaded is recalled, and may break off or finish, exactly while one of these is true of the yard as it now is:
+    - It's tidying or staging, or giving way for either, and work is waiting.
+    - Its lift would bury a request, and there's a harmless place. Nothing else recalls a handover, even a canceled one.
+    - Its lift is a dig that would bury a request, and nothing under the dug container is requested. A request for that container itself doesn't count.
+
+    So a recall can end by itself. It can also come again and again for the same lift, since newer work can take the harmless place, and requests can be canceled and made again.
 
 ## Other rules
 - Each crane can reach every bay, since each transfer point is one safety gap beyond the end of the block.
 - It's a quiet spell when no arrival and no pickup is waiting at either end, and not when just one crane has nothing to do.
-- A loaded crane is never sent somewhere else. It finishes its lift, even one for tidying or staging.
-- A harmless place is any stack in the block that has room and holds no requested container. A crane crosses the whole block, or waits for the other one, to use it. Arrivals, handovers, tidying and staging follow rule 4 too.
-- Rule 4 is judged when a lift is ordered. If a later request or a newly harmless place makes the lift break that rule, it's recalled. It still goes ahead if the crane is already loaded, or the simulator ignores the recall.
+- A harmless place is any stack in the block that has room and holds no requested container.
 - With no harmless place, only the oldest work may bury a request, and it buries the one that will be served last. Newer work waits.
 - A block takes `bays × rows × tiers − (tiers − 1)` containers, counting those that wait at its ends, so that any of them can be dug out. An arrival beyond that is refused.
 - Each end's arrivals are stacked in the order they came. A container can be requested while it's waiting, and is then stacked before it's fetched.
@@ -42,9 +40,8 @@
 ### Cancellations
 - A request at either end can be canceled, whether its container is stacked or still waiting. The container is then like any other unrequested one. It stays where it has got to, even in a handover bay, and keeps its due time, its turn to be stacked and any place in a plan.
 - Requesting it again makes a new request, behind all the work that's already waiting.
-- Orders that have been given stand, so a crane may finish a dig or a handover that's no longer needed, unless rule 4 or 13 recalls it. New work alone doesn't recall one. No crane is newly sent to meet a handover unless the container is requested at its end.
+- No crane is newly sent to meet a handover unless the container is requested at its end.
 - If a cancellation passes the oldest work's next lift to the other crane, the next lift that's ordered is for that work, whichever crane it falls to by then. A free crane starts nothing newer meanwhile, though it may give way or approach. That wait also ends if the work is done or canceled.
-- Recalls are judged on the yard as it now is, so a cancellation can end one, or start one by making a place harmless or a dig unneeded. A new request under the dug container ends a recall by rule 13, and a request for that container itself doesn't.
 - A cancellation isn't real work. If nothing else is waiting, a quiet spell begins.
 - It's refused if the container is unknown or unrequested, if a crane has the order to deliver it, or if a later one in its plan is requested. Once a delivery is reported as carried, the container has left, so it's unknown.
 - So a ship's requests are canceled from the last one back. Otherwise a later one could never come out (rule 6), except out of order (rule 9).
@@ -55,7 +52,7 @@
 - A ship's new plan replaces the unrequested part of its old one, and an empty list withdraws that part. Its requested containers keep their turns ahead of the new list, whatever the new due times are. Dropped containers become ordinary, and keep their latest due times.
 - A container leaves its plan when it leaves the yard.
 - A plan is refused if it lists a container that's unknown, already requested, in another ship's plan or listed twice, or if its due times don't strictly rise.
-- A plan isn't real work. It requests nothing, ends no quiet spell, and changes or recalls no order that has been given.
+- A plan isn't real work. It requests nothing, and ends no quiet spell.
 - A request for a planned container is refused at the land end, and while an earlier one in its plan is unrequested.
 - A planned container's turn comes when every earlier one in its plan has left. Until then a requested one is uncovered and handed over as usual, but not delivered. Other ships' containers and unplanned ones may go out in between.
 - Where it would have been delivered, it's dug aside if it covers an older request, by the crane that digs that request out, and stays requested. Otherwise it waits where it is, and so does any newer request under it, even a truck's. Newer work elsewhere may pass it.

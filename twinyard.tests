@@ -952,7 +952,6 @@ test "a dig that's no longer needed stands if it buries no request" {
   expect not director.is_recalled(:sea)
 }
 
-// This is the open question in NOTES.md.
 test "a canceled handover onto a request stands if there's no harmless place" {
   var director = due_at_ten([(0, [1, 2]), (1, [3]), (2, [4, 5])], Layout { ..tiny, bays: 3 })
   director.requested(:land, 2)

@@ -1,33 +1,13 @@
 import graph
+import ./tests/helpers {
+  box, deliveries, dues, ids, in_bay, next, report_plan, run, stocked, tiny, usual,
+}
 import ./yard { Entry }
-
-// Bays 0 to 3 are the sea half, 4 and 5 are for handovers, and 6 to 9 are the land half.
-const usual = Layout { bays: 10, rows: 1, tiers: 3, safety_gap: 2, handover_bays: 2 }
-const tiny = Layout { bays: 2, rows: 1, tiers: 2, safety_gap: 1, handover_bays: 1 }
-
-// In these tests, a container's id is also its due time.
-fn box(id: Int) -> Container { Container { id, due: id } }
-
-// Takes a bay and its containers, from the ground up, for each stack that has any.
-fn stocked(layout: Layout, stacks: [(Int, List<Int>)]) -> Director {
-  var stock = List<Stock>()
-  for (bay, ids) in stacks {
-    for id in ids {
-      stock.push(Stock { container: box(id), slot: Slot { bay, row: 0 } })
-    }
-  }
-
-  Director.new(layout, stock)
-}
-
-fn Director.ids(self, bay: Int) -> List<Int> {
-  @stack(Slot { bay, row: 0 }).map(container => container.id)
-}
 
 test "stock is stacked from the ground up" {
   director = stocked(usual, [(3, [7, 8]), (9, [1])])
-  expect director.ids(3) == [7, 8] and director.ids(9) == [1] and director.ids(0).is_empty()
-  expect director.ids(each(-1, 10)) fails :no_such_stack
+  expect ids(director, 3) == [7, 8] and ids(director, 9) == [1] and ids(director, 0).is_empty()
+  expect ids(director, each(-1, 10)) fails :no_such_stack
 }
 
 test "a bad layout or impossible stock is refused" {
@@ -38,69 +18,38 @@ test "a bad layout or impossible stock is refused" {
   expect stocked(tiny, [(0, [1, 2]), (1, [3, 4])]) fails :block_full
 }
 
-fn place_name(place: Place) -> Text {
-  match place {
-    :stack(slot) => "{slot.bay}"
-    :transfer(side) => side.name
-  }
-}
-
-// Describes the next order, as in "sea: store 7 from sea to 0".
-fn Director.next(edit self) -> Text {
-  order = @next_order() else return "nothing"
-  match order.task {
-    :lift(lift) => {
-      route = "from {place_name(lift.from)} to {place_name(lift.to)}"
-      "{order.crane.name}: {lift.purpose.name} {lift.container_id} {route}"
-    }
-    :give_way(position) => "{order.crane.name}: give way to {position}"
-    :approach(position) => "{order.crane.name}: approach {position}"
-  }
-}
-
-// Finishes each order as soon as it's given, until there are no more.
-fn Director.run(edit self) -> List<Text> {
-  var done = List<Text>()
-  loop {
-    order = @next()
-    if order == "nothing" { return done }
-    done.push(order)
-    @finished(if order.starts_with("sea") { :sea } else { :land })
-  }
-}
-
 test "both cranes stack arrivals at once, each near its own end" {
   var director = stocked(usual, [])
   director.arrived(:land, box(1))
   director.arrived(:sea, box(2))
-  expect director.next() == "land: store 1 from land to 9"
-  expect director.next() == "sea: store 2 from sea to 0"
-  expect director.next() == "nothing"
+  expect next(edit director) == "land: store 1 from land to 9"
+  expect next(edit director) == "sea: store 2 from sea to 0"
+  expect next(edit director) == "nothing"
   expect director.granted(:sea) == Range { low: -2, high: 0 }
   expect director.granted(:land) == Range { low: 9, high: 11 }
 
   director.finished(:sea)
-  expect director.ids(0) == [2] and director.ids(9).is_empty()
+  expect ids(director, 0) == [2] and ids(director, 9).is_empty()
   expect director.granted(:sea) == Range.at(0)
 }
 
 test "arrivals are stacked in order, up to the height limit" {
   var director = stocked(usual, [])
   for id in [4, 3, 2, 1] { director.arrived(:sea, box(id)) }
-  _ = director.run()
-  expect director.ids(0) == [4, 3, 2] and director.ids(1) == [1]
+  _ = run(edit director)
+  expect ids(director, 0) == [4, 3, 2] and ids(director, 1) == [1]
 }
 
 test "an arrival doesn't cover a container that's due sooner" {
   var director = stocked(usual, [(0, [1]), (1, [9])])
   director.arrived(:sea, box(5))
-  expect director.run() == ["sea: store 5 from sea to 1"]
+  expect run(edit director) == ["sea: store 5 from sea to 1"]
 }
 
 test "a crane whose half is full uses the other half, and keeps the handover bays clear" {
   var director = stocked(Layout { ..usual, tiers: 1 }, [(0, [1]), (1, [2]), (2, [3]), (3, [4])])
   director.arrived(:sea, box(5))
-  expect director.run() == ["sea: store 5 from sea to 6"]
+  expect run(edit director) == ["sea: store 5 from sea to 6"]
 }
 
 // Returns the bay that an arrival from the sea goes to, in a long block where only some bays have
@@ -131,7 +80,7 @@ test "a crane stays in its own half when the other is just as near" {
   layout = Layout { ..usual, bays: 7, tiers: 2, handover_bays: 1 }
   var director = stocked(layout, [(4, [1, 2]), (5, [3, 4])])
   director.requested(:land, 1)
-  expect director.next() == "land: dig 2 from 4 to 6"
+  expect next(edit director) == "land: dig 2 from 4 to 6"
 }
 
 test "a report that can't be true is refused" {
@@ -150,7 +99,7 @@ test "an id is refused while its container waits at either end, and is free once
   expect director.arrived(each(Side.all), box(each(1, 2))) fails :duplicate_container
 
   director.requested(side, 1)
-  _ = director.run()
+  _ = run(edit director)
   expect director.arrived(side, box(1)) succeeds
 }
 
@@ -163,30 +112,30 @@ test "a crane waits for a busy one, which then gives way" {
   var director = crowded()
   director.arrived(:land, box(1))
   director.arrived(:sea, box(2))
-  expect director.next() == "land: store 1 from land to 6"
-  expect director.next() == "nothing"
+  expect next(edit director) == "land: store 1 from land to 6"
+  expect next(edit director) == "nothing"
 
   director.finished(:land)
-  expect director.next() == "land: give way to 7"
+  expect next(edit director) == "land: give way to 7"
   expect director.granted(:land) == Range { low: 6, high: 7 }
-  expect director.next() == "nothing"
+  expect next(edit director) == "nothing"
 
   director.finished(:land)
-  expect director.next() == "sea: store 2 from sea to 5"
+  expect next(edit director) == "sea: store 2 from sea to 5"
 }
 
 test "when both cranes want the same track, the older work goes first" {
   var director = crowded()
   director.arrived(:sea, box(1))
   director.arrived(:land, box(2))
-  expect director.run()
+  expect run(edit director)
     == ["sea: store 1 from sea to 6", "sea: give way to 3", "land: store 2 from land to 5"]
 }
 
 test "a covered container is dug out, and then delivered" {
   var director = stocked(usual, [(8, [1, 2, 3])])
   director.requested(:land, 1)
-  expect director.run()
+  expect run(edit director)
     == ["land: dig 3 from 8 to 7", "land: dig 2 from 8 to 7", "land: deliver 1 from 8 to land"]
 
   expect director.requested(:land, 1) fails :unknown_container
@@ -195,7 +144,7 @@ test "a covered container is dug out, and then delivered" {
 test "a requested container that covers another is delivered, and not put aside" {
   var director = stocked(usual, [(8, [1, 2]), (9, [3])])
   for id in [1, 3, 2] { director.requested(:land, id) }
-  expect director.run() == [
+  expect run(edit director) == [
     "land: deliver 2 from 8 to land",
     "land: deliver 1 from 8 to land",
     "land: deliver 3 from 9 to land",
@@ -207,19 +156,19 @@ test "a container can be requested before it's stacked, but only once" {
   director.arrived(:land, box(1))
   director.requested(:land, 1)
   expect director.requested(each(Side.all), 1) fails :already_requested
-  expect director.run() == ["land: store 1 from land to 9", "land: deliver 1 from 9 to land"]
+  expect run(edit director) == ["land: store 1 from land to 9", "land: deliver 1 from 9 to land"]
 }
 
 test "digging crosses the whole block to avoid burying a requested container" {
   var director = stocked(Layout { ..usual, bays: 4 }, [(3, [1, 2]), (2, [3]), (1, [4])])
   for id in [1, 3, 4] { director.requested(:land, id) }
-  expect director.next() == "land: dig 2 from 3 to 0"
+  expect next(edit director) == "land: dig 2 from 3 to 0"
 }
 
 test "with no harmless place, digging buries the request that will be served last" {
   var director = stocked(Layout { ..usual, bays: 3 }, [(2, [1, 2]), (1, [3]), (0, [4])])
   for id in [1, 3, 4] { director.requested(:land, id) }
-  expect director.next() == "land: dig 2 from 2 to 0"
+  expect next(edit director) == "land: dig 2 from 2 to 0"
 }
 
 test "younger work waits for a harmless place" {
@@ -227,7 +176,7 @@ test "younger work waits for a harmless place" {
   director.requested(:sea, 1)
   director.requested(:land, 2)
   expect planner.plan(director.yard, :land) is none
-  expect director.run()
+  expect run(edit director)
     == ["sea: deliver 1 from 0 to sea", "land: dig 3 from 1 to 0", "land: deliver 2 from 1 to land"]
 }
 
@@ -235,14 +184,14 @@ test "the bottom of a full stack can be dug out of a full block" {
   var director = stocked(Layout { ..usual, bays: 2 }, [(0, [1, 2, 3]), (1, [4])])
   expect director.arrived(:sea, box(5)) fails :block_full
   director.requested(:sea, 1)
-  _ = director.run()
-  expect director.ids(0).is_empty() and director.ids(1) == [4, 3, 2]
+  _ = run(edit director)
+  expect ids(director, 0).is_empty() and ids(director, 1) == [4, 3, 2]
 }
 
 test "a container in the far half is dug out by the crane there, and handed over" {
   var director = stocked(usual, [(1, [1, 2])])
   director.requested(:land, 1)
-  expect director.run() == [
+  expect run(edit director) == [
     "sea: dig 2 from 1 to 0",
     "sea: hand_over 1 from 1 to 4",
     "sea: give way to 2",
@@ -254,7 +203,7 @@ test "containers are handed over in both directions, in the order they were requ
   var director = stocked(usual, [(0, [1]), (9, [2])])
   director.requested(:land, 1)
   director.requested(:sea, 2)
-  expect director.run() == [
+  expect run(edit director) == [
     "sea: hand_over 1 from 0 to 4",
     "sea: give way to 2",
     "land: deliver 1 from 4 to land",
@@ -274,19 +223,19 @@ test "an older handover goes before the other crane's newer work" {
   for (side, id) in [first, second] { director.requested(side, id) }
   director.arrived(:sea, box(3))
   director.arrived(:land, box(4))
-  expect director.next() == order
+  expect next(edit director) == order
 }
 
 test "a handover doesn't bury another requested container" {
   var director = stocked(usual, [(0, [1]), (4, [2])])
   for id in [1, 2] { director.requested(:land, id) }
-  expect director.next() == "sea: hand_over 1 from 0 to 5"
+  expect next(edit director) == "sea: hand_over 1 from 0 to 5"
 }
 
 test "when the handover bays are full, a crane fetches from the far half" {
   var director = stocked(Layout { ..usual, tiers: 1 }, [(0, [1]), (4, [2]), (5, [3])])
   director.requested(:land, 1)
-  expect director.run() == ["land: deliver 1 from 0 to land"]
+  expect run(edit director) == ["land: deliver 1 from 0 to land"]
 }
 
 // Only bay 3, the handover bay, has room. Container 1 is the sea crane's to hand over while that
@@ -299,71 +248,71 @@ test "a request isn't passed back and forth between two busy cranes" {
   director.arrived(:sea, box(4))
   director.requested(:sea, 4)
   director.requested(:land, 1)
-  expect director.next() == "sea: store 4 from sea to 3"
+  expect next(edit director) == "sea: store 4 from sea to 3"
   director.finished(:sea)
-  expect director.next() == "sea: deliver 4 from 3 to sea"
+  expect next(edit director) == "sea: deliver 4 from 3 to sea"
   director.carrying(:sea, 0)
 
   // The land crane gets on with newer work, since container 1 is waiting for the sea crane.
   director.arrived(:land, box(5))
-  expect director.next() == "land: store 5 from land to 3"
+  expect next(edit director) == "land: store 5 from land to 3"
   director.finished(:land)
   director.requested(:land, 601)
-  expect director.next() == "land: deliver 601 from 6 to land"
+  expect next(edit director) == "land: deliver 601 from 6 to land"
   director.carrying(:land, 6)
 
   director.requested(:sea, 5)
   director.finished(:sea)
-  expect director.next() == "nothing"
+  expect next(edit director) == "nothing"
   director.finished(:land)
-  expect director.next() == "land: deliver 1 from 0 to land"
+  expect next(edit director) == "land: deliver 1 from 0 to land"
 }
 
 test "in a quiet spell, the container that's due soonest is uncovered first" {
   var director = stocked(usual, [(0, [20, 90]), (3, [10, 80, 70])])
-  expect director.run()
+  expect run(edit director)
     == ["sea: tidy 70 from 3 to 2", "sea: tidy 80 from 3 to 1", "sea: tidy 90 from 0 to 6"]
 }
 
 test "each crane tidies its own side, at the same time" {
   var director = stocked(usual, [(0, [20, 90]), (9, [10, 80])])
-  expect director.next() == "land: tidy 80 from 9 to 8"
-  expect director.next() == "sea: tidy 90 from 0 to 1"
+  expect next(edit director) == "land: tidy 80 from 9 to 8"
+  expect next(edit director) == "sea: tidy 90 from 0 to 1"
 }
 
 test "a container that's due no later than those under it is left alone" {
   var director = stocked(usual, [(0, [20, 90, 10])])
-  for id in [1, 2] { director.arrived(:land, Container { id, due: 5 }) }
-  expect director.run() == ["land: store 1 from land to 9", "land: store 2 from land to 9"]
+  for id in [1, 2] { director.arrived(:land, box(id, due: 5)) }
+  expect run(edit director) == ["land: store 1 from land to 9", "land: store 2 from land to 9"]
 }
 
 test "with no clear place, tidying covers the container that's due last, and then stops" {
   layout = Layout { ..usual, bays: 4, handover_bays: 1 }
   var director = stocked(layout, [(0, [10, 90]), (2, [20]), (3, [30])])
-  expect director.run() == ["sea: tidy 90 from 0 to 3"]
+  expect run(edit director) == ["sea: tidy 90 from 0 to 3"]
 }
 
 test "neither crane starts tidying while there's real work" {
   var director = stocked(usual, [(0, [20, 90]), (9, [10])])
   director.requested(:land, 10)
-  expect director.next() == "land: deliver 10 from 9 to land"
-  expect director.next() == "nothing"
+  expect next(edit director) == "land: deliver 10 from 9 to land"
+  expect next(edit director) == "nothing"
 
   director.finished(:land)
-  expect director.next() == "sea: tidy 90 from 0 to 1"
+  expect next(edit director) == "sea: tidy 90 from 0 to 1"
 }
 
 test "tidying is recalled when real work arrives, and taken up again afterward" {
   var director = stocked(usual, [(3, [20, 90])])
-  expect director.next() == "sea: tidy 90 from 3 to 2"
+  expect next(edit director) == "sea: tidy 90 from 3 to 2"
   expect not director.is_recalled(:sea)
 
   director.arrived(:sea, box(50))
   expect director.is_recalled(:sea) and not director.is_recalled(:land)
   expect director.broke_off(:sea, 4) fails :outside_range
   director.broke_off(:sea, 1)
-  expect director.granted(:sea) == Range.at(1) and director.ids(3) == [20, 90]
-  expect director.run() == ["sea: store 50 from sea to 0", "sea: tidy 90 from 3 to 2"]
+  expect director.granted(:sea) == Range.at(1) and ids(director, 3) == [20, 90]
+  expect run(edit director) == ["sea: store 50 from sea to 0", "sea: tidy 90 from 3 to 2"]
 }
 
 // Bay 8 is the only place for container 90, and the land crane is left standing in the way of it.
@@ -372,72 +321,72 @@ test "a crane that's giving way for tidying is recalled too" {
   var director = stocked(Layout { ..usual, tiers: 2 }, [(0, [20, 90]), (6, [60]), (8, [30])] + full)
 
   director.arrived(:land, box(50))
-  expect director.next() == "land: store 50 from land to 6"
+  expect next(edit director) == "land: store 50 from land to 6"
   director.finished(:land)
-  expect director.next() == "land: give way to 10"
+  expect next(edit director) == "land: give way to 10"
   expect not director.is_recalled(:land)
 
   director.requested(:land, 50)
   expect director.is_recalled(:land)
   director.broke_off(:land, 6)
-  expect director.next() == "land: deliver 50 from 6 to land"
+  expect next(edit director) == "land: deliver 50 from 6 to land"
 }
 
 test "a recalled crane may finish its lift instead" {
   var director = stocked(usual, [(3, [20, 90])])
-  _ = director.next()
+  _ = next(edit director)
   director.requested(:sea, 90)
   director.finished(:sea)
-  expect director.run() == ["sea: deliver 90 from 2 to sea"]
+  expect run(edit director) == ["sea: deliver 90 from 2 to sea"]
 }
 
 test "a dig is recalled if the container that it would cover is then requested" {
   var director = stocked(usual, [(8, [1, 2]), (9, [3])])
   director.requested(:land, 1)
-  expect director.next() == "land: dig 2 from 8 to 9"
+  expect next(edit director) == "land: dig 2 from 8 to 9"
 
   director.requested(:land, 3)
   expect director.is_recalled(:land)
   director.broke_off(:land, 10)
-  expect director.next() == "land: dig 2 from 8 to 7"
+  expect next(edit director) == "land: dig 2 from 8 to 7"
 }
 
 test "a crane goes to meet a handover, as near as the safety gap allows" {
   var director = stocked(usual, [(1, [1])])
   director.requested(:land, 1)
-  expect director.next() == "sea: hand_over 1 from 1 to 4"
-  expect director.next() == "land: approach 6"
+  expect next(edit director) == "sea: hand_over 1 from 1 to 4"
+  expect next(edit director) == "land: approach 6"
   director.finished(:land)
-  expect director.next() == "nothing"
+  expect next(edit director) == "nothing"
 }
 
 test "the sea crane goes to meet a handover too" {
   var director = stocked(usual, [(8, [1])])
   director.requested(:sea, 1)
-  expect director.next() == "land: hand_over 1 from 8 to 5"
-  expect director.next() == "sea: approach 3"
+  expect next(edit director) == "land: hand_over 1 from 8 to 5"
+  expect next(edit director) == "sea: approach 3"
 }
 
 test "a crane that has to wait goes to its container meanwhile" {
   var director = stocked(usual, [(4, [1]), (8, [2])])
   for id in [1, 2] { director.requested(:sea, id) }
-  expect director.next() == "sea: deliver 1 from 4 to sea"
-  expect director.next() == "land: approach 8"
+  expect next(edit director) == "sea: deliver 1 from 4 to sea"
+  expect next(edit director) == "land: approach 8"
   director.finished(:land)
-  expect director.next() == "nothing"
+  expect next(edit director) == "nothing"
 
   director.finished(:sea)
-  expect director.next() == "land: hand_over 2 from 8 to 5"
+  expect next(edit director) == "land: hand_over 2 from 8 to 5"
 }
 
 test "a crane that reports its progress frees the track behind it" {
   var director = stocked(usual, [(4, [1]), (8, [2])])
   for id in [1, 2] { director.requested(:sea, id) }
-  expect director.next() == "sea: deliver 1 from 4 to sea"
+  expect next(edit director) == "sea: deliver 1 from 4 to sea"
 
   director.carrying(:sea, 2)
-  expect director.granted(:sea) == Range { low: -2, high: 2 } and director.ids(4).is_empty()
-  expect director.next() == "land: hand_over 2 from 8 to 5"
+  expect director.granted(:sea) == Range { low: -2, high: 2 } and ids(director, 4).is_empty()
+  expect next(edit director) == "land: hand_over 2 from 8 to 5"
 
   expect director.carrying(:sea, 3) fails :outside_range
   expect director.broke_off(:sea, 0) fails :already_carrying
@@ -455,74 +404,56 @@ test "of two stacks in a bay, the one whose due time is closer is used" {
 
   var director = Director.new(Layout { ..usual, bays: 1, rows: 2, handover_bays: 1 }, stock)
   director.arrived(:sea, Container { id: 3, due })
-  _ = director.run()
+  _ = run(edit director)
   expect director.stack(Slot { bay: 0, row: 1 }).map(container => container.id) == [2, 3]
 }
 
-// Like `stocked`, but all is due at 10.
-fn due_at_ten(stacks: [(Int, List<Int>)], layout: Layout = usual) -> Director {
-  stock = stacks.flat_map(((bay, ids)) => {
-    ids.map(id => Stock { container: Container { id, due: 10 }, slot: Slot { bay, row: 0 } })
-  })
-
-  Director.new(layout, stock)
-}
-
-// Reports a plan, given as each container's id and due time.
-fn Director.load(edit self, ship: Int, list: [(Int, Int)]) {
-  @planned(ship, list.map(((id, due)) => Container { id, due }))
-}
-
-fn Director.dues(self, bay: Int) -> List<Int> {
-  @stack(Slot { bay, row: 0 }).map(container => container.due)
-}
-
 test "a plan's due times apply at once, to stacked and waiting containers" {
-  var director = due_at_ten([(0, [1, 2])])
+  var director = stocked(usual, [(0, [1, 2])], due: 10)
   director.arrived(:sea, box(3))
   director.arrived(:land, box(4))
-  director.load(7, [(3, 100), (1, 200), (4, 300)])
-  expect director.dues(0) == [200, 10]
+  report_plan(edit director, 7, [(3, 100), (1, 200), (4, 300)])
+  expect dues(director, 0) == [200, 10]
 
-  expect director.next() == "sea: store 3 from sea to 1"
-  expect director.next() == "land: store 4 from land to 9"
+  expect next(edit director) == "sea: store 3 from sea to 1"
+  expect next(edit director) == "land: store 4 from land to 9"
   for crane in Side.all { director.finished(crane) }
-  expect director.dues(1) == [100] and director.dues(9) == [300]
+  expect dues(director, 1) == [100] and dues(director, 9) == [300]
 }
 
 test "a request or a plan that breaks a plan's rules is refused, and changes nothing" {
-  var director = due_at_ten([(0, [1]), (1, [2]), (2, [3]), (3, [4])])
-  director.load(7, [(1, 100), (2, 200)])
+  var director = stocked(usual, [(0, [1]), (1, [2]), (2, [3]), (3, [4])], due: 10)
+  report_plan(edit director, 7, [(1, 100), (2, 200)])
   director.requested(:land, 4)
 
   expect director.requested(:sea, 2) fails :requested_too_soon
   expect director.requested(:land, 1) fails :planned_for_ship
-  expect director.load(7, [(2, 100), (1, each(100, 99))]) fails :due_out_of_order
-  expect director.load(8, [(3, 100), (1, 200)]) fails :in_another_plan
-  expect director.load(8, [(3, 100), (3, 200)]) fails :listed_twice
-  expect director.load(8, [(3, 100), (4, 200)]) fails :already_requested
-  expect director.load(8, [(3, 100), (99, 200)]) fails :unknown_container
+  expect report_plan(edit director, 7, [(2, 100), (1, each(100, 99))]) fails :due_out_of_order
+  expect report_plan(edit director, 8, [(3, 100), (1, 200)]) fails :in_another_plan
+  expect report_plan(edit director, 8, [(3, 100), (3, 200)]) fails :listed_twice
+  expect report_plan(edit director, 8, [(3, 100), (4, 200)]) fails :already_requested
+  expect report_plan(edit director, 8, [(3, 100), (99, 200)]) fails :unknown_container
 
-  expect director.dues(2) == [10] and director.dues(1) == [200]
+  expect dues(director, 2) == [10] and dues(director, 1) == [200]
   expect director.requested(:sea, 1) succeeds
-  expect director.load(7, [(1, 100), (2, 200)]) fails :already_requested
+  expect report_plan(edit director, 7, [(1, 100), (2, 200)]) fails :already_requested
   expect director.requested(:sea, 2) succeeds
 }
 
 test "a dropped container becomes ordinary, and keeps its latest due time" {
-  var director = due_at_ten([(0, [1]), (1, [2]), (2, [3])])
-  director.load(7, [(1, 100), (2, 200), (3, 300)])
-  director.load(7, each([], [(3, 50)]))
-  expect director.dues(0) == [100] and director.dues(1) == [200]
+  var director = stocked(usual, [(0, [1]), (1, [2]), (2, [3])], due: 10)
+  report_plan(edit director, 7, [(1, 100), (2, 200), (3, 300)])
+  report_plan(edit director, 7, each([], [(3, 50)]))
+  expect dues(director, 0) == [100] and dues(director, 1) == [200]
   expect director.requested(:land, 2) succeeds
-  expect director.load(8, [(1, 100)]) succeeds
+  expect report_plan(edit director, 8, [(1, 100)]) succeeds
 }
 
 test "a container leaves its plan when it leaves the yard" {
-  var director = due_at_ten([(0, [1])])
-  director.load(7, [(1, 100)])
+  var director = stocked(usual, [(0, [1])], due: 10)
+  report_plan(edit director, 7, [(1, 100)])
   director.requested(:sea, 1)
-  expect director.next() == "sea: deliver 1 from 0 to sea"
+  expect next(edit director) == "sea: deliver 1 from 0 to sea"
   if each(true, false) { director.carrying(:sea, 0) } else { director.finished(:sea) }
 
   director.arrived(:land, box(1))
@@ -530,33 +461,29 @@ test "a container leaves its plan when it leaves the yard" {
 }
 
 test "a planned container that covers an earlier one is dug aside, and delivered in its turn" {
-  var director = due_at_ten([(1, [1, 2])])
+  var director = stocked(usual, [(1, [1, 2])], due: 10)
   var unplanned = copy director
-  director.load(7, [(1, 100), (2, 200)])
+  report_plan(edit director, 7, [(1, 100), (2, 200)])
   for id in [1, 2] {
     director.requested(:sea, id)
     unplanned.requested(:sea, id)
   }
 
-  expect director.run()
+  expect run(edit director)
     == ["sea: dig 2 from 1 to 0", "sea: deliver 1 from 1 to sea", "sea: deliver 2 from 0 to sea"]
-  expect unplanned.run() == ["sea: deliver 2 from 1 to sea", "sea: deliver 1 from 1 to sea"]
-}
-
-fn Director.deliveries(edit self) -> List<Text> {
-  @run().filter(order => order.contains("deliver"))
+  expect run(edit unplanned) == ["sea: deliver 2 from 1 to sea", "sea: deliver 1 from 1 to sea"]
 }
 
 test "requested containers keep their turns ahead of a new plan" {
-  var director = due_at_ten([(9, [1]), (0, [2]), (1, [3])])
-  director.load(7, [(1, 100), (2, 200), (3, 300)])
+  var director = stocked(usual, [(9, [1]), (0, [2]), (1, [3])], due: 10)
+  report_plan(edit director, 7, [(1, 100), (2, 200), (3, 300)])
   director.requested(:sea, 1)
-  director.load(7, [(3, each(400, 50))])
+  report_plan(edit director, 7, [(3, each(400, 50))])
   director.requested(:sea, 3)
   director.requested(:land, 2)
-  expect director.next() == "land: hand_over 1 from 9 to 5"
+  expect next(edit director) == "land: hand_over 1 from 9 to 5"
   director.finished(:land)
-  expect director.deliveries() == [
+  expect deliveries(edit director) == [
     "sea: deliver 1 from 5 to sea",
     "sea: deliver 3 from 1 to sea",
     "land: deliver 2 from 4 to land",
@@ -564,61 +491,62 @@ test "requested containers keep their turns ahead of a new plan" {
 }
 
 test "withdrawing a plan leaves its requested containers in order" {
-  var director = due_at_ten([(1, [1, 2])])
-  director.load(7, [(1, 100), (2, 200)])
+  var director = stocked(usual, [(1, [1, 2])], due: 10)
+  report_plan(edit director, 7, [(1, 100), (2, 200)])
   for id in [1, 2] { director.requested(:sea, id) }
-  director.load(7, [])
-  expect director.deliveries() == ["sea: deliver 1 from 1 to sea", "sea: deliver 2 from 0 to sea"]
+  report_plan(edit director, 7, [])
+  expect deliveries(edit director)
+    == ["sea: deliver 1 from 1 to sea", "sea: deliver 2 from 0 to sea"]
 }
 
 test "one ship's container doesn't wait for another ship's" {
-  var director = due_at_ten([(9, [1]), (0, [2])])
-  director.load(7, [(1, 100)])
-  director.load(8, [(2, 200)])
+  var director = stocked(usual, [(9, [1]), (0, [2])], due: 10)
+  report_plan(edit director, 7, [(1, 100)])
+  report_plan(edit director, 8, [(2, 200)])
   for id in [1, 2] { director.requested(:sea, id) }
-  expect director.next() == "land: hand_over 1 from 9 to 5"
-  expect director.next() == "sea: deliver 2 from 0 to sea"
+  expect next(edit director) == "land: hand_over 1 from 9 to 5"
+  expect next(edit director) == "sea: deliver 2 from 0 to sea"
 }
 
 test "a container waits where it is until the one before it has left" {
-  var director = due_at_ten([(9, [1]), (0, [2])])
-  director.load(7, [(1, 100), (2, 200)])
+  var director = stocked(usual, [(9, [1]), (0, [2])], due: 10)
+  report_plan(edit director, 7, [(1, 100), (2, 200)])
   for id in [1, 2] { director.requested(:sea, id) }
-  expect director.next() == "land: hand_over 1 from 9 to 5"
-  expect director.next() == "sea: approach 3"
+  expect next(edit director) == "land: hand_over 1 from 9 to 5"
+  expect next(edit director) == "sea: approach 3"
   for crane in Side.all { director.finished(crane) }
-  expect director.run()
+  expect run(edit director)
     == ["land: give way to 7", "sea: deliver 1 from 5 to sea", "sea: deliver 2 from 0 to sea"]
 }
 
 test "newer work passes a container that's waiting for its turn, unless it's underneath" {
-  var director = due_at_ten([(9, [1]), (0, [3, 2]), (1, [4])])
-  director.load(7, [(1, 100), (2, 200)])
+  var director = stocked(usual, [(9, [1]), (0, [3, 2]), (1, [4])], due: 10)
+  report_plan(edit director, 7, [(1, 100), (2, 200)])
   for id in [1, 2, 3, 4] { director.requested(:sea, id) }
-  expect director.next() == "land: hand_over 1 from 9 to 5"
-  expect director.next() == "sea: deliver 4 from 1 to sea"
+  expect next(edit director) == "land: hand_over 1 from 9 to 5"
+  expect next(edit director) == "sea: deliver 4 from 1 to sea"
 }
 
 test "a container is uncovered and handed over before its turn" {
-  var director = due_at_ten([(0, [1]), (9, [2, 3])])
-  director.load(7, [(1, 100), (2, 200)])
+  var director = stocked(usual, [(0, [1]), (9, [2, 3])], due: 10)
+  report_plan(edit director, 7, [(1, 100), (2, 200)])
   for id in [1, 2] { director.requested(:sea, id) }
-  expect director.next() == "sea: deliver 1 from 0 to sea"
-  expect director.next() == "land: dig 3 from 9 to 8"
+  expect next(edit director) == "sea: deliver 1 from 0 to sea"
+  expect next(edit director) == "land: dig 3 from 9 to 8"
   director.finished(:land)
-  expect director.next() == "land: hand_over 2 from 9 to 5"
+  expect next(edit director) == "land: hand_over 2 from 9 to 5"
 }
 
 test "a planned container doesn't hold up an older request from a truck" {
-  var director = due_at_ten([(0, [5, 2])])
-  director.arrived(:land, Container { id: 1, due: 10 })
-  director.load(7, [(1, 100), (2, 200)])
+  var director = stocked(usual, [(0, [5, 2])], due: 10)
+  director.arrived(:land, box(1, due: 10))
+  report_plan(edit director, 7, [(1, 100), (2, 200)])
   director.requested(:land, 5)
   for id in [1, 2] { director.requested(:sea, id) }
-  expect director.next() == "land: store 1 from land to 9"
-  expect director.next() == "sea: dig 2 from 0 to 1"
+  expect next(edit director) == "land: store 1 from land to 9"
+  expect next(edit director) == "sea: dig 2 from 0 to 1"
   for crane in Side.all { director.finished(crane) }
-  expect director.deliveries() == [
+  expect deliveries(edit director) == [
     "land: deliver 5 from 4 to land",
     "sea: deliver 1 from 5 to sea",
     "sea: deliver 2 from 1 to sea",
@@ -627,54 +555,55 @@ test "a planned container doesn't hold up an older request from a truck" {
 
 test "a full block loads a ship whose containers are stacked in the worst order" {
   var director = stocked(Layout { ..usual, bays: 2 }, [(0, [1, 3, 4]), (1, [2])])
-  director.load(7, [1, 2, 3, 4].map(id => (id, id)))
+  report_plan(edit director, 7, [1, 2, 3, 4].map(id => (id, id)))
   for id in 1..=4 { director.requested(:sea, id) }
-  expect director.deliveries().map(order => order.words().get(2) else "") == ["1", "2", "3", "4"]
+  expect deliveries(edit director).map(order => order.words().get(2) else "")
+    == ["1", "2", "3", "4"]
 }
 
 test "tidying leaves a planned container in the sea half, until its plan is withdrawn" {
-  var director = due_at_ten([(0, [11, 2]), (1, [12]), (2, [13]), (3, [14]), (9, [1])])
-  director.load(7, [(1, 100), (2, 200)])
-  expect director.next() == "nothing"
+  var director = stocked(usual, [(0, [11, 2]), (1, [12]), (2, [13]), (3, [14]), (9, [1])], due: 10)
+  report_plan(edit director, 7, [(1, 100), (2, 200)])
+  expect next(edit director) == "nothing"
 
-  director.load(7, [])
-  expect director.run() == ["sea: tidy 2 from 0 to 6"]
-  expect director.dues(6) == [200] and director.ids(9) == [1]
+  report_plan(edit director, 7, [])
+  expect run(edit director) == ["sea: tidy 2 from 0 to 6"]
+  expect dues(director, 6) == [200] and ids(director, 9) == [1]
 }
 
 test "a planned container is tidied to the best stack in the sea half, though others are clear" {
   var director = stocked(usual, [(0, [10, 90]), (1, [20]), (2, [40]), (3, [30])])
-  director.load(7, [(90, 90)])
-  expect director.run() == ["sea: tidy 90 from 0 to 2"]
+  report_plan(edit director, 7, [(90, 90)])
+  expect run(edit director) == ["sea: tidy 90 from 0 to 2"]
 }
 
 test "a planned container with no better place doesn't hold up other tidying" {
   var director = stocked(usual, [(0, [10, 90]), (1, [5]), (2, [6]), (3, [40, 20, 80])])
-  director.load(7, [(90, 90)])
-  expect director.run() == ["sea: tidy 80 from 3 to 6", "sea: tidy 90 from 0 to 3"]
+  report_plan(edit director, 7, [(90, 90)])
+  expect run(edit director) == ["sea: tidy 80 from 3 to 6", "sea: tidy 90 from 0 to 3"]
 }
 
 test "digging may take a planned container out of the sea half" {
   var director = stocked(usual, [(0, [10, 90]), (1, [1]), (2, [2]), (3, [3])])
-  director.load(7, [(90, 90)])
+  report_plan(edit director, 7, [(90, 90)])
   for id in [10, 1, 2, 3] { director.requested(:sea, id) }
-  expect director.next() == "sea: dig 90 from 0 to 6"
+  expect next(edit director) == "sea: dig 90 from 0 to 6"
 }
 
 fn three_to_stage() -> Director {
-  var director = due_at_ten([(7, [1]), (8, [2]), (9, [3])])
-  director.load(7, [(1, 100), (2, 200), (3, 300)])
+  var director = stocked(usual, [(7, [1]), (8, [2]), (9, [3])], due: 10)
+  report_plan(edit director, 7, [(1, 100), (2, 200), (3, 300)])
   director
 }
 
 test "planned containers are staged in loading order, and then only have to be delivered" {
   var director = three_to_stage()
-  expect director.run()
+  expect run(edit director)
     == ["land: stage 3 from 9 to 3", "land: stage 2 from 8 to 3", "land: stage 1 from 7 to 3"]
-  expect director.ids(3) == [3, 2, 1] and director.dues(3) == [300, 200, 100]
+  expect ids(director, 3) == [3, 2, 1] and dues(director, 3) == [300, 200, 100]
 
   for id in [1, 2, 3] { director.requested(:sea, id) }
-  expect director.run() == [
+  expect run(edit director) == [
     "land: give way to 5",
     "sea: deliver 1 from 3 to sea",
     "sea: deliver 2 from 3 to sea",
@@ -684,8 +613,8 @@ test "planned containers are staged in loading order, and then only have to be d
 
 test "staging is recalled by real work, and not by a plan" {
   var director = three_to_stage()
-  expect director.next() == "land: stage 3 from 9 to 3"
-  director.load(7, each([(1, 100), (2, 200), (3, 300)], []))
+  expect next(edit director) == "land: stage 3 from 9 to 3"
+  report_plan(edit director, 7, each([(1, 100), (2, 200), (3, 300)], []))
   expect not director.is_recalled(:land)
 
   director.arrived(:land, box(9))
@@ -695,10 +624,10 @@ test "staging is recalled by real work, and not by a plan" {
 test "the sea crane gives way for staging, and is recalled by real work" {
   var director = stocked(usual, [(0, [1]), (1, [2]), (2, [3]), (9, [50])])
   director.arrived(:sea, box(60))
-  expect director.run() == ["sea: store 60 from sea to 3"]
+  expect run(edit director) == ["sea: store 60 from sea to 3"]
 
-  director.load(7, [(50, 50)])
-  expect director.next() == "sea: give way to 1"
+  report_plan(edit director, 7, [(50, 50)])
+  expect next(edit director) == "sea: give way to 1"
   expect not director.is_recalled(:sea)
   director.requested(:sea, 60)
   expect director.is_recalled(:sea)
@@ -707,52 +636,52 @@ test "the sea crane gives way for staging, and is recalled by real work" {
 test "staging goes before tidying, however soon the covered container is due" {
   soonest = each(20, Int.min_value())
   var director = stocked(usual, [(0, [soonest, 90]), (8, [50]), (9, [10, 80])])
-  director.load(7, [(50, 50)])
-  expect director.next() == "land: stage 50 from 8 to 3"
-  expect director.next() == "sea: tidy 90 from 0 to 1"
+  report_plan(edit director, 7, [(50, 50)])
+  expect next(edit director) == "land: stage 50 from 8 to 3"
+  expect next(edit director) == "sea: tidy 90 from 0 to 1"
   director.finished(:land)
-  expect director.next() == "land: tidy 80 from 9 to 8"
+  expect next(edit director) == "land: tidy 80 from 9 to 8"
 }
 
 test "the land crane starts no tidying while it waits for the track to stage" {
   var director = stocked(usual, [(3, [20, 90]), (8, [50]), (9, [10, 80])])
-  expect director.next() == "land: tidy 80 from 9 to 7"
-  expect director.next() == "sea: tidy 90 from 3 to 2"
+  expect next(edit director) == "land: tidy 80 from 9 to 7"
+  expect next(edit director) == "sea: tidy 90 from 3 to 2"
   director.broke_off(:land, 11)
 
-  director.load(7, [(50, 50)])
-  expect director.next() == "nothing"
+  report_plan(edit director, 7, [(50, 50)])
+  expect next(edit director) == "nothing"
 }
 
 test "a container that can't be staged doesn't hold up one that can" {
   sea_half: List<(Int, List<Int>)> = [(0, [1]), (1, [2]), (2, [60]), (3, [3])]
   var director = stocked(usual, sea_half + [(4, [50]), (8, [90]), (9, [55, 5])])
-  director.load(7, [(55, 55), (50, 60), (90, 90)])
-  expect director.run() == ["land: stage 50 from 4 to 2"]
+  report_plan(edit director, 7, [(55, 55), (50, 60), (90, 90)])
+  expect run(edit director) == ["land: stage 50 from 4 to 2"]
 }
 
 test "staging takes the first and last due times that there are" {
   due = each(Int.min_value(), Int.max_value())
-  var director = due_at_ten([(9, [1])])
-  director.load(7, [(1, due)])
-  expect director.run() == ["land: stage 1 from 9 to 3"]
+  var director = stocked(usual, [(9, [1])], due: 10)
+  report_plan(edit director, 7, [(1, due)])
+  expect run(edit director) == ["land: stage 1 from 9 to 3"]
 }
 
 test "nothing is staged if the sea half is full, or has no bays" {
   layout = Layout { ..usual, bays: each(3, 4), tiers: 1 }
   var director = stocked(layout, [(0, [90]), (2, [1])])
-  director.load(7, [(1, Int.min_value())])
-  expect director.next() == "nothing"
+  report_plan(edit director, 7, [(1, Int.min_value())])
+  expect next(edit director) == "nothing"
 }
 
 test "a canceled container stays covered, and can be requested again at the other end" {
-  var director = due_at_ten([(0, [1, 2])])
+  var director = stocked(usual, [(0, [1, 2])], due: 10)
   director.requested(:sea, 1)
   director.canceled(1)
-  expect director.next() == "nothing" and director.ids(0) == [1, 2]
+  expect next(edit director) == "nothing" and ids(director, 0) == [1, 2]
 
   director.requested(:land, 1)
-  expect director.run() == [
+  expect run(edit director) == [
     "sea: dig 2 from 0 to 1",
     "sea: hand_over 1 from 0 to 4",
     "sea: give way to 2",
@@ -761,43 +690,43 @@ test "a canceled container stays covered, and can be requested again at the othe
 }
 
 test "a request that's canceled and made again goes behind the others" {
-  var director = due_at_ten([(8, [1]), (9, [2])])
+  var director = stocked(usual, [(8, [1]), (9, [2])], due: 10)
   for id in [1, 2] { director.requested(:land, id) }
   director.canceled(1)
   director.requested(:land, 1)
-  expect director.run() == ["land: deliver 2 from 9 to land", "land: deliver 1 from 8 to land"]
+  expect run(edit director) == ["land: deliver 2 from 9 to land", "land: deliver 1 from 8 to land"]
 }
 
 test "a canceled handover is finished, and its container stays in the handover bay" {
-  var director = due_at_ten([(0, [1])])
+  var director = stocked(usual, [(0, [1])], due: 10)
   director.requested(:land, 1)
-  expect director.next() == "sea: hand_over 1 from 0 to 4"
+  expect next(edit director) == "sea: hand_over 1 from 0 to 4"
   if each(false, true) { director.carrying(:sea, 1) }
 
   director.canceled(1)
   expect not director.is_recalled(:sea)
   director.finished(:sea)
-  expect director.next() == "nothing" and director.ids(4) == [1]
+  expect next(edit director) == "nothing" and ids(director, 4) == [1]
 }
 
 test "a cancellation is refused without a request, or while its delivery is ordered" {
-  var director = due_at_ten([(0, [1]), (1, [2])])
+  var director = stocked(usual, [(0, [1]), (1, [2])], due: 10)
   director.requested(:sea, 1)
   expect director.canceled(99) fails :unknown_container
   expect director.canceled(2) fails :not_requested
-  expect director.next() == "sea: deliver 1 from 0 to sea"
+  expect next(edit director) == "sea: deliver 1 from 0 to sea"
   expect director.canceled(1) fails :being_delivered
 
   director.broke_off(:sea, -2)
   director.canceled(1)
   expect director.canceled(1) fails :not_requested
-  expect director.next() == "nothing"
+  expect next(edit director) == "nothing"
 }
 
 test "a container that's being carried out has left, and canceling its id means a new one" {
-  var director = due_at_ten([(9, [1])])
+  var director = stocked(usual, [(9, [1])], due: 10)
   director.requested(:land, 1)
-  expect director.next() == "land: deliver 1 from 9 to land"
+  expect next(edit director) == "land: deliver 1 from 9 to land"
   expect director.canceled(1) fails :being_delivered
   director.carrying(:land, 10)
   expect director.canceled(1) fails :unknown_container
@@ -808,34 +737,34 @@ test "a container that's being carried out has left, and canceling its id means 
 }
 
 test "a container that's canceled while it's waiting is stacked, and stays" {
-  var director = due_at_ten([])
-  director.arrived(:land, Container { id: 5, due: 10 })
+  var director = stocked(usual, [], due: 10)
+  director.arrived(:land, box(5, due: 10))
   director.requested(:sea, 5)
   director.canceled(5)
-  expect director.run() == ["land: store 5 from land to 9"]
+  expect run(edit director) == ["land: store 5 from land to 9"]
 }
 
 test "a canceled container keeps its place in a plan, and its due time" {
-  var director = due_at_ten([(9, [1])])
-  director.load(7, [(1, 100)])
+  var director = stocked(usual, [(9, [1])], due: 10)
+  report_plan(edit director, 7, [(1, 100)])
   director.requested(:sea, 1)
   director.canceled(1)
   expect director.requested(:land, 1) fails :planned_for_ship
-  expect director.run() == ["land: stage 1 from 9 to 3"] and director.dues(3) == [100]
+  expect run(edit director) == ["land: stage 1 from 9 to 3"] and dues(director, 3) == [100]
 
-  director.load(7, [])
+  report_plan(edit director, 7, [])
   director.requested(:land, 1)
-  expect director.deliveries() == ["land: deliver 1 from 4 to land"]
+  expect deliveries(edit director) == ["land: deliver 1 from 4 to land"]
 }
 
 // If 1 could be canceled, 2 would wait for it forever, and so would the truck that wants 3.
 test "a cancellation is refused if it would strand a later request in its plan" {
-  var director = due_at_ten([(0, [1]), (1, [3, 2])])
-  director.load(7, [(1, 100), (2, 200)])
+  var director = stocked(usual, [(0, [1]), (1, [3, 2])], due: 10)
+  report_plan(edit director, 7, [(1, 100), (2, 200)])
   for id in [1, 2] { director.requested(:sea, id) }
   director.requested(:land, 3)
   expect director.canceled(1) fails :later_requested
-  expect director.deliveries() == [
+  expect deliveries(edit director) == [
     "sea: deliver 1 from 0 to sea",
     "sea: deliver 2 from 1 to sea",
     "land: deliver 3 from 4 to land",
@@ -843,26 +772,23 @@ test "a cancellation is refused if it would strand a later request in its plan" 
 }
 
 test "a ship is loaded without a held container by canceling back to it, and planning again" {
-  var director = due_at_ten([(0, [1]), (1, [2]), (2, [3])])
-  director.load(7, [(1, 100), (2, 200), (3, 300)])
+  var director = stocked(usual, [(0, [1]), (1, [2]), (2, [3])], due: 10)
+  report_plan(edit director, 7, [(1, 100), (2, 200), (3, 300)])
   for id in [1, 2, 3] { director.requested(:sea, id) }
   expect director.canceled(2) fails :later_requested
   for id in [3, 2] { director.canceled(id) }
   expect director.requested(:sea, 3) fails :requested_too_soon
 
-  director.load(7, [(3, 300)])
+  report_plan(edit director, 7, [(3, 300)])
   director.requested(:sea, 3)
-  expect director.run() == ["sea: deliver 1 from 0 to sea", "sea: deliver 3 from 2 to sea"]
-  expect director.ids(1) == [2]
+  expect run(edit director) == ["sea: deliver 1 from 0 to sea", "sea: deliver 3 from 2 to sea"]
+  expect ids(director, 1) == [2]
 }
 
 test "tidying is no longer recalled once the only request is canceled" {
-  stock = [(1, 10, 0), (2, 20, 0), (3, 10, 9)].map(((id, due, bay)) => {
-    Stock { container: Container { id, due }, slot: Slot { bay, row: 0 } }
-  })
-
+  stock = [in_bay(0, box(1, due: 10)), in_bay(0, box(2, due: 20)), in_bay(9, box(3, due: 10))]
   var director = Director.new(usual, stock)
-  expect director.next() == "sea: tidy 2 from 0 to 1"
+  expect next(edit director) == "sea: tidy 2 from 0 to 1"
   director.requested(:land, 3)
   expect director.is_recalled(:sea)
   director.canceled(3)
@@ -872,7 +798,7 @@ test "tidying is no longer recalled once the only request is canceled" {
 test "a dig onto a request is recalled if a cancellation makes another place harmless" {
   var director = stocked(Layout { ..usual, bays: 3 }, [(2, [1, 2]), (1, [3]), (0, [4])])
   for id in [1, 3, 4] { director.requested(:land, id) }
-  expect director.next() == "land: dig 2 from 2 to 0"
+  expect next(edit director) == "land: dig 2 from 2 to 0"
   director.canceled(3)
   expect director.is_recalled(:land)
   director.canceled(4)
@@ -880,25 +806,25 @@ test "a dig onto a request is recalled if a cancellation makes another place har
 }
 
 test "a crane only goes to meet a canceled handover if it's requested at that end again" {
-  var director = due_at_ten([(0, [1])])
+  var director = stocked(usual, [(0, [1])], due: 10)
   director.requested(:land, 1)
-  expect director.next() == "sea: hand_over 1 from 0 to 4"
+  expect next(edit director) == "sea: hand_over 1 from 0 to 4"
   director.canceled(1)
-  expect director.next() == "nothing"
+  expect next(edit director) == "nothing"
 
   director.requested(:sea, 1)
-  expect director.next() == "nothing"
+  expect next(edit director) == "nothing"
 
   director.canceled(1)
   director.requested(:land, 1)
-  expect director.next() == "land: approach 6"
+  expect next(edit director) == "land: approach 6"
 }
 
 // The ship wants 1 and 3, and the only room for 2 is on top of 3.
 fn digging_onto_a_request() -> Director {
-  var director = due_at_ten([(0, [1, 2]), (1, [3]), (2, [4, 5])], Layout { ..tiny, bays: 3 })
+  var director = stocked(Layout { ..tiny, bays: 3 }, [(0, [1, 2]), (1, [3]), (2, [4, 5])], due: 10)
   for id in [1, 3] { director.requested(:sea, id) }
-  expect director.next() == "sea: dig 2 from 0 to 1"
+  expect next(edit director) == "sea: dig 2 from 0 to 1"
   director
 }
 
@@ -909,7 +835,7 @@ test "a dig onto a request is recalled once it would uncover none" {
   expect director.is_recalled(:sea)
 
   director.broke_off(:sea, -1)
-  expect director.run() == ["sea: deliver 3 from 1 to sea"] and director.ids(0) == [1, 2]
+  expect run(edit director) == ["sea: deliver 3 from 1 to sea"] and ids(director, 0) == [1, 2]
 }
 
 test "a new request under a dig ends its recall, and a loaded crane isn't recalled" {
@@ -922,7 +848,7 @@ test "a new request under a dig ends its recall, and a loaded crane isn't recall
   director.canceled(1)
   expect not director.is_recalled(:sea)
   director.finished(:sea)
-  expect director.run() == ["sea: dig 2 from 1 to 0", "sea: deliver 3 from 1 to sea"]
+  expect run(edit director) == ["sea: dig 2 from 1 to 0", "sea: deliver 3 from 1 to sea"]
 }
 
 test "a request for the container that's being dug doesn't end its recall" {
@@ -934,9 +860,9 @@ test "a request for the container that's being dug doesn't end its recall" {
 
 test "a dig onto a request stands while anything under it is requested" {
   layout = Layout { ..tiny, bays: 3, tiers: 3 }
-  var director = due_at_ten([(0, [1, 2, 6]), (1, [3]), (2, [4, 5, 7])], layout)
+  var director = stocked(layout, [(0, [1, 2, 6]), (1, [3]), (2, [4, 5, 7])], due: 10)
   for id in [1, 2, 3] { director.requested(:sea, id) }
-  expect director.next() == "sea: dig 6 from 0 to 1"
+  expect next(edit director) == "sea: dig 6 from 0 to 1"
   director.canceled(1)
   expect not director.is_recalled(:sea)
   director.canceled(2)
@@ -944,18 +870,18 @@ test "a dig onto a request stands while anything under it is requested" {
 }
 
 test "a dig that's no longer needed stands if it buries no request" {
-  var director = due_at_ten([(0, [1, 2]), (9, [3])])
+  var director = stocked(usual, [(0, [1, 2]), (9, [3])], due: 10)
   director.requested(:sea, 1)
-  expect director.next() == "sea: dig 2 from 0 to 1"
+  expect next(edit director) == "sea: dig 2 from 0 to 1"
   director.requested(:land, 3)
   director.canceled(1)
   expect not director.is_recalled(:sea)
 }
 
 test "a canceled handover onto a request stands if there's no harmless place" {
-  var director = due_at_ten([(0, [1, 2]), (1, [3]), (2, [4, 5])], Layout { ..tiny, bays: 3 })
+  var director = stocked(Layout { ..tiny, bays: 3 }, [(0, [1, 2]), (1, [3]), (2, [4, 5])], due: 10)
   director.requested(:land, 2)
-  expect director.next() == "sea: hand_over 2 from 0 to 1"
+  expect next(edit director) == "sea: hand_over 2 from 0 to 1"
   director.requested(:sea, 3)
   director.canceled(2)
   expect not director.is_recalled(:sea)
@@ -997,12 +923,12 @@ fn serves_in_ten_rounds(take director: Director, opening: [Report], round: [Repo
   var shift = Shift { director }
   shift.play(opening)
   for _ in 0..10 { shift.play(round) }
-  every bay in 0..shift.director.yard.layout.bays { not shift.director.ids(bay).has(1) }
+  every bay in 0..shift.director.yard.layout.bays { not ids(shift.director, bay).has(1) }
 }
 
 test "a truck is served while what covers its container is requested and canceled" {
   expect serves_in_ten_rounds(
-    due_at_ten([(4, [1, 2])]),
+    stocked(usual, [(4, [1, 2])], due: 10),
     [:new_work(:sea), :new_work(:land), :request(:land, 1)],
     [
       :request(:sea, 2),
@@ -1017,7 +943,7 @@ test "a truck is served while what covers its container is requested and cancele
 
 test "a ship is served while cancellations change which crane has to give way" {
   expect serves_in_ten_rounds(
-    due_at_ten([(1, [1, 2])], Layout { ..usual, bays: 3, handover_bays: 1 }),
+    stocked(Layout { ..usual, bays: 3, handover_bays: 1 }, [(1, [1, 2])], due: 10),
     [:new_work(:land), :request(:sea, 1)],
     [:finish(:sea), :request(:land, 2), :finish(:land), :new_work(:land), :cancel(2)],
   )
@@ -1025,7 +951,7 @@ test "a ship is served while cancellations change which crane has to give way" {
 
 test "a ship is served while what covers its container is requested there and canceled" {
   expect serves_in_ten_rounds(
-    due_at_ten([(1, [1, 2])], tiny),
+    stocked(tiny, [(1, [1, 2])], due: 10),
     [:new_work(:sea), :request(:sea, 1)],
     [:finish(:land), :request(:sea, 2), :finish(:sea), :new_work(:sea), :cancel(2)],
   )
@@ -1033,9 +959,9 @@ test "a ship is served while what covers its container is requested there and ca
 
 // Container 2 covers the oldest request. The sea crane is busy, and would deliver 2.
 fn with_two_requested_over_one() -> Director {
-  var director = due_at_ten([(4, [1, 2]), (8, [3]), (9, [4])])
-  director.arrived(:sea, Container { id: 5, due: 10 })
-  expect director.next() == "sea: store 5 from sea to 0"
+  var director = stocked(usual, [(4, [1, 2]), (8, [3]), (9, [4])], due: 10)
+  director.arrived(:sea, box(5, due: 10))
+  expect next(edit director) == "sea: store 5 from sea to 0"
   director.carrying(:sea, 0)
   director.requested(:land, 1)
   director.requested(:sea, 2)
@@ -1047,11 +973,11 @@ test "once a cancellation passes the oldest work on, newer work waits for its ne
   var director = with_two_requested_over_one()
   director.canceled(2)
   director.requested(:sea, 2)
-  expect director.next() == "nothing"
+  expect next(edit director) == "nothing"
 
   director.finished(:sea)
-  expect director.next() == "sea: deliver 2 from 4 to sea"
-  expect director.next() == "land: deliver 3 from 8 to land"
+  expect next(edit director) == "sea: deliver 2 from 4 to sea"
+  expect next(edit director) == "land: deliver 3 from 8 to land"
 }
 
 test "newer work stops waiting if the oldest is canceled too" {
@@ -1059,13 +985,13 @@ test "newer work stops waiting if the oldest is canceled too" {
   director.canceled(2)
   director.requested(:sea, 2)
   director.canceled(1)
-  expect director.next() == "land: deliver 3 from 8 to land"
+  expect next(edit director) == "land: deliver 3 from 8 to land"
 }
 
 test "a cancellation that leaves the oldest work with its crane holds nothing up" {
   var director = with_two_requested_over_one()
   director.canceled(4)
-  expect director.next() == "land: deliver 3 from 8 to land"
+  expect next(edit director) == "land: deliver 3 from 8 to land"
 }
 
 // The rest of this file searches every sequence of calls on a tiny block, for one that starves the
@@ -1114,25 +1040,25 @@ fn Director.calls(self, traffic: Traffic) -> List<Call> {
 
 // Returns the director after a call, or none if that's refused or gives no order.
 fn Director.after(self, call: Call) -> Director? {
-  var next = copy self
+  var after = copy self
   {
     match call {
-      :arrive(side) => next.arrived(side, Container { id: @yard.tickets_issued, due: 10 })
-      :request(side, id) => next.requested(side, id)
+      :arrive(side) => after.arrived(side, Container { id: @yard.tickets_issued, due: 10 })
+      :request(side, id) => after.requested(side, id)
       :plan_and_request(id) => {
-        next.load(7, [(id, 10)])
-        next.requested(:sea, id)
+        report_plan(edit after, 7, [(id, 10)])
+        after.requested(:sea, id)
       }
-      :cancel(id) => next.canceled(id)
-      :carry(crane) => next.carrying(crane, @granted(crane).low)
-      :finish(crane) => next.finished(crane)
-      :take_order => _ = try next.next_order()
+      :cancel(id) => after.canceled(id)
+      :carry(crane) => after.carrying(crane, @granted(crane).low)
+      :finish(crane) => after.finished(crane)
+      :take_order => _ = try after.next_order()
     }
   } catch _ {
     return none
   }
 
-  next
+  after
 }
 
 // Describes all that later orders depend on. It leaves out ids, and gives a ticket as its place in
@@ -1184,15 +1110,15 @@ fn find_starvation(layout: Layout, traffic: Traffic) -> Text? {
   while unexplored.pop_front() is some(director) {
     oldest = director.tickets().first()
     for call in director.calls(traffic) {
-      next = director.after(call) else continue
+      after = director.after(call) else continue
       known = numbers.size
-      number = numbers.get_or_insert(next.sketch(), known)
-      if oldest is not none and next.tickets().first() == oldest {
+      number = numbers.get_or_insert(after.sketch(), known)
+      if oldest is not none and after.tickets().first() == oldest {
         delays.add(number)
         if call is :take_order { orders.push((delays.node_count, number)) }
       }
 
-      if number == known { unexplored.push_back(next) }
+      if number == known { unexplored.push_back(after) }
     }
 
     delays.end_node()

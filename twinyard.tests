@@ -1,4 +1,5 @@
 import graph
+import ./tests/calls { Call, make }
 import ./tests/helpers {
   box, deliveries, dues, ids, in_bay, next, report_plan, run, stocked, tiny, usual,
 }
@@ -887,76 +888,6 @@ test "a canceled handover onto a request stands if there's no harmless place" {
   expect not director.is_recalled(:sea)
 }
 
-// A simulator that takes all the orders after each report, and skips a report that's refused.
-type Shift {
-  director: Director,
-  arrivals: Map<Side, Int> = Map(),  // At each end, the arrival that's still to be requested.
-  next_id: Int = 100,
-}
-
-type Report = request(Side, Int) | cancel(Int) | finish(Side) | new_work(Side)
-
-fn Shift.play(edit self, reports: [Report]) {
-  for report in reports {
-    @make(report) catch _ {}
-    while @director.next_order() is not none {}
-  }
-}
-
-fn Shift.make(edit self, report: Report) {
-  match report {
-    :request(side, id) => @director.requested(side, id)
-    :cancel(id) => @director.canceled(id)
-    :finish(crane) => @director.finished(crane)
-    :new_work(side) => {
-      if @arrivals.swap_remove(side) is some(id) { return @director.requested(side, id) }
-
-      @director.arrived(side, Container { id: @next_id, due: 10 })
-      @arrivals[side] = @next_id
-      @next_id += 1
-    }
-  }
-}
-
-// Returns whether container 1 has left after the opening reports and ten rounds.
-fn serves_in_ten_rounds(take director: Director, opening: [Report], round: [Report]) -> Bool {
-  var shift = Shift { director }
-  shift.play(opening)
-  for _ in 0..10 { shift.play(round) }
-  every bay in 0..shift.director.yard.layout.bays { not ids(shift.director, bay).has(1) }
-}
-
-test "a truck is served while what covers its container is requested and canceled" {
-  expect serves_in_ten_rounds(
-    stocked(usual, [(4, [1, 2])], due: 10),
-    [:new_work(:sea), :new_work(:land), :request(:land, 1)],
-    [
-      :request(:sea, 2),
-      :finish(:land),
-      :new_work(:land),
-      :cancel(2),
-      :finish(:sea),
-      :new_work(:sea),
-    ],
-  )
-}
-
-test "a ship is served while cancellations change which crane has to give way" {
-  expect serves_in_ten_rounds(
-    stocked(Layout { ..usual, bays: 3, handover_bays: 1 }, [(1, [1, 2])], due: 10),
-    [:new_work(:land), :request(:sea, 1)],
-    [:finish(:sea), :request(:land, 2), :finish(:land), :new_work(:land), :cancel(2)],
-  )
-}
-
-test "a ship is served while what covers its container is requested there and canceled" {
-  expect serves_in_ten_rounds(
-    stocked(tiny, [(1, [1, 2])], due: 10),
-    [:new_work(:sea), :request(:sea, 1)],
-    [:finish(:land), :request(:sea, 2), :finish(:sea), :new_work(:sea), :cancel(2)],
-  )
-}
-
 // Container 2 covers the oldest request. The sea crane is busy, and would deliver 2.
 fn with_two_requested_over_one() -> Director {
   var director = stocked(usual, [(4, [1, 2]), (8, [3]), (9, [4])], due: 10)
@@ -997,15 +928,6 @@ test "a cancellation that leaves the oldest work with its crane holds nothing up
 // The rest of this file searches every sequence of calls on a tiny block, for one that starves the
 // oldest work. All is due at 10, so there are only so many states.
 
-type Call =
-  | arrive(Side)
-  | request(Side, Int)
-  | plan_and_request(Int)
-  | cancel(Int)
-  | carry(Side)
-  | finish(Side)
-  | take_order
-
 // How much work may be waiting, and whether the simulator reports plans and loaded cranes.
 data Traffic { most_work: Int, makes_optional_reports: Bool }
 
@@ -1023,7 +945,11 @@ fn Director.tickets(self) -> List<Int> {
 fn Director.calls(self, traffic: Traffic) -> List<Call> {
   takes_work = @tickets().size < traffic.most_work
   var calls: List<Call> = [:take_order, :finish(:sea), :finish(:land)]
-  if takes_work { calls.extend([:arrive(:sea), :arrive(:land)]) }
+  new_id = @yard.tickets_issued
+  if takes_work {
+    calls.extend([:arrive(:sea, new_id), :arrive(:land, new_id)])
+  }
+
   if traffic.makes_optional_reports { calls.extend([:carry(:sea), :carry(:land)]) }
   for entry in @entries() {
     id = entry.container.id
@@ -1036,29 +962,6 @@ fn Director.calls(self, traffic: Traffic) -> List<Call> {
   }
 
   calls
-}
-
-// Returns the director after a call, or none if that's refused or gives no order.
-fn Director.after(self, call: Call) -> Director? {
-  var after = copy self
-  {
-    match call {
-      :arrive(side) => after.arrived(side, Container { id: @yard.tickets_issued, due: 10 })
-      :request(side, id) => after.requested(side, id)
-      :plan_and_request(id) => {
-        report_plan(edit after, 7, [(id, 10)])
-        after.requested(:sea, id)
-      }
-      :cancel(id) => after.canceled(id)
-      :carry(crane) => after.carrying(crane, @granted(crane).low)
-      :finish(crane) => after.finished(crane)
-      :take_order => _ = try after.next_order()
-    }
-  } catch _ {
-    return none
-  }
-
-  after
 }
 
 // Describes all that later orders depend on. It leaves out ids, and gives a ticket as its place in
@@ -1110,7 +1013,9 @@ fn find_starvation(layout: Layout, traffic: Traffic) -> Text? {
   while unexplored.pop_front() is some(director) {
     oldest = director.tickets().first()
     for call in director.calls(traffic) {
-      after = director.after(call) else continue
+      var after = copy director
+      if not make(edit after, call) { continue }
+
       known = numbers.size
       number = numbers.get_or_insert(after.sketch(), known)
       if oldest is not none and after.tickets().first() == oldest {

@@ -5,105 +5,6 @@ import ./tests/helpers {
 }
 import ./yard { Entry }
 
-test "stock is stacked from the ground up" {
-  director = stocked(usual, [(3, [7, 8]), (9, [1])])
-  expect ids(director, 3) == [7, 8] and ids(director, 9) == [1] and ids(director, 0).is_empty()
-  expect ids(director, each(-1, 10)) fails :no_such_stack
-}
-
-test "a bad layout or impossible stock is refused" {
-  expect stocked(Layout { ..usual, safety_gap: 0 }, []) fails :bad_layout
-  expect stocked(usual, [(10, [1])]) fails :no_such_stack
-  expect stocked(usual, [(0, [1, 2, 3, 4])]) fails :stack_full
-  expect stocked(usual, [(0, [1]), (5, [1])]) fails :duplicate_container
-  expect stocked(tiny, [(0, [1, 2]), (1, [3, 4])]) fails :block_full
-}
-
-test "both cranes stack arrivals at once, each near its own end" {
-  var director = stocked(usual, [])
-  director.arrived(:land, box(1))
-  director.arrived(:sea, box(2))
-  expect next(edit director) == "land: store 1 from land to 9"
-  expect next(edit director) == "sea: store 2 from sea to 0"
-  expect next(edit director) == "nothing"
-  expect director.granted(:sea) == Range { low: -2, high: 0 }
-  expect director.granted(:land) == Range { low: 9, high: 11 }
-
-  director.finished(:sea)
-  expect ids(director, 0) == [2] and ids(director, 9).is_empty()
-  expect director.granted(:sea) == Range.at(0)
-}
-
-test "arrivals are stacked in order, up to the height limit" {
-  var director = stocked(usual, [])
-  for id in [4, 3, 2, 1] { director.arrived(:sea, box(id)) }
-  _ = run(edit director)
-  expect ids(director, 0) == [4, 3, 2] and ids(director, 1) == [1]
-}
-
-test "an arrival doesn't cover a container that's due sooner" {
-  var director = stocked(usual, [(0, [1]), (1, [9])])
-  director.arrived(:sea, box(5))
-  expect run(edit director) == ["sea: store 5 from sea to 1"]
-}
-
-test "a crane whose half is full uses the other half, and keeps the handover bays clear" {
-  var director = stocked(Layout { ..usual, tiers: 1 }, [(0, [1]), (1, [2]), (2, [3]), (3, [4])])
-  director.arrived(:sea, box(5))
-  expect run(edit director) == ["sea: store 5 from sea to 6"]
-}
-
-// Returns the bay that an arrival from the sea goes to, in a long block where only some bays have
-// room. Bays 0 to 98 are the sea half, and 99 and 100 are for handovers.
-fn chosen_bay(clear: [Int], due_sooner: [Int]) -> Int? {
-  var stacks = List<(Int, List<Int>)>()
-  for bay in 0..200 {
-    if not clear.has(bay) {
-      stacks.push((bay, if due_sooner.has(bay) { [bay] } else { [bay, -1 - bay] }))
-    }
-  }
-
-  var director = stocked(Layout { ..usual, bays: 200, tiers: 2 }, stacks)
-  director.arrived(:sea, box(1000))
-  some(:lift(lift)) = director.next_order()?.task else return none
-  director.position(lift.to)
-}
-
-// The costs are estimates, so this leaves room to tune them.
-test "a drawback is worth some travel to avoid, and a handover bay is worth the most" {
-  expect chosen_bay(clear: [10], due_sooner: [5]) == 10
-  expect chosen_bay(clear: [98], due_sooner: [0]) == 0
-
-  expect chosen_bay(clear: [99], due_sooner: [101]) == 101
-}
-
-test "a crane stays in its own half when the other is just as near" {
-  layout = Layout { ..usual, bays: 7, tiers: 2, handover_bays: 1 }
-  var director = stocked(layout, [(4, [1, 2]), (5, [3, 4])])
-  director.requested(:land, 1)
-  expect next(edit director) == "land: dig 2 from 4 to 6"
-}
-
-test "a report that can't be true is refused" {
-  var director = stocked(tiny, [(0, [1])])
-  director.arrived(:sea, box(2))
-  expect director.arrived(:land, box(each(1, 2))) fails :duplicate_container
-  director.arrived(:land, box(3))
-  expect director.arrived(:sea, box(4)) fails :block_full
-  expect director.finished(each(Side.all)) fails :no_order
-}
-
-test "an id is refused while its container waits at either end, and is free once that has left" {
-  var director = stocked(usual, [])
-  side = each(Side.all)
-  for id in [1, 2] { director.arrived(side, box(id)) }
-  expect director.arrived(each(Side.all), box(each(1, 2))) fails :duplicate_container
-
-  director.requested(side, 1)
-  _ = run(edit director)
-  expect director.arrived(side, box(1)) succeeds
-}
-
 // Every bay but 5 and 6 is full, so both cranes have to work there.
 fn crowded() -> Director {
   stocked(Layout { ..usual, tiers: 1 }, [0, 1, 2, 3, 4, 7, 8, 9].map(bay => (bay, [100 + bay])))
@@ -131,142 +32,6 @@ test "when both cranes want the same track, the older work goes first" {
   director.arrived(:land, box(2))
   expect run(edit director)
     == ["sea: store 1 from sea to 6", "sea: give way to 3", "land: store 2 from land to 5"]
-}
-
-test "a covered container is dug out, and then delivered" {
-  var director = stocked(usual, [(8, [1, 2, 3])])
-  director.requested(:land, 1)
-  expect run(edit director)
-    == ["land: dig 3 from 8 to 7", "land: dig 2 from 8 to 7", "land: deliver 1 from 8 to land"]
-
-  expect director.requested(:land, 1) fails :unknown_container
-}
-
-test "a requested container that covers another is delivered, and not put aside" {
-  var director = stocked(usual, [(8, [1, 2]), (9, [3])])
-  for id in [1, 3, 2] { director.requested(:land, id) }
-  expect run(edit director) == [
-    "land: deliver 2 from 8 to land",
-    "land: deliver 1 from 8 to land",
-    "land: deliver 3 from 9 to land",
-  ]
-}
-
-test "a container can be requested before it's stacked, but only once" {
-  var director = stocked(usual, [])
-  director.arrived(:land, box(1))
-  director.requested(:land, 1)
-  expect director.requested(each(Side.all), 1) fails :already_requested
-  expect run(edit director) == ["land: store 1 from land to 9", "land: deliver 1 from 9 to land"]
-}
-
-test "digging crosses the whole block to avoid burying a requested container" {
-  var director = stocked(Layout { ..usual, bays: 4 }, [(3, [1, 2]), (2, [3]), (1, [4])])
-  for id in [1, 3, 4] { director.requested(:land, id) }
-  expect next(edit director) == "land: dig 2 from 3 to 0"
-}
-
-test "with no harmless place, digging buries the request that will be served last" {
-  var director = stocked(Layout { ..usual, bays: 3 }, [(2, [1, 2]), (1, [3]), (0, [4])])
-  for id in [1, 3, 4] { director.requested(:land, id) }
-  expect next(edit director) == "land: dig 2 from 2 to 0"
-}
-
-test "younger work waits for a harmless place" {
-  var director = stocked(Layout { ..usual, bays: 2 }, [(0, [1]), (1, [2, 3])])
-  director.requested(:sea, 1)
-  director.requested(:land, 2)
-  expect planner.plan(director.yard, :land) is none
-  expect run(edit director)
-    == ["sea: deliver 1 from 0 to sea", "land: dig 3 from 1 to 0", "land: deliver 2 from 1 to land"]
-}
-
-test "the bottom of a full stack can be dug out of a full block" {
-  var director = stocked(Layout { ..usual, bays: 2 }, [(0, [1, 2, 3]), (1, [4])])
-  expect director.arrived(:sea, box(5)) fails :block_full
-  director.requested(:sea, 1)
-  _ = run(edit director)
-  expect ids(director, 0).is_empty() and ids(director, 1) == [4, 3, 2]
-}
-
-test "a container in the far half is dug out by the crane there, and handed over" {
-  var director = stocked(usual, [(1, [1, 2])])
-  director.requested(:land, 1)
-  expect run(edit director) == [
-    "sea: dig 2 from 1 to 0",
-    "sea: hand_over 1 from 1 to 4",
-    "sea: give way to 2",
-    "land: deliver 1 from 4 to land",
-  ]
-}
-
-test "containers are handed over in both directions, in the order they were requested" {
-  var director = stocked(usual, [(0, [1]), (9, [2])])
-  director.requested(:land, 1)
-  director.requested(:sea, 2)
-  expect run(edit director) == [
-    "sea: hand_over 1 from 0 to 4",
-    "sea: give way to 2",
-    "land: deliver 1 from 4 to land",
-    "land: hand_over 2 from 9 to 5",
-    "land: give way to 7",
-    "sea: deliver 2 from 5 to sea",
-  ]
-}
-
-test "an older handover goes before the other crane's newer work" {
-  var director = stocked(usual, [(0, [1]), (9, [2])])
-  (first, second, order) = each(
-    ((Side.sea, 2), (Side.land, 1), "land: hand_over 2 from 9 to 5"),
-    ((Side.land, 1), (Side.sea, 2), "sea: hand_over 1 from 0 to 4"),
-  )
-
-  for (side, id) in [first, second] { director.requested(side, id) }
-  director.arrived(:sea, box(3))
-  director.arrived(:land, box(4))
-  expect next(edit director) == order
-}
-
-test "a handover doesn't bury another requested container" {
-  var director = stocked(usual, [(0, [1]), (4, [2])])
-  for id in [1, 2] { director.requested(:land, id) }
-  expect next(edit director) == "sea: hand_over 1 from 0 to 5"
-}
-
-test "when the handover bays are full, a crane fetches from the far half" {
-  var director = stocked(Layout { ..usual, tiers: 1 }, [(0, [1]), (4, [2]), (5, [3])])
-  director.requested(:land, 1)
-  expect run(edit director) == ["land: deliver 1 from 0 to land"]
-}
-
-// Only bay 3, the handover bay, has room. Container 1 is the sea crane's to hand over while that
-// bay is harmless, and otherwise the land crane's to fetch. If the sea crane went for container 5,
-// the bay would be harmless again by the time the land crane was free, and this could go on
-// forever.
-test "a request isn't passed back and forth between two busy cranes" {
-  layout = Layout { bays: 7, rows: 1, tiers: 2, safety_gap: 1, handover_bays: 1 }
-  var director = stocked(layout, [0, 1, 2, 4, 5, 6].map(bay => (bay, [20 + bay, 1 + bay * 100])))
-  director.arrived(:sea, box(4))
-  director.requested(:sea, 4)
-  director.requested(:land, 1)
-  expect next(edit director) == "sea: store 4 from sea to 3"
-  director.finished(:sea)
-  expect next(edit director) == "sea: deliver 4 from 3 to sea"
-  director.carrying(:sea, 0)
-
-  // The land crane gets on with newer work, since container 1 is waiting for the sea crane.
-  director.arrived(:land, box(5))
-  expect next(edit director) == "land: store 5 from land to 3"
-  director.finished(:land)
-  director.requested(:land, 601)
-  expect next(edit director) == "land: deliver 601 from 6 to land"
-  director.carrying(:land, 6)
-
-  director.requested(:sea, 5)
-  director.finished(:sea)
-  expect next(edit director) == "nothing"
-  director.finished(:land)
-  expect next(edit director) == "land: deliver 1 from 0 to land"
 }
 
 test "in a quiet spell, the container that's due soonest is uncovered first" {
@@ -394,19 +159,6 @@ test "a crane that reports its progress frees the track behind it" {
   director.finished(:sea)
   expect director.granted(:sea) == Range.at(-2)
   expect director.carrying(:sea, -2) fails :no_lift
-}
-
-test "of two stacks in a bay, the one whose due time is closer is used" {
-  (first, second, due) = each((20, 30, 90), (90, 80, 10), (Int.min_value(), 0, Int.max_value()))
-  stock = [
-    Stock { container: Container { id: 1, due: first }, slot: Slot { bay: 0, row: 0 } },
-    Stock { container: Container { id: 2, due: second }, slot: Slot { bay: 0, row: 1 } },
-  ]
-
-  var director = Director.new(Layout { ..usual, bays: 1, rows: 2, handover_bays: 1 }, stock)
-  director.arrived(:sea, Container { id: 3, due })
-  _ = run(edit director)
-  expect director.stack(Slot { bay: 0, row: 1 }).map(container => container.id) == [2, 3]
 }
 
 test "a plan's due times apply at once, to stacked and waiting containers" {

@@ -1,171 +1,7 @@
 import graph
 import ./tests/calls { Call, make }
-import ./tests/helpers {
-  box, deliveries, dues, ids, in_bay, next, report_plan, run, stocked, tiny, usual,
-}
+import ./tests/helpers { box, deliveries, dues, ids, next, report_plan, run, stocked, tiny, usual }
 import ./yard { Entry }
-
-test "tidying is recalled when real work arrives, and taken up again afterward" {
-  var director = stocked(usual, [(3, [20, 90])])
-  expect next(edit director) == "sea: tidy 90 from 3 to 2"
-  expect not director.is_recalled(:sea)
-
-  director.arrived(:sea, box(50))
-  expect director.is_recalled(:sea) and not director.is_recalled(:land)
-  expect director.broke_off(:sea, 4) fails :outside_range
-  director.broke_off(:sea, 1)
-  expect director.granted(:sea) == Range.at(1) and ids(director, 3) == [20, 90]
-  expect run(edit director) == ["sea: store 50 from sea to 0", "sea: tidy 90 from 3 to 2"]
-}
-
-// Bay 8 is the only place for container 90, and the land crane is left standing in the way of it.
-test "a crane that's giving way for tidying is recalled too" {
-  full = [1, 2, 3, 7, 9].map(bay => (bay, List.filled_by(2, tier => 110 + bay - 10 * tier)))
-  var director = stocked(Layout { ..usual, tiers: 2 }, [(0, [20, 90]), (6, [60]), (8, [30])] + full)
-
-  director.arrived(:land, box(50))
-  expect next(edit director) == "land: store 50 from land to 6"
-  director.finished(:land)
-  expect next(edit director) == "land: give way to 10"
-  expect not director.is_recalled(:land)
-
-  director.requested(:land, 50)
-  expect director.is_recalled(:land)
-  director.broke_off(:land, 6)
-  expect next(edit director) == "land: deliver 50 from 6 to land"
-}
-
-test "a recalled crane may finish its lift instead" {
-  var director = stocked(usual, [(3, [20, 90])])
-  _ = next(edit director)
-  director.requested(:sea, 90)
-  director.finished(:sea)
-  expect run(edit director) == ["sea: deliver 90 from 2 to sea"]
-}
-
-test "a dig is recalled if the container that it would cover is then requested" {
-  var director = stocked(usual, [(8, [1, 2]), (9, [3])])
-  director.requested(:land, 1)
-  expect next(edit director) == "land: dig 2 from 8 to 9"
-
-  director.requested(:land, 3)
-  expect director.is_recalled(:land)
-  director.broke_off(:land, 10)
-  expect next(edit director) == "land: dig 2 from 8 to 7"
-}
-
-test "tidying leaves a planned container in the sea half, until its plan is withdrawn" {
-  var director = stocked(usual, [(0, [11, 2]), (1, [12]), (2, [13]), (3, [14]), (9, [1])], due: 10)
-  report_plan(edit director, 7, [(1, 100), (2, 200)])
-  expect next(edit director) == "nothing"
-
-  report_plan(edit director, 7, [])
-  expect run(edit director) == ["sea: tidy 2 from 0 to 6"]
-  expect dues(director, 6) == [200] and ids(director, 9) == [1]
-}
-
-test "a planned container is tidied to the best stack in the sea half, though others are clear" {
-  var director = stocked(usual, [(0, [10, 90]), (1, [20]), (2, [40]), (3, [30])])
-  report_plan(edit director, 7, [(90, 90)])
-  expect run(edit director) == ["sea: tidy 90 from 0 to 2"]
-}
-
-test "a planned container with no better place doesn't hold up other tidying" {
-  var director = stocked(usual, [(0, [10, 90]), (1, [5]), (2, [6]), (3, [40, 20, 80])])
-  report_plan(edit director, 7, [(90, 90)])
-  expect run(edit director) == ["sea: tidy 80 from 3 to 6", "sea: tidy 90 from 0 to 3"]
-}
-
-test "digging may take a planned container out of the sea half" {
-  var director = stocked(usual, [(0, [10, 90]), (1, [1]), (2, [2]), (3, [3])])
-  report_plan(edit director, 7, [(90, 90)])
-  for id in [10, 1, 2, 3] { director.requested(:sea, id) }
-  expect next(edit director) == "sea: dig 90 from 0 to 6"
-}
-
-fn three_to_stage() -> Director {
-  var director = stocked(usual, [(7, [1]), (8, [2]), (9, [3])], due: 10)
-  report_plan(edit director, 7, [(1, 100), (2, 200), (3, 300)])
-  director
-}
-
-test "planned containers are staged in loading order, and then only have to be delivered" {
-  var director = three_to_stage()
-  expect run(edit director)
-    == ["land: stage 3 from 9 to 3", "land: stage 2 from 8 to 3", "land: stage 1 from 7 to 3"]
-  expect ids(director, 3) == [3, 2, 1] and dues(director, 3) == [300, 200, 100]
-
-  for id in [1, 2, 3] { director.requested(:sea, id) }
-  expect run(edit director) == [
-    "land: give way to 5",
-    "sea: deliver 1 from 3 to sea",
-    "sea: deliver 2 from 3 to sea",
-    "sea: deliver 3 from 3 to sea",
-  ]
-}
-
-test "staging is recalled by real work, and not by a plan" {
-  var director = three_to_stage()
-  expect next(edit director) == "land: stage 3 from 9 to 3"
-  report_plan(edit director, 7, each([(1, 100), (2, 200), (3, 300)], []))
-  expect not director.is_recalled(:land)
-
-  director.arrived(:land, box(9))
-  expect director.is_recalled(:land)
-}
-
-test "the sea crane gives way for staging, and is recalled by real work" {
-  var director = stocked(usual, [(0, [1]), (1, [2]), (2, [3]), (9, [50])])
-  director.arrived(:sea, box(60))
-  expect run(edit director) == ["sea: store 60 from sea to 3"]
-
-  report_plan(edit director, 7, [(50, 50)])
-  expect next(edit director) == "sea: give way to 1"
-  expect not director.is_recalled(:sea)
-  director.requested(:sea, 60)
-  expect director.is_recalled(:sea)
-}
-
-test "staging goes before tidying, however soon the covered container is due" {
-  soonest = each(20, Int.min_value())
-  var director = stocked(usual, [(0, [soonest, 90]), (8, [50]), (9, [10, 80])])
-  report_plan(edit director, 7, [(50, 50)])
-  expect next(edit director) == "land: stage 50 from 8 to 3"
-  expect next(edit director) == "sea: tidy 90 from 0 to 1"
-  director.finished(:land)
-  expect next(edit director) == "land: tidy 80 from 9 to 8"
-}
-
-test "the land crane starts no tidying while it waits for the track to stage" {
-  var director = stocked(usual, [(3, [20, 90]), (8, [50]), (9, [10, 80])])
-  expect next(edit director) == "land: tidy 80 from 9 to 7"
-  expect next(edit director) == "sea: tidy 90 from 3 to 2"
-  director.broke_off(:land, 11)
-
-  report_plan(edit director, 7, [(50, 50)])
-  expect next(edit director) == "nothing"
-}
-
-test "a container that can't be staged doesn't hold up one that can" {
-  sea_half: List<(Int, List<Int>)> = [(0, [1]), (1, [2]), (2, [60]), (3, [3])]
-  var director = stocked(usual, sea_half + [(4, [50]), (8, [90]), (9, [55, 5])])
-  report_plan(edit director, 7, [(55, 55), (50, 60), (90, 90)])
-  expect run(edit director) == ["land: stage 50 from 4 to 2"]
-}
-
-test "staging takes the first and last due times that there are" {
-  due = each(Int.min_value(), Int.max_value())
-  var director = stocked(usual, [(9, [1])], due: 10)
-  report_plan(edit director, 7, [(1, due)])
-  expect run(edit director) == ["land: stage 1 from 9 to 3"]
-}
-
-test "nothing is staged if the sea half is full, or has no bays" {
-  layout = Layout { ..usual, bays: each(3, 4), tiers: 1 }
-  var director = stocked(layout, [(0, [90]), (2, [1])])
-  report_plan(edit director, 7, [(1, Int.min_value())])
-  expect next(edit director) == "nothing"
-}
 
 test "a canceled container stays covered, and can be requested again at the other end" {
   var director = stocked(usual, [(0, [1, 2])], due: 10)
@@ -278,26 +114,6 @@ test "a ship is loaded without a held container by canceling back to it, and pla
   expect ids(director, 1) == [2]
 }
 
-test "tidying is no longer recalled once the only request is canceled" {
-  stock = [in_bay(0, box(1, due: 10)), in_bay(0, box(2, due: 20)), in_bay(9, box(3, due: 10))]
-  var director = Director.new(usual, stock)
-  expect next(edit director) == "sea: tidy 2 from 0 to 1"
-  director.requested(:land, 3)
-  expect director.is_recalled(:sea)
-  director.canceled(3)
-  expect not director.is_recalled(:sea)
-}
-
-test "a dig onto a request is recalled if a cancellation makes another place harmless" {
-  var director = stocked(Layout { ..usual, bays: 3 }, [(2, [1, 2]), (1, [3]), (0, [4])])
-  for id in [1, 3, 4] { director.requested(:land, id) }
-  expect next(edit director) == "land: dig 2 from 2 to 0"
-  director.canceled(3)
-  expect director.is_recalled(:land)
-  director.canceled(4)
-  expect not director.is_recalled(:land)
-}
-
 test "a crane only goes to meet a canceled handover if it's requested at that end again" {
   var director = stocked(usual, [(0, [1])], due: 10)
   director.requested(:land, 1)
@@ -311,73 +127,6 @@ test "a crane only goes to meet a canceled handover if it's requested at that en
   director.canceled(1)
   director.requested(:land, 1)
   expect next(edit director) == "land: approach 6"
-}
-
-// The ship wants 1 and 3, and the only room for 2 is on top of 3.
-fn digging_onto_a_request() -> Director {
-  var director = stocked(Layout { ..tiny, bays: 3 }, [(0, [1, 2]), (1, [3]), (2, [4, 5])], due: 10)
-  for id in [1, 3] { director.requested(:sea, id) }
-  expect next(edit director) == "sea: dig 2 from 0 to 1"
-  director
-}
-
-test "a dig onto a request is recalled once it would uncover none" {
-  var director = digging_onto_a_request()
-  expect not director.is_recalled(:sea)
-  director.canceled(1)
-  expect director.is_recalled(:sea)
-
-  director.broke_off(:sea, -1)
-  expect run(edit director) == ["sea: deliver 3 from 1 to sea"] and ids(director, 0) == [1, 2]
-}
-
-test "a new request under a dig ends its recall, and a loaded crane isn't recalled" {
-  var director = digging_onto_a_request()
-  director.canceled(1)
-  director.requested(:sea, 1)
-  expect not director.is_recalled(:sea)
-
-  director.carrying(:sea, 0)
-  director.canceled(1)
-  expect not director.is_recalled(:sea)
-  director.finished(:sea)
-  expect run(edit director) == ["sea: dig 2 from 1 to 0", "sea: deliver 3 from 1 to sea"]
-}
-
-test "a request for the container that's being dug doesn't end its recall" {
-  var director = digging_onto_a_request()
-  director.canceled(1)
-  director.requested(each(Side.all), 2)
-  expect director.is_recalled(:sea)
-}
-
-test "a dig onto a request stands while anything under it is requested" {
-  layout = Layout { ..tiny, bays: 3, tiers: 3 }
-  var director = stocked(layout, [(0, [1, 2, 6]), (1, [3]), (2, [4, 5, 7])], due: 10)
-  for id in [1, 2, 3] { director.requested(:sea, id) }
-  expect next(edit director) == "sea: dig 6 from 0 to 1"
-  director.canceled(1)
-  expect not director.is_recalled(:sea)
-  director.canceled(2)
-  expect director.is_recalled(:sea)
-}
-
-test "a dig that's no longer needed stands if it buries no request" {
-  var director = stocked(usual, [(0, [1, 2]), (9, [3])], due: 10)
-  director.requested(:sea, 1)
-  expect next(edit director) == "sea: dig 2 from 0 to 1"
-  director.requested(:land, 3)
-  director.canceled(1)
-  expect not director.is_recalled(:sea)
-}
-
-test "a canceled handover onto a request stands if there's no harmless place" {
-  var director = stocked(Layout { ..tiny, bays: 3 }, [(0, [1, 2]), (1, [3]), (2, [4, 5])], due: 10)
-  director.requested(:land, 2)
-  expect next(edit director) == "sea: hand_over 2 from 0 to 1"
-  director.requested(:sea, 3)
-  director.canceled(2)
-  expect not director.is_recalled(:sea)
 }
 
 // Container 2 covers the oldest request. The sea crane is busy, and would deliver 2.

@@ -1,7 +1,6 @@
 // How requested containers are dug out, handed over and delivered.
 
 import ../../layout { Layout, Side }
-import ../../yard { Container }
 import ../helpers { box, ids, next, run, stocked, usual }
 
 test "a covered container is dug out, and then delivered" {

@@ -1,7 +1,7 @@
 // Requests that are taken back. The recalls that this causes are in recalls.tests.
 
+import ../../layout { Layout }
 import ../../twinyard { Director }
-import ../../yard { Container }
 import ../helpers { box, deliveries, dues, ids, next, report_plan, run, stocked, usual }
 
 test "a canceled container stays covered, and can be requested again at the other end" {
@@ -165,4 +165,18 @@ test "a cancellation that leaves the oldest work with its crane holds nothing up
   var director = with_two_requested_over_one()
   director.canceled(4)
   expect next(edit director) == "land: deliver 3 from 8 to land"
+}
+
+test "once canceled containers fill the handover bays, a crane fetches from the far half" {
+  var director = stocked(Layout { ..usual, tiers: 1 }, [(0, [1]), (1, [2]), (2, [3])], due: 10)
+  for (id, route) in [(3, "from 2 to 4"), (2, "from 1 to 5")] {
+    director.requested(:land, id)
+    expect next(edit director) == "sea: hand_over {id} {route}"
+    director.canceled(id)
+    director.finished(:sea)
+    expect next(edit director) == "nothing"
+  }
+
+  director.requested(:land, 1)
+  expect run(edit director) == ["sea: give way to -2", "land: deliver 1 from 0 to land"]
 }

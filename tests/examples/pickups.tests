@@ -137,3 +137,11 @@ test "a request isn't passed back and forth between two busy cranes" {
   director.finished(:land)
   expect next(edit director) == "land: deliver 1 from 0 to land"
 }
+
+test "a container in a handover bay is dug out by the crane that will deliver it" {
+  (side, aside) = each((Side.land, 6), (Side.sea, 3))
+  var director = stocked(usual, [(4, [1, 2])], due: 10)
+  director.requested(side, 1)
+  expect run(edit director)
+    == ["{side}: dig 2 from 4 to {aside}", "{side}: deliver 1 from 4 to {side}"]
+}

@@ -140,3 +140,30 @@ test "a canceled handover onto a request stands if there's no harmless place" {
   director.canceled(2)
   expect not director.is_recalled(:sea)
 }
+
+test "a loaded crane buries a new request, although other stacks are empty" {
+  var director = stocked(usual, [(0, [1, 2]), (1, [3])], due: 10)
+  director.requested(:sea, 1)
+  expect next(edit director) == "sea: dig 2 from 0 to 1"
+  director.carrying(:sea, 0)
+  director.requested(:sea, 3)
+  expect not director.is_recalled(:sea)
+
+  director.finished(:sea)
+  expect ids(director, 1) == [3, 2]
+  expect run(edit director)
+    == ["sea: deliver 1 from 0 to sea", "sea: dig 2 from 1 to 0", "sea: deliver 3 from 1 to sea"]
+}
+
+test "a canceled handover onto a request stays recalled while there's a harmless place" {
+  var director = stocked(usual, [(0, [1]), (4, [2])], due: 10)
+  director.requested(:land, 1)
+  expect next(edit director) == "sea: hand_over 1 from 0 to 4"
+  director.requested(:land, 2)
+  expect director.is_recalled(:sea)
+  director.canceled(1)
+  expect director.is_recalled(:sea)
+
+  director.broke_off(:sea, 0)
+  expect run(edit director) == ["land: deliver 2 from 4 to land"] and ids(director, 0) == [1]
+}

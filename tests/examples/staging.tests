@@ -116,3 +116,18 @@ test "digging may take a planned container out of the sea half" {
   for id in [10, 1, 2, 3] { director.requested(:sea, id) }
   expect next(edit director) == "sea: dig 90 from 0 to 6"
 }
+
+test "a later ship's containers can fill the sea half" {
+  stacks: List<(Int, List<Int>)> = [(5, [1]), (6, [11]), (7, [12]), (8, [13]), (9, [14])]
+  var director = stocked(Layout { ..usual, tiers: 1 }, stacks, due: 10)
+  report_plan(edit director, 7, [(1, 100)])
+  report_plan(edit director, 8, [(11, 1000), (12, 1001), (13, 1002), (14, 1003)])
+  expect run(edit director) == [
+    "land: stage 14 from 9 to 3",
+    "land: stage 13 from 8 to 2",
+    "land: stage 12 from 7 to 1",
+    "land: stage 11 from 6 to 0",
+  ]
+
+  expect ids(director, 5) == [1]
+}

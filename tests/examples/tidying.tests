@@ -1,7 +1,8 @@
 // What is tidied in a quiet spell, and where to.
 
 import ../../layout { Layout }
-import ../helpers { box, next, run, stocked, usual }
+import ../../twinyard { Director }
+import ../helpers { box, in_bay, next, run, stocked, usual }
 
 test "in a quiet spell, the container that's due soonest is uncovered first" {
   var director = stocked(usual, [(0, [20, 90]), (3, [10, 80, 70])])
@@ -35,4 +36,22 @@ test "neither crane starts tidying while there's real work" {
 
   director.finished(:land)
   expect next(edit director) == "sea: tidy 90 from 0 to 1"
+}
+
+test "a container that's due soonest stays covered if the top one is due just as soon" {
+  under = [in_bay(0, box(1, due: 10)), in_bay(0, box(2, due: 90))]
+  var tied = Director.new(usual, under + [in_bay(0, box(3, due: 10))])
+  expect next(edit tied) == "nothing"
+
+  var later = Director.new(usual, under + [in_bay(0, box(3, due: 11))])
+  expect run(edit later) == ["sea: tidy 3 from 0 to 1", "sea: tidy 2 from 0 to 2"]
+}
+
+test "the sea crane tidies the middle bay, unless every bay is a handover bay" {
+  stock = [in_bay(2, box(1, due: 10)), in_bay(2, box(2, due: 20))]
+  var with_halves = Director.new(Layout { ..usual, bays: 5, handover_bays: 1 }, stock)
+  expect run(edit with_halves) == ["sea: tidy 2 from 2 to 1"]
+
+  var without = Director.new(Layout { ..usual, bays: 5, handover_bays: 5 }, stock)
+  expect next(edit without) == "nothing"
 }

@@ -1,20 +1,20 @@
-// Plays the simulator, with random reports, and holds each order to the rules in NOTES.md. The
-// model keeps its own picture of the yard, and calls nothing of the library's but its exports.
+// Plays the simulator, and holds each answer to the rules in NOTES.md and README.md. The model
+// keeps its own picture of the yard, and calls nothing of the library's but its exports.
 
 import random
-import ../layout { Layout, Place, Side, Slot }
-import ../orders { Lift, Order, Purpose }
-import ../problem { Problem }
-import ../track { Range }
-import ../twinyard { Director }
-import ../yard { Container, Stock }
+import ../../layout { Layout, Place, Side, Slot }
+import ../../orders { Lift, Order, Purpose }
+import ../../problem { Problem }
+import ../../track { Range }
+import ../../twinyard { Director }
+import ../../yard { Container, Stock }
 
-// Small blocks fill up quickly, and keep the cranes in each other's way.
-type Few = Int where 1 <= it <= 3
-type Bays = Int where 1 <= it <= 9
-type Pick = Int where 0 <= it < 100
+pub type Ship = Int where 1 <= it <= 3
 
-type Step =
+// Chooses among whatever there is when a step is taken, such as containers or positions.
+pub type Pick = Int where 0 <= it < 100
+
+pub type Step =
   | arrive(Side, Pick)
   // With an id that has been used, whether or not its container has left.
   | arrive_again(Side, Pick)
@@ -24,20 +24,21 @@ type Step =
   | cancel_any(Pick)
   | request_id(Side, Int)
   | cancel_id(Int)
-  | pass_through(Side)                 // A container arrives, and is requested at the same end.
-  | plan(Few, List<(Pick, Pick)>)      // A ship, and the containers and due times of a sound plan.
-  | plan_any(Few, List<(Pick, Pick)>)  // The same, with any ids and due times.
-  | request_next(Few)                  // For the first unrequested container in a ship's plan.
+  | pass_through(Side)                  // A container arrives, and is requested at the same end.
+  | plan(Ship, List<(Pick, Pick)>)      // A ship, and the containers and due times of a sound plan.
+  | plan_any(Ship, List<(Pick, Pick)>)  // The same, with any ids and due times.
+  | request_next(Ship)                  // For the first unrequested container in a ship's plan.
   | carry(Side, Pick)
   | finish(Side)
   | break_off(Side, Pick)
   | dispatch
 
-type Model {
+pub type Model {
   director: Director,
-  layout: Layout,
-  piles: Map<Place, List<Container>>,  // Each pile's last container is the one that can be lifted.
-  requests: Map<Int, Side> = Map(),
+  pub readonly layout: Layout,
+  // Each pile's last container is the one that can be lifted.
+  pub readonly piles: Map<Place, List<Container>>,
+  pub readonly requests: Map<Int, Side> = Map(),
   plans: Map<Int, List<Int>> = Map(),  // The ids that each ship is still to get, in order.
   now: Int = 0,                        // Counts the steps.
   arrived_at: Map<Int, Int> = Map(),
@@ -52,7 +53,7 @@ type Model {
   next_id: Int,
 }
 
-fn Model.new(layout: Layout, stock: [Stock]) -> Model {
+pub fn Model.new(layout: Layout, stock: [Stock]) -> Model {
   director = Director.new(layout, stock)
   var piles = Map<Place, List<Container>>()
   for side in Side.all { piles[:transfer(side)] = [] }
@@ -68,8 +69,24 @@ fn Model.new(layout: Layout, stock: [Stock]) -> Model {
   Model { director, layout, piles, positions, next_id }
 }
 
-fn capacity(layout: Layout) -> Int {
+pub fn capacity(layout: Layout) -> Int {
   layout.bays * layout.rows * layout.tiers - (layout.tiers - 1)
+}
+
+// Returns each thing that's wrong with some stock.
+pub fn stock_faults(layout: Layout, stock: [Stock]) -> List<Problem> {
+  var found = List<Problem>()
+  for item in stock {
+    Slot { bay, row } = item.slot
+    if not (0 <= bay < layout.bays and 0 <= row < layout.rows) { found.push(:no_such_stack) }
+    if stock.count(other => other.slot == item.slot) > layout.tiers { found.push(:stack_full) }
+    if stock.count(other => other.container.id == item.container.id) > 1 {
+      found.push(:duplicate_container)
+    }
+  }
+
+  if stock.size > capacity(layout) { found.push(:block_full) }
+  found
 }
 
 fn position(layout: Layout, place: Place) -> Int {
@@ -80,7 +97,7 @@ fn position(layout: Layout, place: Place) -> Int {
   }
 }
 
-fn Model.containers(self) -> List<Container> { @piles.values().flat_map(pile => pile) }
+pub fn Model.containers(self) -> List<Container> { @piles.values().flat_map(pile => pile) }
 
 fn Model.holds(self, id: Int) -> Bool { @containers().any(container => container.id == id) }
 
@@ -111,7 +128,7 @@ fn Model.should_yield(self, crane: Side) -> Bool {
     or (task is :lift(lift) and (@buries_needlessly(lift) or @digs_for_nothing(lift)))
 }
 
-fn Model.apply(edit self, step: Step) {
+pub fn Model.apply(edit self, step: Step) {
   @now += 1
   match step {
     :arrive(side, due) => @arrive(side, Container { id: @next_id, due })
@@ -151,7 +168,7 @@ fn Model.apply(edit self, step: Step) {
   }
 }
 
-fn Model.report(edit self, step: Step) {
+pub fn Model.report(edit self, step: Step) {
   @apply(step)
   @apply(:dispatch)
 }
@@ -207,7 +224,7 @@ fn Model.request(edit self, side: Side, id: Int) {
   @requested_at[id] = @now
 }
 
-fn Model.cancel_among(edit self, ids: [Int], pick: Int) {
+pub fn Model.cancel_among(edit self, ids: [Int], pick: Int) {
   if not ids.is_empty() { @cancel(ids[pick % ids.size]) }
 }
 
@@ -259,7 +276,7 @@ fn Model.ahead_of(self, id: Int) -> List<Int> {
   @plans.values().flat_map(plan => copy plan[..plan.find(id) else 0])
 }
 
-fn Model.unrequested(self, ship: Int) -> List<Int> {
+pub fn Model.unrequested(self, ship: Int) -> List<Int> {
   (@plans.get(ship) else return []).filter(id => not @requests.has(id))
 }
 
@@ -605,7 +622,7 @@ fn Model.digs_for_nothing(self, lift: Lift) -> Bool {
 }
 
 // With no more reports, the cranes have to get all of the work done, stage and tidy, and then stop.
-fn Model.drain(edit self, edit rng: random.Rng) {
+pub fn Model.drain(edit self, edit rng: random.Rng) {
   // Each container may have to be stored, dug out from the bottom of a stack, handed over and
   // delivered, and the other crane may have to give way for each of those lifts.
   var orders_left = 2 + 2 * @containers().size * (@layout.tiers + 2)
@@ -627,289 +644,4 @@ fn Model.finish_any(edit self, edit rng: random.Rng, edit orders_left: Int) {
   orders_left -= 1
   @apply(:finish(rng.choice(@orders.keys()) else panic("both cranes are idle")))
   @apply(:dispatch)
-}
-
-fn small_layout(bays: Bays, rows: Few, tiers: Int, safety_gap: Few, handover_bays: Few) -> Layout {
-  Layout { bays, rows, tiers, safety_gap, handover_bays: min(handover_bays, bays) }
-}
-
-test "any reports keep the rules" (
-  bays: Bays,
-  rows: Few,
-  tiers: Few,
-  gap: Few,
-  handover: Few,
-  steps: List<Step>,
-  seed: u64,
-) {
-  layout = small_layout(bays, rows, tiers, gap, handover)
-  var rng = random.new(seed)
-  var model = Model.new(layout, random_stock(edit rng, layout))
-  for step in steps { model.apply(step) }
-  model.drain(edit rng)
-}
-
-// Generated lists are too short to fill a block. These runs have spells with different mixes of
-// arrivals and requests, so that it fills, empties and is swamped with requests.
-test "long runs keep the rules" {
-  var rng = random.new(each(0..150))
-  has_plans = each(false, true)
-  has_cancellations = each(false, true)
-  var model = random_model(edit rng)
-  for _ in 0..6 {
-    arrivals = rng.below(60)
-    requests = rng.below(30)
-    for _ in 0..100 {
-      side = random_side(edit rng)
-      roll = rng.below(100)
-      model.apply(
-        if roll < arrivals {
-          :arrive(side, rng.below(100))
-        } else if roll < arrivals + requests {
-          :request(side, rng.below(100))
-        } else if rng.below(10) == 0 {
-          :break_off(side, rng.below(100))
-        } else if rng.below(3) == 0 {
-          :carry(side, rng.below(100))
-        } else {
-          :finish(side)
-        }
-      )
-
-      if rng.below(8) == 0 { model.apply(:arrive_again(side, rng.below(100))) }
-      if rng.below(16) == 0 { model.apply(:request_any(side, rng.below(100))) }
-      if has_plans and rng.below(3) == 0 { model.apply(random_ship_step(edit rng)) }
-      if has_cancellations and rng.below(5) == 0 { model.apply(:cancel(rng.below(100))) }
-      if has_cancellations and rng.below(16) == 0 { model.apply(:cancel_any(rng.below(100))) }
-      if rng.below(4) > 0 { model.apply(:dispatch) }
-    }
-
-    if rng.below(2) == 0 { model.drain(edit rng) }
-  }
-
-  model.drain(edit rng)
-}
-
-// A drain can't show starvation, since its reports stop. Here they keep coming, and each crane
-// finishes an order in every round.
-test "a request is served while newer work keeps coming" {
-  var rng = random.new(each(0..150))
-  has_cancellations = each(false, true)
-  var model = random_model(edit rng)
-  for _ in 0..100 { model.apply(:arrive(random_side(edit rng), rng.below(100))) }
-  model.drain(edit rng)
-
-  wanted = model.containers()[0].id
-  model.apply(:request(random_side(edit rng), 0))
-
-  // It takes a lift for each tier, and a handover. For each, a crane may have to wait for a lift,
-  // approach, wait for one more, and then wait for the other crane to give way.
-  for _ in 0..5 * (model.layout.tiers + 1) {
-    for side in Side.all {
-      model.apply(:arrive(side, rng.below(100)))
-      model.apply(:request(side, rng.below(100)))
-    }
-
-    model.apply(:dispatch)
-    if has_cancellations {
-      model.cancel_among(model.requests.keys().filter(id => id != wanted), rng.below(100))
-    }
-
-    for crane in Side.all { model.apply(:finish(crane)) }
-  }
-
-  expect not model.requests.has(wanted)
-}
-
-// Random reports seldom fall in the same way twice, but starvation needs them to. So here one
-// random round is repeated. In it each crane finishes, newer work comes, and requests come and go.
-test "a request is served whatever round of reports is repeated" {
-  var rng = random.new(each(0..600))
-  var model = random_model(edit rng)
-  pile = rng.choice(model.piles.values().filter(pile => pile.size >= 2)) else return
-  wanted = pile[0].id
-  others = model.containers().filter(container => container.id != wanted)
-
-  var round = Side.all.flat_map(side => [Step.finish(side), Step.pass_through(side)])
-  for among in [copy pile[1..], others] {
-    id = among[rng.below(among.size)].id
-    round.extend([:request_id(random_side(edit rng), id), :cancel_id(id)])
-  }
-
-  rng.shuffle(edit round)
-  for side in Side.all { model.report(:pass_through(side)) }
-  model.report(:request_id(random_side(edit rng), wanted))
-
-  // There's a lift for each tier, a handover and four older lifts. Each can take the five rounds
-  // of the test above, and three more if it's passed to the other crane.
-  var rounds_left = 8 * (model.layout.tiers + 5)
-  while model.requests.has(wanted) {
-    expect rounds_left > 0
-    rounds_left -= 1
-    for step in round { model.report(step) }
-  }
-}
-
-// Three ships request their whole plans at once, with a few trucks in between, and newer
-// work keeps coming.
-test "ships that request far ahead are loaded while newer work keeps coming" {
-  var rng = random.new(each(0..100))
-  var model = random_model(edit rng)
-  for _ in 0..30 { model.apply(:arrive(random_side(edit rng), rng.below(100))) }
-  for ship in 1..=3 { model.apply(:plan(ship, random_picks(edit rng, 12))) }
-  while any ship in 1..=3 { not model.unrequested(ship).is_empty() } {
-    model.apply(
-      if rng.below(6) == 0 {
-        :request(:land, rng.below(100))
-      } else {
-        :request_next(1 + rng.below(3))
-      }
-    )
-  }
-
-  // Each piece of older work takes no longer than the one request in the test above.
-  wanted = model.requests.keys()
-  var rounds_left = 5 * (model.layout.tiers + 1) * (wanted.size + 30)
-  while wanted.any(id => model.requests.has(id)) {
-    expect rounds_left > 0
-    rounds_left -= 1
-    model.apply(:arrive(random_side(edit rng), rng.below(100)))
-    model.apply(:request(random_side(edit rng), rng.below(100)))
-    model.apply(random_ship_step(edit rng))
-    model.apply(:dispatch)
-    model.apply(:finish(random_side(edit rng)))
-    model.apply(:dispatch)
-    for crane in Side.all { model.apply(:finish(crane)) }
-  }
-}
-
-// The long runs are seldom quiet while ships have plans. Here plans change, and lifts are broken
-// off, in the middle of staging and tidying.
-test "quiet spells keep the rules while plans change" {
-  var rng = random.new(each(0..150))
-  var model = random_model(edit rng)
-  for _ in 0..4 {
-    for _ in 0..40 {
-      side = random_side(edit rng)
-      model.apply(match rng.below(10) {
-        0..=2 => :plan(1 + rng.below(3), random_picks(edit rng, 12))
-        3 => :break_off(side, rng.below(100))
-        4 => :carry(side, rng.below(100))
-        else => :finish(side)
-      })
-
-      if rng.below(4) > 0 { model.apply(:dispatch) }
-    }
-
-    for _ in 0..rng.below(4) { model.apply(:request_next(1 + rng.below(3))) }
-    model.drain(edit rng)
-  }
-}
-
-// Most requests here are soon canceled, so quiet spells begin in the middle of digs and handovers.
-test "quiet spells keep the rules while requests come and go" {
-  var rng = random.new(each(0..150))
-  var model = random_model(edit rng)
-  for _ in 0..4 {
-    for _ in 0..60 {
-      side = random_side(edit rng)
-      model.apply(match rng.below(12) {
-        0..=1 => :request(side, rng.below(100))
-        2 => random_ship_step(edit rng)
-        3..=6 => :cancel(rng.below(100))
-        7 => :break_off(side, rng.below(100))
-        8 => :carry(side, rng.below(100))
-        else => :finish(side)
-      })
-
-      if rng.below(4) > 0 { model.apply(:dispatch) }
-    }
-
-    model.drain(edit rng)
-  }
-}
-
-// Returns each thing that's wrong with some stock.
-fn faults(layout: Layout, stock: [Stock]) -> List<Problem> {
-  var found = List<Problem>()
-  for item in stock {
-    Slot { bay, row } = item.slot
-    if not (0 <= bay < layout.bays and 0 <= row < layout.rows) { found.push(:no_such_stack) }
-    if stock.count(other => other.slot == item.slot) > layout.tiers { found.push(:stack_full) }
-    if stock.count(other => other.container.id == item.container.id) > 1 {
-      found.push(:duplicate_container)
-    }
-  }
-
-  if stock.size > capacity(layout) { found.push(:block_full) }
-  found
-}
-
-// The extra container goes in every slot of the block, and in those just outside it.
-test "stock is refused only for something that's wrong with it" {
-  var rng = random.new(each(0..60))
-  layout = random_layout(edit rng)
-  sound = random_stock(edit rng, layout)
-  for bay in -1..=layout.bays {
-    for row in -1..=layout.rows {
-      var stock = copy sound
-      extra = Container { id: rng.below(2 * sound.size + 1), due: 0 }
-      stock.insert(rng.below(sound.size + 1), Stock { container: extra, slot: Slot { bay, row } })
-      var model = Model.new(layout, stock) catch problem {
-        expect faults(layout, stock).has(problem)
-        continue
-      }
-
-      expect faults(layout, stock).is_empty()
-      model.apply(:dispatch)
-    }
-  }
-}
-
-fn random_model(edit rng: random.Rng) -> Model {
-  layout = random_layout(edit rng)
-  Model.new(layout, random_stock(edit rng, layout))
-}
-
-// A third of the blocks start empty, and a third full. The stacks' containers are interleaved.
-fn random_stock(edit rng: random.Rng, layout: Layout) -> List<Stock> {
-  var slots = List<Slot>()
-  for bay in 0..layout.bays {
-    for row in 0..layout.rows { slots.grow_by(layout.tiers, Slot { bay, row }) }
-  }
-
-  rng.shuffle(edit slots)
-  size = [0, rng.below(capacity(layout)), capacity(layout)][rng.below(3)]
-  List.filled_by(size, id => {
-    Stock { container: Container { id, due: rng.below(100) }, slot: slots[id] }
-  })
-}
-
-fn random_ship_step(edit rng: random.Rng) -> Step {
-  ship = 1 + rng.below(3)
-  match rng.below(10) {
-    0..=2 => :plan(ship, random_picks(edit rng, 9))
-    3 => :plan_any(ship, random_picks(edit rng, 4))
-    else => :request_next(ship)
-  }
-}
-
-fn random_picks(edit rng: random.Rng, limit: Int) -> List<(Pick, Pick)> {
-  var picks = List<(Pick, Pick)>()
-  for _ in 0..rng.below(limit) { picks.push((rng.below(100), rng.below(100))) }
-  picks
-}
-
-fn random_side(edit rng: random.Rng) -> Side {
-  if rng.below(2) == 0 { :sea } else { :land }
-}
-
-fn random_layout(edit rng: random.Rng) -> Layout {
-  small_layout(
-    1 + rng.below(9),
-    1 + rng.below(3),
-    1 + rng.below(5),
-    1 + rng.below(3),
-    1 + rng.below(3),
-  )
 }

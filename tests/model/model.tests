@@ -14,20 +14,23 @@ pub type Ship = Int where 1 <= it <= 3
 // Chooses among whatever there is when a step is taken, such as containers or positions.
 pub type Pick = Int where 0 <= it < 100
 
+// The container that a request or a cancellation is for. With none to pick from, it isn't made.
+pub type Target =
+  | held(Pick)       // One that's in the yard.
+  | requested(Pick)  // One that's requested.
+  | any_id(Pick)     // One that may have left, or never have come.
+  | id(Int)          // Just this one, for a test that has to follow it from step to step.
+
 pub type Step =
   | arrive(Side, Pick)
   // With an id that has been used, whether or not its container has left.
   | arrive_again(Side, Pick)
-  | request(Side, Pick)
-  | request_any(Side, Pick)  // For an id that may have left, or never have come.
-  | cancel(Pick)             // For a container that's requested.
-  | cancel_any(Pick)
-  | request_id(Side, Int)
-  | cancel_id(Int)
+  | request(Side, Target)
+  | cancel(Target)
   | pass_through(Side)                  // A container arrives, and is requested at the same end.
   | plan(Ship, List<(Pick, Pick)>)      // A ship, and the containers and due times of a sound plan.
   | plan_any(Ship, List<(Pick, Pick)>)  // The same, with any ids and due times.
-  | request_next(Ship)                  // For the first unrequested container in a ship's plan.
+  | request_next(Ship)                  // A ship requests the next container in its plan.
   | carry(Side, Pick)
   | finish(Side)
   | break_off(Side, Pick)
@@ -45,8 +48,9 @@ pub type Model {
   requested_at: Map<Int, Int> = Map(),
   positions: Map<Side, Int>,
   orders: Map<Side, Order> = Map(),
-  loaded: Set<Side> = Set(),   // The cranes that have reported that they're carrying.
-  tidying: Set<Side> = Set(),  // The cranes whose last order was given with no work waiting.
+  loaded: Set<Side> = Set(),  // The cranes that have reported that they're carrying.
+  // The cranes whose last order was given in a quiet spell, to tidy, to stage or to give way.
+  preparing: Set<Side> = Set(),
   // When the oldest work was reported, if a cancellation has changed its crane since the last lift
   // was ordered.
   passed_on: Int? = none,
@@ -124,7 +128,7 @@ fn Model.range(self, crane: Side) -> Range {
 fn Model.should_yield(self, crane: Side) -> Bool {
   task = @orders.get(crane)?.task else return false
   if @loaded.has(crane) { return false }
-  (@tidying.has(crane) and @has_work())
+  (@preparing.has(crane) and @has_work())
     or (task is :lift(lift) and (@buries_needlessly(lift) or @digs_for_nothing(lift)))
 }
 
@@ -133,12 +137,8 @@ pub fn Model.apply(edit self, step: Step) {
   match step {
     :arrive(side, due) => @arrive(side, Container { id: @next_id, due })
     :arrive_again(side, pick) => @arrive(side, Container { id: @some_id(pick), due: pick })
-    :request(side, pick) => @request_held(side, pick)
-    :request_any(side, pick) => @request(side, @some_id(pick))
-    :cancel(pick) => @cancel_among(@requests.keys(), pick)
-    :cancel_any(pick) => @cancel(@some_id(pick))
-    :request_id(side, id) => @request(side, id)
-    :cancel_id(id) => @cancel(id)
+    :request(side, target) => if @find(target) is some(id) { @request(side, id) }
+    :cancel(target) => if @find(target) is some(id) { @cancel(id) }
     :pass_through(side) => {
       id = @next_id
       @arrive(side, Container { id, due: 10 })
@@ -173,6 +173,19 @@ pub fn Model.report(edit self, step: Step) {
   @apply(:dispatch)
 }
 
+fn Model.find(self, target: Target) -> Int? {
+  match target {
+    :held(pick) => one_of(@containers().map(container => container.id), pick)
+    :requested(pick) => one_of(@requests.keys(), pick)
+    :any_id(pick) => @some_id(pick)
+    :id(id) => id
+  }
+}
+
+fn one_of(ids: [Int], pick: Pick) -> Int? {
+  if ids.is_empty() { none } else { ids[pick % ids.size] }
+}
+
 // Returns any id that has been used, or the next one. Low picks are the most recent.
 fn Model.some_id(self, pick: Int) -> Int { @next_id - pick % (@next_id + 1) }
 
@@ -191,11 +204,6 @@ fn Model.arrive(edit self, side: Side, container: Container) {
   @piles[:transfer(side)].insert(0, container)
   @arrived_at[container.id] = @now
   @next_id = max(@next_id, container.id + 1)
-}
-
-fn Model.request_held(edit self, side: Side, pick: Int) {
-  containers = @containers()
-  if not containers.is_empty() { @request(side, containers[pick % containers.size].id) }
 }
 
 fn Model.request(edit self, side: Side, id: Int) {
@@ -222,10 +230,6 @@ fn Model.request(edit self, side: Side, id: Int) {
   @director.requested(side, id)
   @requests[id] = side
   @requested_at[id] = @now
-}
-
-pub fn Model.cancel_among(edit self, ids: [Int], pick: Int) {
-  if not ids.is_empty() { @cancel(ids[pick % ids.size]) }
 }
 
 fn Model.cancel(edit self, id: Int) {
@@ -404,7 +408,7 @@ fn Model.dispatch(edit self) {
     @check(order)
     @orders[order.crane] = order
     if order.task is :lift(_) { @passed_on = none }
-    if @has_work() { _ = @tidying.swap_remove(order.crane) } else { @tidying.add(order.crane) }
+    if @has_work() { _ = @preparing.swap_remove(order.crane) } else { @preparing.add(order.crane) }
   }
 
   expect not @orders.is_empty() or not @has_work()

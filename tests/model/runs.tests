@@ -10,19 +10,23 @@ import ./inputs {
 }
 import ./model { Model, Step, stock_faults }
 
+// The steps come in threes, so that a short list still has each kind of target often.
 test "any reports keep the rules" (
   bays: Bays,
   rows: Few,
   tiers: Few,
   gap: Few,
   handover: Few,
-  steps: List<Step>,
+  bursts: List<[Step; 3]>,
   seed: u64,
 ) {
   layout = small_layout(bays, rows, tiers, gap, handover)
   var rng = random.new(seed)
   var model = Model.new(layout, random_stock(edit rng, layout))
-  for step in steps { model.apply(step) }
+  for burst in bursts {
+    for step in burst { model.apply(step) }
+  }
+
   model.drain(edit rng)
 }
 
@@ -43,7 +47,7 @@ test "long runs keep the rules" {
         if roll < arrivals {
           :arrive(side, rng.below(100))
         } else if roll < arrivals + requests {
-          :request(side, rng.below(100))
+          :request(side, :held(rng.below(100)))
         } else if rng.below(10) == 0 {
           :break_off(side, rng.below(100))
         } else if rng.below(3) == 0 {
@@ -54,10 +58,13 @@ test "long runs keep the rules" {
       )
 
       if rng.below(8) == 0 { model.apply(:arrive_again(side, rng.below(100))) }
-      if rng.below(16) == 0 { model.apply(:request_any(side, rng.below(100))) }
+      if rng.below(16) == 0 { model.apply(:request(side, :any_id(rng.below(100)))) }
       if has_plans and rng.below(3) == 0 { model.apply(random_ship_step(edit rng)) }
-      if has_cancellations and rng.below(5) == 0 { model.apply(:cancel(rng.below(100))) }
-      if has_cancellations and rng.below(16) == 0 { model.apply(:cancel_any(rng.below(100))) }
+      if has_cancellations and rng.below(5) == 0 {
+        model.apply(:cancel(:requested(rng.below(100))))
+      }
+
+      if has_cancellations and rng.below(16) == 0 { model.apply(:cancel(:any_id(rng.below(100)))) }
       if rng.below(4) > 0 { model.apply(:dispatch) }
     }
 
@@ -77,20 +84,19 @@ test "a request is served while newer work keeps coming" {
   model.drain(edit rng)
 
   wanted = model.containers()[0].id
-  model.apply(:request(random_side(edit rng), 0))
+  model.apply(:request(random_side(edit rng), :id(wanted)))
 
   // It takes a lift for each tier, and a handover. For each, a crane may have to wait for a lift,
   // approach, wait for one more, and then wait for the other crane to give way.
   for _ in 0..5 * (model.layout.tiers + 1) {
     for side in Side.all {
       model.apply(:arrive(side, rng.below(100)))
-      model.apply(:request(side, rng.below(100)))
+      model.apply(:request(side, :held(rng.below(100))))
     }
 
     model.apply(:dispatch)
-    if has_cancellations {
-      model.cancel_among(model.requests.keys().filter(id => id != wanted), rng.below(100))
-    }
+    others = model.requests.keys().filter(id => id != wanted)
+    if has_cancellations and rng.choice(others) is some(id) { model.apply(:cancel(:id(id))) }
 
     for crane in Side.all { model.apply(:finish(crane)) }
   }
@@ -110,12 +116,12 @@ test "a request is served whatever round of reports is repeated" {
   var round = Side.all.flat_map(side => [Step.finish(side), Step.pass_through(side)])
   for among in [copy pile[1..], others] {
     id = among[rng.below(among.size)].id
-    round.extend([:request_id(random_side(edit rng), id), :cancel_id(id)])
+    round.extend([:request(random_side(edit rng), :id(id)), :cancel(:id(id))])
   }
 
   rng.shuffle(edit round)
   for side in Side.all { model.report(:pass_through(side)) }
-  model.report(:request_id(random_side(edit rng), wanted))
+  model.report(:request(random_side(edit rng), :id(wanted)))
 
   // There's a lift for each tier, a handover and four older lifts. Each can take the five rounds
   // of the test above, and three more if it's passed to the other crane.
@@ -137,7 +143,7 @@ test "ships that request far ahead are loaded while newer work keeps coming" {
   while any ship in 1..=3 { not model.unrequested(ship).is_empty() } {
     model.apply(
       if rng.below(6) == 0 {
-        :request(:land, rng.below(100))
+        :request(:land, :held(rng.below(100)))
       } else {
         :request_next(1 + rng.below(3))
       }
@@ -151,7 +157,7 @@ test "ships that request far ahead are loaded while newer work keeps coming" {
     expect rounds_left > 0
     rounds_left -= 1
     model.apply(:arrive(random_side(edit rng), rng.below(100)))
-    model.apply(:request(random_side(edit rng), rng.below(100)))
+    model.apply(:request(random_side(edit rng), :held(rng.below(100))))
     model.apply(random_ship_step(edit rng))
     model.apply(:dispatch)
     model.apply(:finish(random_side(edit rng)))
@@ -191,9 +197,9 @@ test "quiet spells keep the rules while requests come and go" {
     for _ in 0..60 {
       side = random_side(edit rng)
       model.apply(match rng.below(12) {
-        0..=1 => :request(side, rng.below(100))
+        0..=1 => :request(side, :held(rng.below(100)))
         2 => random_ship_step(edit rng)
-        3..=6 => :cancel(rng.below(100))
+        3..=6 => :cancel(:requested(rng.below(100)))
         7 => :break_off(side, rng.below(100))
         8 => :carry(side, rng.below(100))
         else => :finish(side)

@@ -58,6 +58,19 @@ pub fn random_picks(edit rng: random.Rng, limit: Int) -> List<(Pick, Pick)> {
   picks
 }
 
+// Returns a crane's report on its order. The numbers are the odds of each kind.
+pub fn random_crane_step(
+  edit rng: random.Rng,
+  crane: Side,
+  break_offs: Int,
+  carries: Int,
+  finishes: Int,
+) -> Step {
+  roll = rng.below(break_offs + carries + finishes)
+  if roll < break_offs { return :break_off(crane, rng.below(100)) }
+  if roll < break_offs + carries { :carry(crane, rng.below(100)) } else { :finish(crane) }
+}
+
 pub fn random_ship_step(edit rng: random.Rng) -> Step {
   ship = 1 + rng.below(3)
   match rng.below(10) {

@@ -2,11 +2,11 @@
 // has to achieve.
 
 import random
-import ../../layout { Side, Slot }
+import ../../layout { Layout, Side, Slot }
 import ../../yard { Container, Stock }
 import ./inputs {
-  Bays, Few, random_layout, random_model, random_picks, random_ship_step, random_side, random_stock,
-  small_layout,
+  Bays, Few, random_crane_step, random_layout, random_model, random_picks, random_ship_step,
+  random_side, random_stock, small_layout,
 }
 import ./model { Model, Step, stock_faults }
 
@@ -48,12 +48,8 @@ test "long runs keep the rules" {
           :arrive(side, rng.below(100))
         } else if roll < arrivals + requests {
           :request(side, :held(rng.below(100)))
-        } else if rng.below(10) == 0 {
-          :break_off(side, rng.below(100))
-        } else if rng.below(3) == 0 {
-          :carry(side, rng.below(100))
         } else {
-          :finish(side)
+          random_crane_step(edit rng, side, break_offs: 1, carries: 3, finishes: 6)
         }
       )
 
@@ -74,6 +70,13 @@ test "long runs keep the rules" {
   model.drain(edit rng)
 }
 
+// Before a lift, its crane may have to wait for another, approach, wait for one more, and then wait
+// for the other crane to give way.
+const rounds_per_lift = 5
+
+// A request takes a lift for each tier, and a handover.
+fn rounds_per_request(layout: Layout) -> Int { rounds_per_lift * (layout.tiers + 1) }
+
 // A drain can't show starvation, since its reports stop. Here they keep coming, and each crane
 // finishes an order in every round.
 test "a request is served while newer work keeps coming" {
@@ -86,9 +89,7 @@ test "a request is served while newer work keeps coming" {
   wanted = model.containers()[0].id
   model.apply(:request(random_side(edit rng), :id(wanted)))
 
-  // It takes a lift for each tier, and a handover. For each, a crane may have to wait for a lift,
-  // approach, wait for one more, and then wait for the other crane to give way.
-  for _ in 0..5 * (model.layout.tiers + 1) {
+  for _ in 0..rounds_per_request(model.layout) {
     for side in Side.all {
       model.apply(:arrive(side, rng.below(100)))
       model.apply(:request(side, :held(rng.below(100))))
@@ -123,9 +124,9 @@ test "a request is served whatever round of reports is repeated" {
   for side in Side.all { model.report(:pass_through(side)) }
   model.report(:request(random_side(edit rng), :id(wanted)))
 
-  // There's a lift for each tier, a handover and four older lifts. Each can take the five rounds
-  // of the test above, and three more if it's passed to the other crane.
-  var rounds_left = 8 * (model.layout.tiers + 5)
+  // There's a lift for each tier, a handover and four older lifts. Each can take three more rounds
+  // than usual, if it's passed to the other crane.
+  var rounds_left = (rounds_per_lift + 3) * (model.layout.tiers + 5)
   while model.requests.has(wanted) {
     expect rounds_left > 0
     rounds_left -= 1
@@ -150,9 +151,10 @@ test "ships that request far ahead are loaded while newer work keeps coming" {
     )
   }
 
-  // Each piece of older work takes no longer than the one request in the test above.
+  // Each piece of older work takes no longer than a request. There are the requests themselves,
+  // and up to 30 arrivals.
   wanted = model.requests.keys()
-  var rounds_left = 5 * (model.layout.tiers + 1) * (wanted.size + 30)
+  var rounds_left = rounds_per_request(model.layout) * (wanted.size + 30)
   while wanted.any(id => model.requests.has(id)) {
     expect rounds_left > 0
     rounds_left -= 1
@@ -176,9 +178,7 @@ test "quiet spells keep the rules while plans change" {
       side = random_side(edit rng)
       model.apply(match rng.below(10) {
         0..=2 => :plan(1 + rng.below(3), random_picks(edit rng, 12))
-        3 => :break_off(side, rng.below(100))
-        4 => :carry(side, rng.below(100))
-        else => :finish(side)
+        else => random_crane_step(edit rng, side, break_offs: 1, carries: 1, finishes: 5)
       })
 
       if rng.below(4) > 0 { model.apply(:dispatch) }
@@ -200,9 +200,7 @@ test "quiet spells keep the rules while requests come and go" {
         0..=1 => :request(side, :held(rng.below(100)))
         2 => random_ship_step(edit rng)
         3..=6 => :cancel(:requested(rng.below(100)))
-        7 => :break_off(side, rng.below(100))
-        8 => :carry(side, rng.below(100))
-        else => :finish(side)
+        else => random_crane_step(edit rng, side, break_offs: 1, carries: 1, finishes: 3)
       })
 
       if rng.below(4) > 0 { model.apply(:dispatch) }

@@ -8,7 +8,7 @@ import ./loading {
   follows_plan, has_replanned, has_rescheduled, is_cancelable, is_possible_plan, keeps_plans,
 }
 import ./orders { Lift, Order, Task }
-import ./planner { Plan }
+import ./scheduler { Proposal }
 import ./problem { Problem }
 import ./rules {
   any_harmless, avoids_far_end, buries, buries_needlessly, contents, digs_for_nothing, has_arrived,
@@ -230,9 +230,9 @@ export fn Director.canceled(edit self, container_id: Int) fails Problem {
 
   if @sea.delivers(container_id) or @land.delivers(container_id) { fail :being_delivered }
 
-  before = planner.oldest_work(@yard)
+  before = scheduler.oldest_work(@yard)
   @yard.cancel(container_id)
-  if before is some((ticket, crane)) and planner.oldest_work(@yard) == (ticket, crane.other()) {
+  if before is some((ticket, crane)) and scheduler.oldest_work(@yard) == (ticket, crane.other()) {
     @reassigned = ticket
   }
 }
@@ -450,7 +450,7 @@ export fn Director.next_order(edit self) -> Order? {
   // **No standstill.** Both cranes are left idle only when there's no real work.
   claim if result is none and @sea is :idle and @land is :idle { is_quiet(@yard) }
 
-  proof planner.work_has_a_plan(@yard)
+  proof scheduler.work_has_a_proposal(@yard)
   order = try @choose_order()
   spell: Spell = if @yard.has_work() { :busy } else { :quiet }
   @assign(order.crane, :ordered(order.task, spell), order.range)
@@ -471,7 +471,7 @@ export fn Director.is_recalled(self, crane: Side) -> Bool {
 
   match @activity(crane) {
     :ordered(_, :quiet) => @yard.has_work()
-    :ordered(task, :busy) => task is :lift(lift) and planner.is_outdated(@yard, lift)
+    :ordered(task, :busy) => task is :lift(lift) and scheduler.is_outdated(@yard, lift)
     :idle | :carrying(_) => false
   }
 }
@@ -526,12 +526,12 @@ fn Director.assign(edit self, crane: Side, activity: Activity, range: Range) {
 fn Director.choose_order(self) -> Order? {
   claim if result is some(order) { @track.is_free(order.crane, order.range) }
 
-  Plan { crane, lift, .. } =
-    @first_plan() else return @meet_handover(:sea) else @meet_handover(:land)
+  Proposal { crane, lift, .. } =
+    @first_proposal() else return @meet_handover(:sea) else @meet_handover(:land)
   range = @granted(crane).including(@position(lift.from)).including(@position(lift.to))
   if @track.is_free(crane, range) { return Order { crane, task: :lift(lift), range } }
 
-  // The other crane is in the way. If it's busy, the plans are compared again once it has finished.
+  // The other crane is in the way. If it's busy, the proposals are compared again afterward.
   match @activity(crane.other()) {
     :idle => @give_way(crane.other(), range)
     :ordered(:lift(_), _) | :carrying(_) if not lift.purpose.is_preparation() =>
@@ -584,19 +584,19 @@ fn Director.approach(self, crane: Side, place: Place) -> Order? {
   Order { crane, task: :approach(stop), range: @granted(crane).including(stop) }
 }
 
-// Returns the plan that goes first, among those of the cranes that are at rest.
-fn Director.first_plan(self) -> Plan? {
-  claim if result is some(plan) {
-    @activity(plan.crane) is :idle
-      and is_legal(@yard, plan.lift)
-      and avoids_far_end(plan.crane, plan.lift)
+// Returns the proposal that goes first, among those of the cranes that are at rest.
+fn Director.first_proposal(self) -> Proposal? {
+  claim if result is some(proposal) {
+    @activity(proposal.crane) is :idle
+      and is_legal(@yard, proposal.lift)
+      and avoids_far_end(proposal.crane, proposal.lift)
   }
 
-  sea = @plan(:sea) else return @plan(:land)
-  land = @plan(:land) else return sea
+  sea = @proposal(:sea) else return @proposal(:land)
+  land = @proposal(:land) else return sea
   if land.lift.purpose is :stage or land.rank < sea.rank { land } else { sea }
 }
 
-fn Director.plan(self, crane: Side) -> Plan? {
-  if @activity(crane) is :idle { planner.plan(@yard, crane, @reassigned) } else { none }
+fn Director.proposal(self, crane: Side) -> Proposal? {
+  if @activity(crane) is :idle { scheduler.propose(@yard, crane, @reassigned) } else { none }
 }

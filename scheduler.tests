@@ -6,5 +6,5 @@ test "a crane has no lift while its younger work waits for a harmless place" {
   var yard = Yard.new(Layout { ..usual, bays: 2 }, stock)
   yard.request(:sea, 1)
   yard.request(:land, 2)
-  expect plan(yard, :land) is none
+  expect propose(yard, :land, reassigned: none) is none
 }

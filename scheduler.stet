@@ -16,10 +16,10 @@ import ./turns {
 }
 import ./yard { Stack, Yard, room_to_dig, room_to_store, waits_for_older_work }
 
-// When both cranes have a plan, the one with the lower rank goes first. Real work is ranked by
-// its ticket, and tidying by when the covered container is due. The two are never planned together.
-// Staging goes before any tidying, so its rank isn't used.
-pub data Plan { crane: Side, lift: Lift, rank: Int }
+// When both cranes have a proposal, the one with the lower rank goes first. Real work is ranked by
+// its ticket, and tidying by when the covered container is due. The two are never proposed
+// together. Staging goes before any tidying, so its rank isn't used.
+pub data Proposal { crane: Side, lift: Lift, rank: Int }
 
 // The next step of some work, before a destination has been chosen.
 data Job { load: Load, purpose: Purpose, rank: Int }
@@ -66,8 +66,8 @@ spec fn passes_none_over(yard: Yard, crane: Side, rank: Int?) -> Bool {
   }
 }
 
-// Whenever there's real work, at least one crane has a plan.
-pub proof fn work_has_a_plan(yard: Yard) {
+// Whenever there's real work, at least one crane has a proposal.
+pub proof fn work_has_a_proposal(yard: Yard) {
   claim is_quiet(yard) or has_oldest_job(yard, :sea) or has_oldest_job(yard, :land)
 }
 
@@ -85,35 +85,44 @@ pub fn oldest_work(yard: Yard) -> (Int, Side)? {
   (oldest.rank, oldest.load.crane)
 }
 
-// While the oldest work has the ticket `reassigned`, there's no plan for any other.
-pub fn plan(yard: Yard, crane: Side, reassigned: Int? = none) -> Plan? {
-  claim if result is some(plan) { plan.crane == crane and is_legal(yard, plan.lift) }
-  claim if result is some(plan) { avoids_far_end(crane, plan.lift) }
-  claim if result is some(plan) { not buries_needlessly(yard, plan.lift) }
-  claim if result is some(plan) { (plan.lift.purpose is :tidy | :stage) == is_quiet(yard) }
+// While the oldest work has the ticket `reassigned`, nothing is proposed for any other.
+pub fn propose(yard: Yard, crane: Side, reassigned: Int?) -> Proposal? {
+  claim if result is some(proposal) { proposal.crane == crane and is_legal(yard, proposal.lift) }
+  claim if result is some(proposal) { avoids_far_end(crane, proposal.lift) }
+  claim if result is some(proposal) { not buries_needlessly(yard, proposal.lift) }
+  claim if result is some(proposal) { (proposal.lift.purpose is :tidy | :stage) == is_quiet(yard) }
   claim if has_oldest_job(yard, crane) { result is not none }
-  claim if result is some(plan) and not is_quiet(yard) {
-    is_next_step(yard, crane, plan.lift) and waiting_since(yard, plan.lift.from) == plan.rank
+  claim if result is some(proposal) and not is_quiet(yard) {
+    is_next_step(yard, crane, proposal.lift)
+      and waiting_since(yard, proposal.lift.from) == proposal.rank
   }
 
   claim passes_none_over(yard, crane, result?.rank)
-  claim if result is some(plan) and has_oldest_job(yard, crane) {
-    has_none_older(yard, plan.lift.from)
+  claim if result is some(proposal) and has_oldest_job(yard, crane) {
+    has_none_older(yard, proposal.lift.from)
   }
 
-  claim if result is some(plan) { keeps_clear(yard, crane, plan.lift.from) }
-  claim if result is some(plan) {
+  claim if result is some(proposal) { keeps_clear(yard, crane, proposal.lift.from) }
+  claim if result is some(proposal) {
     every place: Place {
-      not is_oldest_with(yard, place, reassigned) or plan.lift.from == place
+      not is_oldest_with(yard, place, reassigned) or proposal.lift.from == place
     }
   }
 
-  claim if result is some(plan) and buries(yard, plan.lift) { has_none_older(yard, plan.lift.from) }
+  claim if result is some(proposal) and buries(yard, proposal.lift) {
+    has_none_older(yard, proposal.lift.from)
+  }
+
   claim (result?.lift.purpose == :stage)
     == (crane is :land and is_quiet(yard) and any_stageable(yard))
-  claim if result is some(plan) and plan.lift.purpose is :stage { is_next_staging(yard, plan.lift) }
-  claim if result is some(plan) and is_quiet(yard) { not unstages(yard, plan.lift) }
-  claim if result is some(plan) and plan.lift.purpose is :tidy { covers_later(yard, plan.lift) }
+  claim if result is some(proposal) and proposal.lift.purpose is :stage {
+    is_next_staging(yard, proposal.lift)
+  }
+
+  claim if result is some(proposal) and is_quiet(yard) { not unstages(yard, proposal.lift) }
+  claim if result is some(proposal) and proposal.lift.purpose is :tidy {
+    covers_later(yard, proposal.lift)
+  }
 
   job = try if yard.has_work() {
     next_job(yard, crane, reassigned)
@@ -123,10 +132,14 @@ pub fn plan(yard: Yard, crane: Side, reassigned: Int? = none) -> Plan? {
 
   to = try destination(yard, job)
   Job { load, purpose, rank } = job
-  Plan { crane, lift: Lift { purpose, container_id: load.container.id, from: load.from, to }, rank }
+  Proposal {
+    crane,
+    lift: Lift { purpose, container_id: load.container.id, from: load.from, to },
+    rank,
+  }
 }
 
-// Returns whether a lift has come to bury a request needlessly, since it was planned. Either
+// Returns whether a lift has come to bury a request needlessly, since it was ordered. Either
 // there's a harmless place now, or it's a dig that would no longer uncover a request.
 pub fn is_outdated(yard: Yard, lift: Lift) -> Bool {
   proved require is_legal(yard, lift)

@@ -16,13 +16,34 @@ import ./turns {
 }
 import ./yard { Stack, Yard, room_to_dig, room_to_store, waits_for_older_work }
 
-// When both cranes have a proposal, the one with the lower rank goes first. Real work is ranked by
-// its ticket, and tidying by when the covered container is due. The two are never proposed
-// together. Staging goes before any tidying, so its rank isn't used.
-pub data Proposal { crane: Side, lift: Lift, rank: Int }
+// What a lift is for, with what decides its turn.
+pub type Priority =
+  | work(Int)  // The ticket of the arrival or the request.
+  | staging
+  | tidying(Int)  // When the container that it uncovers is due.
 
-// The next step of some work, before a destination has been chosen.
-data Job { load: Load, purpose: Purpose, rank: Int }
+// Work goes first, by its ticket. Then comes staging, and then tidying, by its due time.
+pub fn Priority.goes_before(self, other: Priority) -> Bool {
+  match (self, other) {
+    (:work(mine), :work(theirs)) | (:tidying(mine), :tidying(theirs)) => mine < theirs
+    (:work(_), _) | (:staging, :tidying(_)) => true
+    (:staging | :tidying(_), _) => false
+  }
+}
+
+// The lift that a crane would make next, if it had the track.
+pub data Proposal { crane: Side, lift: Lift, priority: Priority }
+
+fn Proposal.new(load: Load, purpose: Purpose, to: Place, priority: Priority) -> Proposal {
+  lift = Lift { purpose, container_id: load.container.id, from: load.from, to }
+  Proposal { crane: load.crane, lift, priority }
+}
+
+// The next step of an arrival or a request, before a destination has been chosen.
+data Job { load: Load, purpose: Purpose, ticket: Int }
+
+// A top container that covers one that's due sooner, at `covered_due`.
+data Cover { load: Load, covered_due: Int }
 
 // The job's container can be lifted, and needs moving for the reason that the job gives.
 spec fn is_needed(yard: Yard, job: Job) -> Bool {
@@ -32,33 +53,35 @@ spec fn is_needed(yard: Yard, job: Job) -> Bool {
 
   :stack(slot) = job.load.from else return false
   match job.purpose {
-    :store => false
+    :store | :tidy | :stage => false
     :dig => holds_request(yard.stacks[slot]) and yard.stacks[slot].entries.size >= 2
     :hand_over => holds_request(yard.stacks[slot]) and placement.has_handover_place(yard)
     :deliver => entry.pickup is some(pickup) and pickup.side == job.load.crane
-    :tidy => is_quiet(yard) and yard.stacks[slot].soonest_due() == job.rank
-    :stage => is_quiet(yard) and stageable(yard, slot) is not none
   }
 }
 
 // The job is the next step of the work that's waiting at its place, and has that work's ticket.
 spec fn is_next(yard: Yard, job: Job) -> Bool {
-  waiting_since(yard, job.load.from) == job.rank
+  waiting_since(yard, job.load.from) == job.ticket
     and next_crane(yard, job.load.from) == job.load.crane
     and next_purpose(yard, job.load.from) == job.purpose
 }
 
 // The next step of the oldest work falls to this crane. That step can always be taken.
 pub spec fn has_oldest_job(yard: Yard, crane: Side) -> Bool {
-  waiting_jobs(yard).min_by(job => job.rank)?.load.crane == crane
+  waiting_jobs(yard).min_by(job => job.ticket)?.load.crane == crane
+}
+
+spec fn ticket_of(proposal: Proposal?) -> Int? {
+  if proposal?.priority is some(:work(ticket)) { ticket } else { none }
 }
 
 // Whatever a crane takes on is as old as any work that it could start. It only takes on nothing,
 // when there's such work, if the other crane has the oldest.
-spec fn passes_none_over(yard: Yard, crane: Side, rank: Int?) -> Bool {
+spec fn passes_none_over(yard: Yard, crane: Side, taken: Int?) -> Bool {
   every place: Place {
     if can_start(yard, place) and next_crane(yard, place) == crane {
-      match rank {
+      match taken {
         some(ticket) => waiting_since(yard, place) is some(since) and ticket <= since
         none => has_oldest_job(yard, crane.other())
       }
@@ -81,8 +104,8 @@ pub fn oldest_work(yard: Yard) -> (Int, Side)? {
     }
   }
 
-  oldest = try waiting_jobs(yard).min_by(job => job.rank)
-  (oldest.rank, oldest.load.crane)
+  oldest = try waiting_jobs(yard).min_by(job => job.ticket)
+  (oldest.ticket, oldest.load.crane)
 }
 
 // While the oldest work has the ticket `reassigned`, nothing is proposed for any other.
@@ -94,10 +117,10 @@ pub fn propose(yard: Yard, crane: Side, reassigned: Int?) -> Proposal? {
   claim if has_oldest_job(yard, crane) { result is not none }
   claim if result is some(proposal) and not is_quiet(yard) {
     is_next_step(yard, crane, proposal.lift)
-      and waiting_since(yard, proposal.lift.from) == proposal.rank
+      and waiting_since(yard, proposal.lift.from) == ticket_of(proposal)
   }
 
-  claim passes_none_over(yard, crane, result?.rank)
+  claim passes_none_over(yard, crane, ticket_of(result))
   claim if result is some(proposal) and has_oldest_job(yard, crane) {
     has_none_older(yard, proposal.lift.from)
   }
@@ -124,19 +147,8 @@ pub fn propose(yard: Yard, crane: Side, reassigned: Int?) -> Proposal? {
     covers_later(yard, proposal.lift)
   }
 
-  job = try if yard.has_work() {
-    next_job(yard, crane, reassigned)
-  } else {
-    next_stage_job(yard, crane) else next_tidy_job(yard, crane)
-  }
-
-  to = try destination(yard, job)
-  Job { load, purpose, rank } = job
-  Proposal {
-    crane,
-    lift: Lift { purpose, container_id: load.container.id, from: load.from, to },
-    rank,
-  }
+  if yard.has_work() { return propose_work(yard, crane, reassigned) }
+  propose_staging(yard, crane) else propose_tidying(yard, crane)
 }
 
 // Returns whether a lift has come to bury a request needlessly, since it was ordered. Either
@@ -154,6 +166,11 @@ fn is_unneeded_dig(yard: Yard, lift: Lift) -> Bool {
   proved require is_legal(yard, lift)
 
   lift.purpose is :dig and lift.from is :stack(slot) and not yard.stacks[slot].covers_request()
+}
+
+fn propose_work(yard: Yard, crane: Side, reassigned: Int?) -> Proposal? {
+  job = try next_job(yard, crane, reassigned)
+  Proposal.new(job.load, job.purpose, try destination(yard, job), :work(job.ticket))
 }
 
 // Returns the oldest job that a crane can start.
@@ -175,16 +192,16 @@ fn next_job(yard: Yard, crane: Side, reassigned: Int?) -> Job? {
     has_oldest_job(yard, crane) or any_harmless(yard) or job.purpose is :deliver
   }
 
-  claim passes_none_over(yard, crane, result?.rank)
+  claim passes_none_over(yard, crane, result?.ticket)
 
   jobs = waiting_jobs(yard)
-  oldest = try jobs.min_by(job => job.rank)
+  oldest = try jobs.min_by(job => job.ticket)
   proof if awaits_turn(yard, oldest.load.from) and exposed(yard, oldest.load.from) is some(entry) {
-    waits_for_older_work(yard, oldest.load.from, entry, oldest.rank)
+    waits_for_older_work(yard, oldest.load.from, entry, oldest.ticket)
   }
 
   if oldest.load.crane == crane { return oldest }
-  if oldest.rank == reassigned { return none }
+  if oldest.ticket == reassigned { return none }
 
   // The other crane is to fetch from this one's half, but the job comes back to this one if a
   // handover place opens. If both took newer work meanwhile, it could always be the busy one's.
@@ -195,7 +212,7 @@ fn next_job(yard: Yard, crane: Side, reassigned: Int?) -> Job? {
   has_place = placement.has_harmless_place(yard)
   jobs
     .filter(job => job.load.crane == crane and is_ready(yard, job, has_place))
-    .min_by(job => job.rank)
+    .min_by(job => job.ticket)
 }
 
 // Returns whether a job that isn't the oldest can start. The oldest never has to wait for its turn
@@ -221,11 +238,11 @@ fn waiting_jobs(yard: Yard) -> List<Job> {
 fn arrival_job(yard: Yard, side: Side) -> Job? {
   arrival = try yard.queue(side).first()
   load = Load { crane: side, container: arrival.entry.container, from: :transfer(side) }
-  Job { load, purpose: :store, rank: arrival.ticket }
+  Job { load, purpose: :store, ticket: arrival.ticket }
 }
 
-// Whatever is on top has to move first, so it takes the rank of the stack's oldest request. If it's
-// requested too, it goes on its own way out, and is only put aside if its turn hasn't come.
+// Whatever is on top has to move first, so it takes the ticket of the stack's oldest request. If
+// it's requested too, it goes on its own way out, and is only put aside if its turn hasn't come.
 fn pickup_job(yard: Yard, slot: Slot, stack: Stack, can_hand_over: Bool) -> Job? {
   oldest = try stack.oldest_pickup()
   top = try stack.entries.last()
@@ -246,70 +263,13 @@ fn pickup_job(yard: Yard, slot: Slot, stack: Stack, can_hand_over: Bool) -> Job?
   Job {
     load: Load { crane, container: top.container, from: :stack(slot) },
     purpose,
-    rank: oldest.ticket,
+    ticket: oldest.ticket,
   }
-}
-
-// Of the containers that can be staged, the one that's due latest goes first, so that they pile up
-// in loading order.
-fn next_stage_job(yard: Yard, crane: Side) -> Job? {
-  proved require is_quiet(yard)
-  claim if result is some(job) { job.load.crane == crane and is_needed(yard, job) }
-  claim (result is not none) == (crane is :land and any_stageable(yard))
-  claim if result is some(job) {
-    job.purpose is :stage and has_none_later(yard, job.load.container.due)
-  }
-
-  if crane is :sea or yard.stowage.is_empty() { return none }
-
-  sea_due = try placement.latest_due(yard, :sea_half)
-  yard.stacks
-    .filter_map((slot, stack) => stage_job(yard, slot, stack, sea_due))
-    .max_by(job => job.load.container.due)
-}
-
-fn stage_job(yard: Yard, slot: Slot, stack: Stack, sea_due: Int) -> Job? {
-  if yard.layout.is_in_sea_half(slot) { return none }
-
-  container = (try stack.entries.last()).container
-  if not yard.stowage.has(container.id) or container.due > sea_due { return none }
-
-  Job { load: Load { crane: :land, container, from: :stack(slot) }, purpose: :stage, rank: 0 }
-}
-
-// Returns the job that uncovers the soonest container on a crane's side. If that job has no better
-// place for its load, nor has any later one.
-fn next_tidy_job(yard: Yard, crane: Side) -> Job? {
-  proved require is_quiet(yard)
-  claim if result is some(job) { job.load.crane == crane and is_needed(yard, job) }
-  claim if result is some(job) { job.purpose is :tidy }
-
-  var jobs = yard.stacks.filter_map((slot, stack) => tidy_job(yard, crane, slot, stack))
-
-  // A staged container has fewer places than the others, so it mustn't hold them up if it has none.
-  if not yard.stowage.is_empty() {
-    sea_due = placement.latest_due(yard, :sea_half)
-    jobs.retain(
-      job => not placement.is_staged(yard, job.load) or (sea_due is some(due) and due > job.rank)
-    )
-  }
-
-  jobs.min_by(job => job.rank)
-}
-
-fn tidy_job(yard: Yard, crane: Side, slot: Slot, stack: Stack) -> Job? {
-  if yard.layout.nearer_side(slot.bay) != crane { return none }
-
-  container = (try stack.entries.last()).container
-  covered_due = stack.soonest_due()
-  if container.due <= covered_due { return none }
-
-  Job { load: Load { crane, container, from: :stack(slot) }, purpose: :tidy, rank: covered_due }
 }
 
 fn destination(yard: Yard, job: Job) -> Place? {
   proved require is_needed(yard, job)
-  claim result is not none or job.purpose is :tidy
+  claim result is not none
 
   if job.purpose is :store {
     proof room_to_store(yard)
@@ -319,12 +279,84 @@ fn destination(yard: Yard, job: Job) -> Place? {
     proof room_to_dig(yard, slot)
   }
 
-  load = job.load
-  match job.purpose {
-    :store | :dig => :stack(try placement.resting_place(yard, load))
-    :hand_over => :stack(try placement.handover_place(yard, load))
-    :deliver => :transfer(load.crane)
-    :tidy => :stack(try placement.tidy_place(yard, load, covered_due: job.rank))
-    :stage => :stack(try placement.stage_place(yard, load))
+  if job.purpose is :deliver { return :transfer(job.load.crane) }
+  if job.purpose is :hand_over { return :stack(try placement.handover_place(yard, job.load)) }
+  :stack(try placement.resting_place(yard, job.load))
+}
+
+fn propose_staging(yard: Yard, crane: Side) -> Proposal? {
+  proved require is_quiet(yard)
+
+  load = try next_to_stage(yard, crane)
+  Proposal.new(load, :stage, :stack(try placement.stage_place(yard, load)), :staging)
+}
+
+// Of the containers that can be staged, the one that's due latest goes first, so that they pile up
+// in loading order.
+fn next_to_stage(yard: Yard, crane: Side) -> Load? {
+  proved require is_quiet(yard)
+  claim if result is some(load) {
+    load.crane == crane and load.from is :stack(slot) and stageable(yard, slot) == load.container
   }
+
+  claim (result is not none) == (crane is :land and any_stageable(yard))
+  claim if result is some(load) { has_none_later(yard, load.container.due) }
+
+  if crane is :sea or yard.stowage.is_empty() { return none }
+
+  sea_due = try placement.latest_due(yard, :sea_half)
+  yard.stacks
+    .filter_map((slot, stack) => load_to_stage(yard, slot, stack, sea_due))
+    .max_by(load => load.container.due)
+}
+
+fn load_to_stage(yard: Yard, slot: Slot, stack: Stack, sea_due: Int) -> Load? {
+  if yard.layout.is_in_sea_half(slot) { return none }
+
+  container = (try stack.entries.last()).container
+  if not yard.stowage.has(container.id) or container.due > sea_due { return none }
+
+  Load { crane: :land, container, from: :stack(slot) }
+}
+
+fn propose_tidying(yard: Yard, crane: Side) -> Proposal? {
+  proved require is_quiet(yard)
+
+  Cover { load, covered_due } = try next_to_tidy(yard, crane)
+  slot = try placement.tidy_place(yard, load, covered_due)
+  Proposal.new(load, :tidy, :stack(slot), :tidying(covered_due))
+}
+
+// Returns what covers the soonest container on a crane's side. If that has no better place, nor has
+// what covers any later one.
+fn next_to_tidy(yard: Yard, crane: Side) -> Cover? {
+  claim if result is some(Cover { load, covered_due }) {
+    load.crane == crane
+      and load.from is :stack(slot)
+      and exposed(yard, load.from)?.container == load.container
+      and yard.stacks[slot].soonest_due() == covered_due
+  }
+
+  var covers = yard.stacks.filter_map((slot, stack) => cover_to_tidy(yard, crane, slot, stack))
+
+  // A staged container has fewer places than the others, so it mustn't hold them up if it has none.
+  if not yard.stowage.is_empty() {
+    sea_due = placement.latest_due(yard, :sea_half)
+    covers.retain(cover => {
+      not placement.is_staged(yard, cover.load)
+        or (sea_due is some(due) and due > cover.covered_due)
+    })
+  }
+
+  covers.min_by(cover => cover.covered_due)
+}
+
+fn cover_to_tidy(yard: Yard, crane: Side, slot: Slot, stack: Stack) -> Cover? {
+  if yard.layout.nearer_side(slot.bay) != crane { return none }
+
+  container = (try stack.entries.last()).container
+  covered_due = stack.soonest_due()
+  if container.due <= covered_due { return none }
+
+  Cover { load: Load { crane, container, from: :stack(slot) }, covered_due }
 }

@@ -594,7 +594,7 @@ fn Director.first_proposal(self) -> Proposal? {
 
   sea = @proposal(:sea) else return @proposal(:land)
   land = @proposal(:land) else return sea
-  if land.lift.purpose is :stage or land.rank < sea.rank { land } else { sea }
+  if land.priority.goes_before(sea.priority) { land } else { sea }
 }
 
 fn Director.proposal(self, crane: Side) -> Proposal? {

@@ -76,7 +76,7 @@ The ship gets 1 and then 3, and 2 stays in the yard. The renewed requests count 
 - Nothing clears canceled containers out of the handover bays. Once those are full, there are no handovers, and a crane fetches from the far half itself.
 
 ## What's proved
-These hold for any layout, after any sequence of calls. The claims are in twinyard.stet, and their terms are in rules.stet, turns.stet, loading.stet and staging.stet. A released twinyard.h lists each call's claims as proved. `stet build` proves nothing, so its header lists them all as not proved.
+These hold for any layout, after any sequence of calls. The claims are in twinyard.stet, and their terms are in terms/. A released twinyard.h lists each call's claims as proved. `stet build` proves nothing, so its header lists them all as not proved.
 
 *Work* is an arrival or a request that's waiting, and a *quiet spell* is a time with none. A stack is *harmless* if it has room and holds no requested container. The handover bays divide the block into a *sea half* and a *land half*. In a quiet spell, *tidying* uncovers containers that are due soon, and *staging* brings planned ones to the sea half.
 

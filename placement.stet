@@ -1,9 +1,9 @@
 // Chooses the stack that a container goes on.
 
 import ./layout { Place, Side, Slot }
-import ./rules { any_harmless, has_room_at, holds_request, is_harmless_at, is_quiet }
-import ./staging { is_stage_place }
-import ./turns { is_handover_place }
+import ./terms/containers { any_harmless, has_room_at, holds_request, is_harmless_at, is_quiet }
+import ./terms/quiet_spells { is_stage_place }
+import ./terms/turns { is_handover_place }
 import ./yard { Container, Stack, Yard }
 
 // What a drawback costs, as the bays of travel that it's worth to avoid it.

@@ -3,16 +3,18 @@
 import ./layout { Place, Side, Slot }
 import ./orders { Lift, Purpose }
 import ./placement { Load }
-import ./rules {
-  any_harmless, avoids_far_end, buries, buries_needlessly, digs_for_nothing, exposed, holds_request,
-  is_legal, is_quiet,
+import ./terms/cancellations { is_oldest_with }
+import ./terms/containers {
+  any_harmless, buries, buries_needlessly, digs_for_nothing, exposed, holds_request, is_legal,
+  is_quiet,
 }
-import ./staging {
+import ./terms/cranes { avoids_far_end }
+import ./terms/quiet_spells {
   any_stageable, covers_later, has_none_later, is_next_staging, stageable, unstages,
 }
-import ./turns {
-  awaits_turn, can_start, has_none_older, is_next_step, is_oldest, is_oldest_with, keeps_clear,
-  next_crane, next_purpose, waiting_since,
+import ./terms/turns {
+  awaits_turn, can_start, has_none_older, is_next_step, is_oldest, keeps_clear, next_crane,
+  next_purpose, waiting_since,
 }
 import ./yard { Stack, Yard, room_to_dig, room_to_store, waits_for_older_work }
 

@@ -1,7 +1,7 @@
 // Keeps the order in which each ship is to get its planned containers.
 
-import ./loading { is_early, is_planned, plan_of }
 import ./problem { Problem }
+import ./terms/plans { is_early, is_planned, plan_of }
 import ./yard { Container }
 
 // What's known of a planned container. Once it has been requested, it has that request's ticket.

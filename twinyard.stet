@@ -4,24 +4,22 @@
 must only panic explicitly
 
 import ./layout { Layout, Place, Side, Slot }
-import ./loading {
-  follows_plan, has_replanned, has_rescheduled, is_cancelable, is_possible_plan, keeps_plans,
-}
 import ./orders { Lift, Order, Task }
-import ./scheduler { Proposal }
 import ./problem { Problem }
-import ./rules {
-  any_harmless, avoids_far_end, buries, buries_needlessly, contents, digs_for_nothing, has_arrived,
-  has_distinct_ids, has_moved, has_only_marked, has_only_unmarked, holds_id, holds_just,
-  holds_request, is_full, is_in_block, is_legal, is_possible_stock, is_quiet, is_requested,
-  is_unrequested, is_within, keeps_turns, keeps_unrequested, position_of, reaches,
+import ./scheduler { Proposal }
+import ./terms/cancellations {
+  changes_crane, has_only_unmarked, is_cancelable, is_oldest_with, keeps_unrequested,
 }
-import ./staging { any_stageable, covers_later, is_next_staging, unstages }
+import ./terms/containers {
+  any_harmless, buries, buries_needlessly, contents, digs_for_nothing, has_arrived,
+  has_distinct_ids, has_moved, has_only_marked, holds_id, holds_just, holds_request, is_full,
+  is_in_block, is_legal, is_possible_stock, is_quiet, is_requested, is_unrequested, keeps_turns,
+}
+import ./terms/cranes { avoids_far_end, is_within, position_of, reaches }
+import ./terms/plans { follows_plan, has_replanned, has_rescheduled, is_possible_plan, keeps_plans }
+import ./terms/quiet_spells { any_stageable, covers_later, is_next_staging, unstages }
+import ./terms/turns { can_start, has_none_older, is_next_step, is_older, keeps_clear, next_crane }
 import ./track { Range, Track }
-import ./turns {
-  can_start, changes_crane, has_none_older, is_next_step, is_older, is_oldest_with, keeps_clear,
-  next_crane,
-}
 import ./yard { Container, Stock, Yard }
 
 // Whether any real work was waiting when an order was given. In a quiet spell every order is for
@@ -214,6 +212,7 @@ export fn Director.canceled(edit self, container_id: Int) fails Problem {
 
   // **A cancellation moves nothing,** and every other request keeps its end and its age.
   claim if succeeds { has_only_unmarked(old @yard, @yard, container_id) }
+
   claim identical(@yard.stowage.plans, old @yard.stowage.plans)
   claim @yard.layout == old @yard.layout
   claim keeps_unrequested(old @yard, @yard)

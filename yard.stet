@@ -3,20 +3,20 @@
 part replanning
 
 import ./layout { Place, Side, Slot, ValidLayout }
-import ./loading {
-  follows_plan, has_replanned, has_rescheduled, is_cancelable, is_early, is_free_for,
-  is_possible_plan, is_well_ordered, keeps_plans,
-}
 import ./orders { Lift }
 import ./problem { Problem }
-import ./rules {
-  arrival_tickets, contents, has_arrived, has_distinct_ids, has_moved, has_only_marked,
-  has_only_unmarked, has_room_at, holds_id, holds_just, holds_request, is_full, is_legal,
-  is_possible_stock, is_quiet, is_requested, is_unrequested, keeps_turns, keeps_unrequested,
-  stocked_at,
-}
 import ./stowage { Stowage }
-import ./turns { first_request, waiting_since }
+import ./terms/cancellations { has_only_unmarked, is_cancelable, keeps_unrequested }
+import ./terms/containers {
+  arrival_tickets, contents, has_arrived, has_distinct_ids, has_moved, has_only_marked, has_room_at,
+  holds_id, holds_just, holds_request, is_full, is_legal, is_possible_stock, is_quiet, is_requested,
+  is_unrequested, keeps_turns, stocked_at,
+}
+import ./terms/plans {
+  follows_plan, has_replanned, has_rescheduled, is_early, is_free_for, is_possible_plan,
+  is_well_ordered, keeps_plans,
+}
+import ./terms/turns { first_request, waiting_since }
 
 pub data Container {
   id: Int,

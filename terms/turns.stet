@@ -1,11 +1,10 @@
-// The terms for claims about whose turn it is. Like those in rules.stet, they're written apart from
-// the code that they judge.
+// The terms for claims about whose turn it is.
 
-import ./layout { Layout, Place, Side }
-import ./loading { is_early }
-import ./orders { Lift, Purpose }
-import ./rules { any_harmless, arrival_tickets, contents, exposed, is_harmless_at }
-import ./yard { Entry, Pickup, Yard }
+import ../layout { Layout, Place, Side }
+import ../orders { Lift, Purpose }
+import ../yard { Entry, Pickup, Yard }
+import ./containers { any_harmless, arrival_tickets, contents, exposed, is_harmless_at }
+import ./plans { is_early }
 
 pub spec fn first_request(entries: [Entry]) -> Pickup? {
   entries.filter_map(entry => entry.pickup).min_by(pickup => pickup.ticket)
@@ -82,18 +81,6 @@ pub spec fn next_crane(yard: Yard, place: Place) -> Side? {
   } else {
     half_of(yard.layout, place) else first_request(contents(yard, place))?.side
   }
-}
-
-// The oldest work is at this place, and has this ticket.
-pub spec fn is_oldest_with(yard: Yard, place: Place, ticket: Int?) -> Bool {
-  is_oldest(yard, place) and waiting_since(yard, place) == ticket
-}
-
-// The same work is still the oldest, at this place, but its next lift falls to the other crane.
-pub spec fn changes_crane(before: Yard, after: Yard, place: Place) -> Bool {
-  is_oldest(before, place)
-    and is_oldest_with(after, place, waiting_since(before, place))
-    and next_crane(after, place) != next_crane(before, place)
 }
 
 // Work is waiting at the place, and doesn't have to wait for a harmless stack or for its turn.

@@ -1,12 +1,11 @@
-// The terms for claims about what's done in a quiet spell. Like those in rules.stet, they're
-// written apart from the code that they judge.
+// The terms for claims about staging and tidying.
 
-import ./layout { Slot }
-import ./loading { is_planned }
-import ./orders { Lift }
-import ./rules { contents, exposed, has_room_at }
+import ../layout { Slot }
+import ../orders { Lift }
+import ../yard { Container, Yard }
+import ./containers { contents, exposed, has_room_at }
+import ./plans { is_planned }
 import ./turns { half_of }
-import ./yard { Container, Yard }
 
 // The stack is in the sea half, has room, and holds nothing that's due sooner than this.
 pub spec fn is_stage_place(yard: Yard, slot: Slot, due: Int) -> Bool {

@@ -1,11 +1,9 @@
-// The terms that the claims use. They're written apart from the code that they judge, so that one
-// slip can't change both.
+// The terms for claims about where containers are, and which are requested.
 
-import ./layout { Layout, Place, Side, Slot }
-import ./loading { is_early, is_planned }
-import ./orders { Lift }
-import ./track { Range }
-import ./yard { Container, Entry, Stack, Stock, Yard }
+import ../layout { Layout, Place, Side, Slot }
+import ../orders { Lift }
+import ../yard { Container, Entry, Stack, Stock, Yard }
+import ./plans { is_early, is_planned }
 
 // The container on top of a stack, or the one that has waited longest at a transfer point.
 pub spec fn exposed(yard: Yard, place: Place) -> Entry? {
@@ -32,28 +30,6 @@ pub spec fn is_legal(yard: Yard, lift: Lift) -> Bool {
           and (side is :sea or not is_planned(yard.stowage, lift.container_id))
       }
     }
-}
-
-// Where a crane stands to work at the place.
-pub spec fn position_of(layout: Layout, place: Place) -> Int {
-  match place {
-    :stack(slot) => slot.bay
-    :transfer(:sea) => -layout.safety_gap
-    :transfer(:land) => layout.bays - 1 + layout.safety_gap
-  }
-}
-
-pub spec fn is_within(range: Range, position: Int) -> Bool { range.low <= position <= range.high }
-
-// A crane can work at the place without leaving the range.
-pub spec fn reaches(layout: Layout, range: Range, place: Place) -> Bool {
-  is_within(range, position_of(layout, place))
-}
-
-// A crane can't pass the other one, so it can't serve the other's transfer point.
-pub spec fn avoids_far_end(crane: Side, lift: Lift) -> Bool {
-  (lift.from is not :transfer(_) or lift.from == :transfer(crane))
-    and (lift.to is not :transfer(_) or lift.to == :transfer(crane))
 }
 
 pub spec fn holds_request(stack: Stack) -> Bool {
@@ -137,13 +113,6 @@ pub spec fn is_unrequested(yard: Yard, id: Int) -> Bool {
   }
 }
 
-// **A canceled container stays.** Each one that was unrequested is still in the yard, unrequested.
-pub spec fn keeps_unrequested(before: Yard, after: Yard) -> Bool {
-  every id: Int {
-    if is_unrequested(before, id) { is_unrequested(after, id) }
-  }
-}
-
 // The container is now marked as wanted at that end.
 pub spec fn is_requested(yard: Yard, side: Side, id: Int) -> Bool {
   any place: Place {
@@ -160,23 +129,6 @@ pub spec fn has_only_marked(before: Yard, after: Yard, id: Int) -> Bool {
       now.size == was.size and every i, entry in was {
         if entry.container.id == id {
           now[i].container == entry.container and now[i].pickup?.ticket == before.tickets_issued
-        } else {
-          now[i] == entry
-        }
-      }
-    }
-    and every end: Side { arrival_tickets(after, end) == arrival_tickets(before, end) }
-}
-
-// This container has no request, and nothing else has changed.
-pub spec fn has_only_unmarked(before: Yard, after: Yard, id: Int) -> Bool {
-  after.tickets_issued == before.tickets_issued
-    and every place: Place {
-      was = contents(before, place)
-      now = contents(after, place)
-      now.size == was.size and every i, entry in was {
-        if entry.container.id == id {
-          now[i].container == entry.container and now[i].pickup is none
         } else {
           now[i] == entry
         }

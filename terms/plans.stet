@@ -1,11 +1,11 @@
-// The terms for claims about ships' plans. Like those in rules.stet, they're written apart from the
-// code that they judge. They only read each ship's list, and not the index that the code goes by.
+// The terms for claims about ships' plans. They only read each ship's list, and not the index that
+// the code goes by.
 
-import ./layout { Place, Side }
-import ./orders { Lift }
-import ./rules { arrival_tickets, contents, is_requested, is_unrequested }
-import ./stowage { Stowage }
-import ./yard { Container, Entry, Yard }
+import ../layout { Place, Side }
+import ../orders { Lift }
+import ../stowage { Stowage }
+import ../yard { Container, Entry, Yard }
+import ./containers { arrival_tickets, contents, is_requested, is_unrequested }
 
 // The ids of the containers that a ship is still to get, in loading order.
 pub spec fn plan_of(stowage: Stowage, ship: Int) -> [Int] {
@@ -32,18 +32,6 @@ pub spec fn follows_plan(yard: Yard, side: Side, id: Int) -> Bool {
       }
     }
   }
-}
-
-// The container is requested, and none that comes after it in a plan is.
-pub spec fn is_cancelable(yard: Yard, id: Int) -> Bool {
-  (is_requested(yard, :sea, id) or is_requested(yard, :land, id))
-    and every _, plan in yard.stowage.plans {
-      every j in 0..plan.size {
-        every i in 0..j {
-          if plan[i] == id { is_unrequested(yard, plan[j]) }
-        }
-      }
-    }
 }
 
 // Each container is listed once, and is due after those before it.

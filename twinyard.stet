@@ -3,108 +3,28 @@
 // A panic would end the simulator's process.
 must only panic explicitly
 
+part director, terms/director
+
+import ./activity { Activity, Spell }
 import ./layout { Layout, Place, Side, Slot }
-import ./orders { Lift, Order, Task }
+import ./orders { Lift, Order }
 import ./problem { Problem }
 import ./scheduler { Proposal }
 import ./terms/cancellations {
-  changes_crane, has_only_unmarked, is_cancelable, is_oldest_with, keeps_unrequested,
+  changes_crane, has_only_unmarked, is_cancelable, is_oldest_with, is_ordered_out,
+  keeps_unrequested,
 }
 import ./terms/containers {
   any_harmless, buries, buries_needlessly, contents, digs_for_nothing, has_arrived,
-  has_distinct_ids, has_moved, has_only_marked, holds_id, holds_just, holds_request, is_full,
-  is_in_block, is_legal, is_possible_stock, is_quiet, is_requested, is_unrequested, keeps_turns,
+  has_distinct_ids, has_only_marked, holds_id, holds_just, holds_request, is_full, is_in_block,
+  is_legal, is_possible_stock, is_quiet, is_requested, is_unrequested,
 }
-import ./terms/cranes { avoids_far_end, is_within, position_of, reaches }
-import ./terms/plans { follows_plan, has_replanned, has_rescheduled, is_possible_plan, keeps_plans }
+import ./terms/cranes { avoids_far_end, is_recorded, is_sound, is_within, position_of }
+import ./terms/plans { follows_plan, has_replanned, has_rescheduled, is_possible_plan }
 import ./terms/quiet_spells { any_stageable, covers_later, is_next_staging, unstages }
 import ./terms/turns { can_start, has_none_older, is_next_step, is_older, keeps_clear, next_crane }
 import ./track { Range, Track }
 import ./yard { Container, Stock, Yard }
-
-// Whether any real work was waiting when an order was given. In a quiet spell every order is for
-// tidying or staging, including a trip to give way.
-type Spell = quiet | busy
-
-// What a crane is doing, as far as it has reported.
-type Activity =
-  | idle
-  | ordered(Task, Spell)
-  | carrying(Int)  // It's on its way to this position. The yard already counts its lift as made.
-
-fn Activity.delivers(self, container_id: Int) -> Bool {
-  self is :ordered(:lift(lift), _) and lift.container_id == container_id and lift.to is :transfer(_)
-}
-
-pub type Director {
-  yard: Yard,
-  track: Track,
-  sea: Activity = :idle,
-  land: Activity = :idle,
-  // The ticket of the oldest work, from when a cancellation passes it to the other crane until the
-  // next lift is ordered. Newer work waits meanwhile. Otherwise requests and cancellations could
-  // pass the oldest back and forth forever, always to a crane that's busy or blocked.
-  reassigned: Int? = none,
-}
-  claim @track.layout == @yard.layout
-  // **Top container, height limit, loading order.** Whatever is reported while a lift is under way,
-  // it stays legal.
-  claim is_sound(@yard, @sea, @track.sea) and is_sound(@yard, @land, @track.land)
-
-// A crane can do what it's doing without leaving its range.
-spec fn is_sound(yard: Yard, activity: Activity, range: Range) -> Bool {
-  match activity {
-    :idle => range.low == range.high
-    :ordered(:lift(lift), spell) => {
-      is_legal(yard, lift)
-        and (lift.purpose is :tidy | :stage) == (spell is :quiet)
-        and reaches(yard.layout, range, lift.from)
-        and reaches(yard.layout, range, lift.to)
-    }
-    :ordered(:give_way(goal), _) | :ordered(:approach(goal), _) | :carrying(goal) =>
-      range.low <= goal <= range.high
-  }
-}
-
-// **Nothing lost.** A lift moves its one container, once, and any other activity moves none.
-// **Loading order.** A planned container only leaves for its ship, from the front of its plan.
-spec fn is_recorded(activity: Activity, before: Yard, after: Yard) -> Bool {
-  if activity is :ordered(:lift(lift), _) {
-    has_moved(before, after, lift)
-      and keeps_turns(before, after, lift.from)
-      and keeps_plans(before, after, lift)
-  } else {
-    identical(after, before)
-  }
-}
-
-// Where a crane will stand when it has finished what it's doing.
-spec fn goal_of(director: Director, crane: Side) -> Int {
-  match director.activity(crane) {
-    :idle => director.granted(crane).low
-    :ordered(:lift(lift), _) => position_of(director.yard.layout, lift.to)
-    :ordered(:give_way(goal), _) | :ordered(:approach(goal), _) | :carrying(goal) => goal
-  }
-}
-
-// The crane has no order, and is granted just the position that it stands at.
-spec fn rests_at(director: Director, crane: Side, position: Int) -> Bool {
-  range = director.granted(crane)
-  director.activity(crane) is :idle and range.low == position and range.high == position
-}
-
-// The crane has the same order and the same range.
-spec fn is_undisturbed(before: Director, after: Director, crane: Side) -> Bool {
-  after.activity(crane) == before.activity(crane) and after.granted(crane) == before.granted(crane)
-}
-
-// A crane has the order to take this container out of the yard.
-spec fn is_ordered_out(director: Director, id: Int) -> Bool {
-  any crane: Side {
-    director.activity(crane) is :ordered(:lift(Lift { container_id, to: :transfer(_), .. }), _)
-      and container_id == id
-  }
-}
 
 // **Safety gap.** This holds of every director, so it holds after any calls.
 pub proof fn cranes_keep_apart(director: Director) {
@@ -208,7 +128,9 @@ export fn Director.requested(edit self, side: Side, container_id: Int) fails Pro
 // deliver it. A ship's requests for planned containers can only be canceled from the last one back.
 export fn Director.canceled(edit self, container_id: Int) fails Problem {
   claim succeeds
-    == (is_cancelable(old @yard, container_id) and not is_ordered_out(old self, container_id))
+    == (is_cancelable(old @yard, container_id)
+      and not is_ordered_out(old @sea, container_id)
+      and not is_ordered_out(old @land, container_id))
 
   // **A cancellation moves nothing,** and every other request keeps its end and its age.
   claim if succeeds { has_only_unmarked(old @yard, @yard, container_id) }
@@ -502,25 +424,6 @@ export fn Director.stack(self, slot: Slot) -> List<Container> fails Problem {
 
 // Returns a problem in words.
 export fn describe(problem: Problem) -> Str { problem.message }
-
-fn Director.activity(self, crane: Side) -> Activity {
-  claim result == if crane is :sea { @sea } else { @land }
-
-  match crane {
-    :sea => @sea
-    :land => @land
-  }
-}
-
-fn Director.assign(edit self, crane: Side, activity: Activity, range: Range) {
-  proved require @track.is_free(crane, range) and is_sound(@yard, activity, range)
-
-  @track.grant(crane, range)
-  match crane {
-    :sea => @sea = activity
-    :land => @land = activity
-  }
-}
 
 fn Director.choose_order(self) -> Order? {
   claim if result is some(order) { @track.is_free(order.crane, order.range) }

@@ -1,6 +1,8 @@
 // The terms for claims about cancellations.
 
+import ../activity { Activity }
 import ../layout { Place, Side }
+import ../orders { Lift }
 import ../yard { Yard }
 import ./containers { arrival_tickets, contents, is_requested, is_unrequested }
 import ./turns { is_oldest, next_crane, waiting_since }
@@ -15,6 +17,11 @@ pub spec fn is_cancelable(yard: Yard, id: Int) -> Bool {
         }
       }
     }
+}
+
+// The crane has the order to take this container out of the yard, so it's too late to cancel.
+pub spec fn is_ordered_out(activity: Activity, id: Int) -> Bool {
+  activity is :ordered(:lift(Lift { container_id, to: :transfer(_), .. }), _) and container_id == id
 }
 
 // **A canceled container stays.** Each one that was unrequested is still in the yard, unrequested.

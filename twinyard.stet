@@ -1,9 +1,17 @@
 // Directs two cranes that share one track over a block of container stacks.
+//
+// This file has just the exports, which are the calls that C++ sees. Their state is in
+// director.stet, and the terms of their claims are in terms/.
+//
+// Each export that changes the yard repeats the claim that the layout stays the same, and all but
+// `requested` repeat `keeps_unrequested`. A `claim every method` on Director would say that once,
+// but a released header labels such a claim as not proved, even when it is. So a new export needs
+// them too. Yard, which the header doesn't show, claims both of every method.
 
 // A panic would end the simulator's process.
 must only panic explicitly
 
-part director, terms/director
+part director, dispatch, laws, terms/director
 
 import ./activity { Activity, Spell }
 import ./layout { Layout, Place, Side, Slot }
@@ -25,53 +33,6 @@ import ./terms/quiet_spells { any_stageable, covers_later, is_next_staging, unst
 import ./terms/turns { can_start, has_none_older, is_next_step, is_older, keeps_clear, next_crane }
 import ./track { Range, Track }
 import ./yard { Container, Stock, Yard }
-
-// **Safety gap.** This holds of every director, so it holds after any calls.
-pub proof fn cranes_keep_apart(director: Director) {
-  claim director.granted(:sea).high + director.yard.layout.safety_gap <= director.granted(:land).low
-}
-
-// **Nothing duplicated.** So does this.
-pub proof fn ids_are_distinct(director: Director) { claim has_distinct_ids(director.yard) }
-
-// **No mutual waiting.** If work is waiting and both cranes are at rest, then the next order is a
-// lift, or else one crane gives way and the order after that is a lift.
-pub fn gets_to_work(take director: Director) -> Bool {
-  spec start = old director
-  claim if start.sea is :idle and start.land is :idle and not is_quiet(start.yard) {
-    succeeds and result
-  }
-
-  first = director.next_order() else return false
-  if first.task is not :give_way(_) { return first.task is :lift(_) }
-
-  // A simulator asks until there are no more orders, before the trip can end.
-  if director.next_order() is not none { return false }
-
-  director.finished(first.crane)
-  director.next_order()?.task is some(:lift(_))
-}
-
-// **Tidying and staging yield.** Whatever a crane is told to do in a quiet spell, it's recalled as
-// soon as an arrival or a request is reported.
-pub fn yields_to_work(
-  take director: Director,
-  side: Side,
-  container: Container,
-  is_arrival: Bool,
-) -> Bool {
-  spec start = old director
-  claim if is_quiet(start.yard) and succeeds { result }
-
-  order = director.next_order() else return true
-  if is_arrival {
-    director.arrived(side, container)
-  } else {
-    director.requested(side, container.id)
-  }
-
-  director.is_recalled(order.crane)
-}
 
 // Starts on a block that already holds `stock`, in which each stack is listed from the ground up.
 // Each crane starts at its own transfer point.
@@ -177,32 +138,6 @@ export fn Director.planned(edit self, ship: Int, containers: [Container]) fails 
 
   @yard.replan(ship, containers)
   proof keeps_requests(old @yard, @yard, containers)
-}
-
-// New due times change neither what's waiting nor which places are harmless.
-proof fn keeps_requests(before: Yard, after: Yard, list: [Container]) {
-  require has_rescheduled(before, after, list) and after.layout == before.layout
-  claim every lift: Lift {
-    buries_needlessly(after, lift) == buries_needlessly(before, lift)
-  }
-
-  claim every lift: Lift {
-    digs_for_nothing(after, lift) == digs_for_nothing(before, lift)
-  }
-
-  claim is_quiet(after) == is_quiet(before)
-
-  prove every slot, stack in after.stacks {
-    contents(after, :stack(slot)) == stack.entries
-      and contents(before, :stack(slot)) == before.stacks[slot].entries
-  }
-
-  prove every slot, stack in after.stacks {
-    holds_request(stack) == holds_request(before.stacks[slot])
-      and stack.entries.size == before.stacks[slot].entries.size
-  }
-
-  prove any_harmless(after) == any_harmless(before)
 }
 
 // Reports that a crane has picked up its container, is at `position`, and will go straight to where
@@ -424,81 +359,3 @@ export fn Director.stack(self, slot: Slot) -> List<Container> fails Problem {
 
 // Returns a problem in words.
 export fn describe(problem: Problem) -> Str { problem.message }
-
-fn Director.choose_order(self) -> Order? {
-  claim if result is some(order) { @track.is_free(order.crane, order.range) }
-
-  Proposal { crane, lift, .. } =
-    @first_proposal() else return @meet_handover(:sea) else @meet_handover(:land)
-  range = @granted(crane).including(@position(lift.from)).including(@position(lift.to))
-  if @track.is_free(crane, range) { return Order { crane, task: :lift(lift), range } }
-
-  // The other crane is in the way. If it's busy, the proposals are compared again afterward.
-  match @activity(crane.other()) {
-    :idle => @give_way(crane.other(), range)
-    :ordered(:lift(_), _) | :carrying(_) if not lift.purpose.is_preparation() =>
-      @approach(crane, lift.from)
-    else => none
-  }
-}
-
-fn Director.give_way(self, crane: Side, wanted: Range) -> Order {
-  proved require @activity(crane) is :idle and not @track.is_free(crane.other(), wanted)
-  proved require match crane {
-    :sea => 0 <= wanted.low <= wanted.high <= @yard.layout.end(:land)
-    :land => @yard.layout.end(:sea) <= wanted.low <= wanted.high < @yard.layout.bays
-  }
-
-  claim @track.is_free(crane, result.range)
-
-  refuge = @track.refuge(crane, wanted)
-  Order { crane, task: :give_way(refuge), range: @granted(crane).including(refuge) }
-}
-
-// Sends an idle crane toward a container that the other one is bringing for it. The request may
-// have been canceled since that was ordered.
-fn Director.meet_handover(self, crane: Side) -> Order? {
-  :ordered(:lift(lift), _) = @activity(crane.other()) else return none
-  if @activity(crane) is :idle
-      and lift.purpose is :hand_over
-      and @yard.top(lift.from)?.pickup?.side == crane {
-    @approach(crane, lift.to)
-  } else {
-    none
-  }
-}
-
-// Sends a crane as near to a place as the other one's range allows, unless it's already there.
-fn Director.approach(self, crane: Side, place: Place) -> Order? {
-  proved require @activity(crane) is :idle
-  proved require if place is :stack(slot) { @yard.layout.has(slot) }
-  claim if result is some(order) { @track.is_free(crane, order.range) }
-
-  // It gets nearer, so a crane can't be kept busy with approaches.
-  claim if result is some(order) {
-    goal = position_of(@yard.layout, place)
-    here = @granted(crane).low
-    order.task is :approach(stop) and (here < stop <= goal or goal <= stop < here)
-  }
-
-  stop = @track.nearest_free(crane, @position(place))
-  if @granted(crane).has(stop) { return none }
-  Order { crane, task: :approach(stop), range: @granted(crane).including(stop) }
-}
-
-// Returns the proposal that goes first, among those of the cranes that are at rest.
-fn Director.first_proposal(self) -> Proposal? {
-  claim if result is some(proposal) {
-    @activity(proposal.crane) is :idle
-      and is_legal(@yard, proposal.lift)
-      and avoids_far_end(proposal.crane, proposal.lift)
-  }
-
-  sea = @proposal(:sea) else return @proposal(:land)
-  land = @proposal(:land) else return sea
-  if land.priority.goes_before(sea.priority) { land } else { sea }
-}
-
-fn Director.proposal(self, crane: Side) -> Proposal? {
-  if @activity(crane) is :idle { scheduler.propose(@yard, crane, @reassigned) } else { none }
-}

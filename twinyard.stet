@@ -164,16 +164,11 @@ export fn Director.carrying(edit self, crane: Side, position: Int) fails Problem
   claim if fails { identical(self, old self) }
   claim is_undisturbed(old self, self, crane.other())
 
-  activity = @activity(crane)
-  goal = match activity {
-    :ordered(:lift(lift), _) => @position(lift.to)
-    :carrying(goal) => goal
-    :idle | :ordered(_, _) => fail :no_lift
-  }
-
+  if @activity(crane) is not :ordered(:lift(_), _) | :carrying(_) { fail :no_lift }
   if not @granted(crane).has(position) { fail :outside_range }
-  @assign(crane, :carrying(goal), Range.at(position).including(goal))
-  if activity is :ordered(:lift(lift), _) { @yard.finish(lift) }
+
+  goal = @goal(crane)
+  @advance(crane, :carrying(goal), Range.at(position).including(goal))
 }
 
 // Reports that a crane has carried out its order, and is at rest where that ended.
@@ -187,15 +182,8 @@ export fn Director.finished(edit self, crane: Side) fails Problem {
   claim if fails { identical(self, old self) }
   claim is_undisturbed(old self, self, crane.other())
 
-  activity = @activity(crane)
-  position = match activity {
-    :idle => fail :no_order
-    :ordered(:lift(lift), _) => @position(lift.to)
-    :ordered(:give_way(goal), _) | :ordered(:approach(goal), _) | :carrying(goal) => goal
-  }
-
-  @assign(crane, :idle, Range.at(position))
-  if activity is :ordered(:lift(lift), _) { @yard.finish(lift) }
+  if @activity(crane) is :idle { fail :no_order }
+  @advance(crane, :idle, Range.at(@goal(crane)))
 }
 
 // Reports that a crane has given up its order, without moving the container, and is at rest at

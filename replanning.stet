@@ -126,7 +126,7 @@ fn collect(edit found: Map<Int, Entry>, entries: [Entry], dues: Map<Int, Int>) {
 
 // Gives each container whose id is a key of `dues` that due time.
 fn Yard.reschedule(edit self, dues: Map<Int, Int>) {
-  claim @layout == old @layout and @tickets_issued == old @tickets_issued
+  claim @tickets_issued == old @tickets_issued
   claim identical(@stowage, old @stowage)
   claim every end: Side { arrival_tickets(self, end) == arrival_tickets(old self, end) }
   claim every place: Place {

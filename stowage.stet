@@ -1,6 +1,5 @@
 // Keeps the order in which each ship is to get its planned containers.
 
-import ./problem { Problem }
 import ./terms/plans { is_early, is_planned, plan_of }
 import ./yard { Container }
 
@@ -29,6 +28,15 @@ spec fn is_in_order(plan: [Int], bookings: Map<Int, Booking>) -> Bool {
         }
     }
   }
+}
+
+// Returns how many of a plan's containers have been requested. They're always its first ones.
+fn requested_count(plan: [Int], bookings: Map<Int, Booking>) -> Size {
+  proved require is_in_order(plan, bookings) and every id in plan { bookings.has(id) }
+  claim result <= plan.size
+  claim every i, id in plan { (i < result) == (bookings.get(id)?.ticket is not none) }
+
+  plan.find_where(id => bookings[id].ticket is none) else plan.size
 }
 
 pub fn Stowage.new() -> Stowage { Stowage {} }
@@ -68,10 +76,13 @@ fn Stowage.withdraw(edit self, ship: Int) {
   }
 
   plan = @plans.get(ship) else return
-  kept = plan.find_where(id => @bookings[id].ticket is none) else plan.size
-  prove every i, id in plan { (i < kept) == (@bookings.get(id)?.ticket is not none) }
-
+  kept = requested_count(plan, @bookings)
   @bookings.retain((_, booking) => booking.ship != ship or booking.ticket is not none)
+  prove every other, ids in @plans {
+    other == ship or every id in ids { @bookings.get(id) == (old @bookings).get(id) }
+  }
+
+  prove every id in plan[..kept] { @bookings.get(id) == (old @bookings).get(id) }
   if kept == 0 { _ = @plans.swap_remove(ship) } else { @plans[ship].truncate(kept) }
 }
 
@@ -162,62 +173,55 @@ pub fn Stowage.leave(edit self, id: Int) {
   if @plans[ship].is_empty() { _ = @plans.swap_remove(ship) }
 }
 
-// Notes a ship's request for a container, if that's planned.
-pub fn Stowage.request(edit self, id: Int, ticket: Int) fails Problem {
+// Returns whether all that come before an unrequested container in its plan have been requested.
+pub fn Stowage.can_request(self, id: Int) -> Bool {
   proved require @bookings.get(id)?.ticket is none
-  proved require every _, booking in @bookings {
-    if booking.ticket is some(other) { other < ticket }
-  }
-
-  claim succeeds == every _, plan in old @plans {
+  claim result == every _, plan in @plans {
     every j in 0..plan.size {
       if plan[j] == id {
-        every i in 0..j { (old @bookings).get(plan[i])?.ticket is not none }
+        every i in 0..j { @bookings.get(plan[i])?.ticket is not none }
       }
     }
   }
 
-  claim identical(@plans, old @plans)
-  claim if fails { identical(self, old self) }
-  claim if succeeds {
-    every other: Int {
-      was = (old @bookings).get(other)
-      @bookings.get(other)
-        == if other == id { was.map(booking => Booking { ..booking, ticket }) } else { was }
-    }
-  }
-
-  Booking { ship, .. } = @bookings.get(id) else return
-  next = @plans[ship].first_where(other => @bookings[other].ticket is none)
-  if next != id { fail :requested_too_soon }
-  @bookings[id].ticket = ticket
+  Booking { ship, .. } = @bookings.get(id) else return true
+  plan = @plans[ship]
+  plan.get(requested_count(plan, @bookings)) == id
 }
 
-// Takes back a ship's request for a container, if that's planned. Only a plan's last request can be
-// taken back, since a later one would be left waiting for a container that isn't going to leave.
-pub fn Stowage.cancel(edit self, id: Int) fails Problem {
+// Returns whether none that come after a requested container in its plan have been requested. Such
+// a one would be left waiting for a container that isn't going to leave.
+pub fn Stowage.can_cancel(self, id: Int) -> Bool {
   proved require if @bookings.get(id) is some(booking) { booking.ticket is not none }
-  claim succeeds == every _, plan in old @plans {
+  claim result == every _, plan in @plans {
     every j in 0..plan.size {
       every i in 0..j {
-        if plan[i] == id { (old @bookings).get(plan[j])?.ticket is none }
+        if plan[i] == id { @bookings.get(plan[j])?.ticket is none }
       }
     }
   }
 
-  claim identical(@plans, old @plans)
-  claim if fails { identical(self, old self) }
-  claim if succeeds {
-    every other: Int {
-      was = (old @bookings).get(other)
-      @bookings.get(other)
-        == if other == id { was.map(booking => Booking { ..booking, ticket: none }) } else { was }
+  Booking { ship, .. } = @bookings.get(id) else return true
+  plan = @plans[ship]
+  plan[..requested_count(plan, @bookings)].last() == id
+}
+
+// Notes the ticket of a container's new request, or none for a cancellation, if it's planned.
+pub fn Stowage.set_ticket(edit self, id: Int, ticket: Int?) {
+  proved require if ticket is some(newest) {
+    @bookings.get(id)?.ticket is none and @can_request(id) and every _, booking in @bookings {
+      if booking.ticket is some(other) { other < newest }
     }
+  } else {
+    (not @bookings.has(id) or @bookings[id].ticket is not none) and @can_cancel(id)
   }
 
-  Booking { ship, .. } = @bookings.get(id) else return
-  plan = @plans[ship]
-  requested = plan.find_where(other => @bookings[other].ticket is none) else plan.size
-  if plan[..requested].last() != id { fail :later_requested }
-  @bookings[id].ticket = none
+  claim identical(@plans, old @plans)
+  claim every other: Int {
+    was = (old @bookings).get(other)
+    @bookings.get(other)
+      == if other == id { was.map(booking => Booking { ..booking, ticket }) } else { was }
+  }
+
+  if edit @bookings.get(id) is some(booking) { booking.ticket = ticket }
 }

@@ -290,20 +290,25 @@ pub fn Yard.count(self) -> Int {
   count
 }
 
-// Returns where a container is, and its index in that stack or queue.
-fn Yard.find(self, id: Int) -> (Place, Int)? {
+// A container, with where it is and its index in that stack or queue.
+data Spot { place: Place, index: Int, entry: Entry }
+
+fn Yard.find(self, id: Int) -> Spot? {
   claim (result is not none) == holds_id(self, id)
-  claim if result is some((place, index)) { contents(self, place).get(index)?.container.id == id }
+  claim if result is some(spot) {
+    contents(self, spot.place).get(spot.index) == spot.entry and spot.entry.container.id == id
+  }
 
   for slot, stack in @stacks {
     if stack.entries.find_where(entry => entry.container.id == id) is some(index) {
-      return (:stack(slot), index)
+      return Spot { place: :stack(slot), index, entry: stack.entries[index] }
     }
   }
 
   for side in Side.all {
-    if @queue(side).find_where(arrival => arrival.entry.container.id == id) is some(index) {
-      return (:transfer(side), index)
+    queue = @queue(side)
+    if queue.find_where(arrival => arrival.entry.container.id == id) is some(index) {
+      return Spot { place: :transfer(side), index, entry: queue[index].entry }
     }
   }
 
@@ -343,22 +348,11 @@ pub fn Yard.request(edit self, side: Side, id: Int) fails Problem {
   }
 
   proof bookings_match_requests(self)
-  (place, index) = @find(id) else fail :unknown_container
-  edit entry = match place {
-    :stack(slot) => @stacks[slot].entries[index]
-    :transfer(:sea) => @sea_queue[index].entry
-    :transfer(:land) => @land_queue[index].entry
-  }
-
-  if entry.pickup is not none { fail :already_requested }
+  spot = @find(id) else fail :unknown_container
+  if spot.entry.pickup is not none { fail :already_requested }
   if side is :land and @stowage.has(id) { fail :planned_for_ship }
-  @stowage.request(id, @tickets_issued)
-  entry.pickup = Pickup { side, ticket: @tickets_issued }
-  @tickets_issued += 1
-  prove keeps_ids(old self, self)
-  prove every other: Int {
-    if holds_id(old self, other) { holds_id(self, other) }
-  }
+  if not @stowage.can_request(id) { fail :requested_too_soon }
+  @set_request(spot, side)
 }
 
 pub fn Yard.cancel(edit self, id: Int) fails Problem {
@@ -375,16 +369,40 @@ pub fn Yard.cancel(edit self, id: Int) fails Problem {
   }
 
   proof bookings_match_requests(self)
-  (place, index) = @find(id) else fail :unknown_container
-  edit entry = match place {
-    :stack(slot) => @stacks[slot].entries[index]
-    :transfer(:sea) => @sea_queue[index].entry
-    :transfer(:land) => @land_queue[index].entry
+  spot = @find(id) else fail :unknown_container
+  if spot.entry.pickup is none { fail :not_requested }
+  if not @stowage.can_cancel(id) { fail :later_requested }
+  @set_request(spot, none)
+}
+
+// Gives a container a new request at one end, or with none, takes its request away.
+fn Yard.set_request(edit self, spot: Spot, side: Side?) {
+  proved require contents(self, spot.place).get(spot.index) == spot.entry
+  proved require if side is none {
+    spot.entry.pickup is not none and @stowage.can_cancel(spot.entry.container.id)
+  } else {
+    spot.entry.pickup is none
+      and @stowage.can_request(spot.entry.container.id)
+      and (side == :sea or not @stowage.has(spot.entry.container.id))
   }
 
-  if entry.pickup is none { fail :not_requested }
-  @stowage.cancel(id)
-  entry.pickup = none
+  spec id = spot.entry.container.id
+  claim identical(@stowage.plans, old @stowage.plans)
+  claim if side is some(end) {
+    is_requested(self, end, id) and has_only_marked(old self, self, id)
+  } else {
+    has_only_unmarked(old self, self, id)
+  }
+
+  pickup = side.map(end => Pickup { side: end, ticket: @tickets_issued })
+  @stowage.set_ticket(spot.entry.container.id, pickup?.ticket)
+  match spot.place {
+    :stack(slot) => @stacks[slot].entries[spot.index].pickup = pickup
+    :transfer(:sea) => @sea_queue[spot.index].entry.pickup = pickup
+    :transfer(:land) => @land_queue[spot.index].entry.pickup = pickup
+  }
+
+  if pickup is not none { @tickets_issued += 1 }
   prove keeps_ids(old self, self)
   prove every other: Int {
     if holds_id(old self, other) { holds_id(self, other) }

@@ -3,7 +3,7 @@
 
 import random
 import ../../layout { Layout, Place, Side, Slot }
-import ../../orders { Lift, Order, Purpose }
+import ../../orders { Lift, Order, Purpose, Task }
 import ../../problem { Problem }
 import ../../track { Range }
 import ../../twinyard { Director }
@@ -628,24 +628,32 @@ fn Model.digs_for_nothing(self, lift: Lift) -> Bool {
 // With no more reports, the cranes have to get all of the work done, stage and tidy, and then stop.
 pub fn Model.drain(edit self, edit rng: random.Rng) {
   // Each container may have to be stored, dug out from the bottom of a stack, handed over and
-  // delivered, and the other crane may have to give way for each of those lifts.
-  var orders_left = 2 + 2 * @containers().size * (@layout.tiers + 2)
+  // delivered. For each of those lifts, the other crane may have to give way, and may approach.
+  lifts = @containers().size * (@layout.tiers + 2)
+  var orders_left = 2 + 2 * lifts, approaches_left = lifts
   @apply(:dispatch)
-  while @has_work() { @finish_any(edit rng, edit orders_left) }
+  while @has_work() {
+    if @finish_any(edit rng) is :approach(_) { approaches_left -= 1 } else { orders_left -= 1 }
+    expect orders_left >= 0 and approaches_left >= 0
+  }
 
   // Each time that a container is tidied, it goes onto one that's due later. A planned one may be
   // staged too, but just once.
   planned = @plans.values().sum(plan => plan.size)
   orders_left = 2 + 2 * (@containers().size * @containers().size + planned)
-  while not @orders.is_empty() { @finish_any(edit rng, edit orders_left) }
+  while not @orders.is_empty() {
+    expect orders_left > 0
+    orders_left -= 1
+    _ = @finish_any(edit rng)
+  }
 
   expect not @piles.any((from, _) => @piles.any((to, _) => @is_improvement(from, to)))
   expect @stageable().is_empty()
 }
 
-fn Model.finish_any(edit self, edit rng: random.Rng, edit orders_left: Int) {
-  expect orders_left > 0
-  orders_left -= 1
-  @apply(:finish(rng.choice(@orders.keys()) else panic("both cranes are idle")))
-  @apply(:dispatch)
+// Has either crane finish, and returns what it did.
+fn Model.finish_any(edit self, edit rng: random.Rng) -> Task {
+  order = rng.choice(@orders.values()) else panic("both cranes are idle")
+  @report(:finish(order.crane))
+  order.task
 }

@@ -30,6 +30,17 @@ test "any reports keep the rules" (
   model.drain(edit rng)
 }
 
+// With no sea half, each container is stacked in the land half and handed back. That takes three
+// lifts, three trips to give way and an approach.
+test "containers that pass through a block with no sea half are all delivered" {
+  var rng = random.new(53)
+  layout = small_layout(bays: 4, rows: 2, tiers: 1, safety_gap: 1, handover_bays: 3)
+  var model = Model.new(layout, random_stock(edit rng, layout))
+  for _ in 0..5 { model.report(:pass_through(:sea)) }
+  model.drain(edit rng)
+  expect model.containers().is_empty()
+}
+
 // Generated lists are too short to fill a block. These runs have spells with different mixes of
 // arrivals and requests, so that it fills, empties and is swamped with requests.
 test "long runs keep the rules" {

@@ -26,17 +26,6 @@ fn Director.activity(self, crane: Side) -> Activity {
   }
 }
 
-// Returns where a crane's order ends, or where it stands if it has none.
-fn Director.goal(self, crane: Side) -> Int {
-  claim result == goal_of(self, crane)
-
-  match @activity(crane) {
-    :idle => @granted(crane).low
-    :ordered(:lift(lift), _) => @position(lift.to)
-    :ordered(:give_way(goal), _) | :ordered(:approach(goal), _) | :carrying(goal) => goal
-  }
-}
-
 fn Director.assign(edit self, crane: Side, activity: Activity, range: Range) {
   proved require @track.is_free(crane, range) and is_sound(@yard, activity, range)
 
@@ -47,8 +36,9 @@ fn Director.assign(edit self, crane: Side, activity: Activity, range: Range) {
   }
 }
 
-// Moves a crane on from its order. If that was a lift, the yard now counts it as made.
-fn Director.advance(edit self, crane: Side, activity: Activity, range: Range) {
+// Moves a crane on from its order. If that was a lift, the yard now counts it as made. It's inline
+// because `carrying` is reported so often.
+inline fn Director.advance(edit self, crane: Side, activity: Activity, range: Range) {
   proved require activity is :idle | :carrying(_)
   proved require @track.is_free(crane, range) and is_sound(@yard, activity, range)
 

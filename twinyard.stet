@@ -164,10 +164,10 @@ export fn Director.carrying(edit self, crane: Side, position: Int) fails Problem
   claim if fails { identical(self, old self) }
   claim is_undisturbed(old self, self, crane.other())
 
-  if @activity(crane) is not :ordered(:lift(_), _) | :carrying(_) { fail :no_lift }
+  activity = @activity(crane)
+  goal = activity.goal(@yard.layout) else fail :no_lift
+  if activity is :ordered(:give_way(_) | :approach(_), _) { fail :no_lift }
   if not @granted(crane).has(position) { fail :outside_range }
-
-  goal = @goal(crane)
   @advance(crane, :carrying(goal), Range.at(position).including(goal))
 }
 
@@ -182,8 +182,8 @@ export fn Director.finished(edit self, crane: Side) fails Problem {
   claim if fails { identical(self, old self) }
   claim is_undisturbed(old self, self, crane.other())
 
-  if @activity(crane) is :idle { fail :no_order }
-  @advance(crane, :idle, Range.at(@goal(crane)))
+  goal = @activity(crane).goal(@yard.layout) else fail :no_order
+  @advance(crane, :idle, Range.at(goal))
 }
 
 // Reports that a crane has given up its order, without moving the container, and is at rest at

@@ -376,7 +376,7 @@ pub fn Yard.cancel(edit self, id: Int) fails Problem {
 }
 
 // Gives a container a new request at one end, or with none, takes its request away.
-fn Yard.set_request(edit self, spot: Spot, side: Side?) {
+inline fn Yard.set_request(edit self, spot: Spot, side: Side?) {
   proved require contents(self, spot.place).get(spot.index) == spot.entry
   proved require if side is none {
     spot.entry.pickup is not none and @stowage.can_cancel(spot.entry.container.id)

@@ -14,5 +14,10 @@ dist/tests
 compile demo
 dist/demo
 
+# README.md's example has to print what it shows.
+awk '/^```/ { fences++; next } fences == 1' README.md > dist/example.cpp
+c++ -std=c++20 -Idist/c -Ihosts/cpp dist/example.cpp dist/c/libtwinyard.a -pthread -o dist/example
+test "$(dist/example)" = "$(sed -n 's/^    \(.* crane, track \)/\1/p' README.md)"
+
 compile largest
 dist/largest

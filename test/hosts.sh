@@ -17,7 +17,7 @@ dist/demo
 # README.md's example has to print what it shows.
 awk '/^```/ { fences++; next } fences == 1' README.md > dist/example.cpp
 c++ -std=c++20 -Idist/c -Ihosts/cpp dist/example.cpp dist/c/libtwinyard.a -pthread -o dist/example
-test "$(dist/example)" = "$(sed -n 's/^    \(.* crane, track \)/\1/p' README.md)"
+test "$(dist/example)" = "$(sed -n 's/^    \([a-z]* crane, track \)/\1/p' README.md)"
 
 compile largest
 dist/largest
